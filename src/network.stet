@@ -1,0 +1,83 @@
+// The cycle network: which paths there are, where they meet, and which points have numbers.
+import ./geo { Centimeters, Point }
+import ./lanes { Lane, Path }
+
+// A line as the map draws it. If it's one-way, it's ridden in the order of its points.
+pub data Line { name: Text?, points: List<Point>, is_one_way: Bool = false }
+
+// A path with its name and its bends. `offsets` has each point's distance along the path.
+pub data Shape { path: Path, name: Text?, points: List<Point>, offsets: List<Centimeters> }
+
+pub data StrayJunction { number: Text, point: Point }
+
+pub type Network {
+  pub readonly shapes: List<Shape> = [],  // These are indexed by their paths' ids.
+  exits: Map<Point, List<Lane>> = Map(),
+  junctions: Map<Point, Text>,
+}
+  claim every point, lanes in @exits {
+    every lane in lanes { lane.start() == point }
+  }
+
+// Lines meet only where they share a point, so a bridge doesn't meet the towpath below it.
+pub fn Network.new(lines: [Line], take junctions: Map<Point, Text>) -> Network {
+  outlines = lines.map(line => without_repeats(line.points))
+  var visits = Map<Point, Int>()
+  for points in outlines {
+    for point in points { visits.increment(point) }
+  }
+
+  var network = Network { junctions }
+  for index, points in outlines {
+    var first = 0
+    for at in 1..points.size {
+      if at == points.size - 1 or visits[points[at]] > 1 or network.junctions.has(points[at]) {
+        network.add_path(lines[index], points[first..at + 1])
+        first = at
+      }
+    }
+  }
+
+  // A card would silently leave out a junction that no path touches.
+  ends = Set.of(network.shapes.flat_map(shape => [shape.path.first, shape.path.last]))
+  for point, number in network.junctions {
+    if not ends.has(point) { fail StrayJunction { number, point } }
+  }
+
+  network
+}
+
+fn without_repeats(take points: List<Point>) -> List<Point> {
+  points.dedup()
+  points
+}
+
+fn Network.add_path(edit self, line: Line, points: [Point]) {
+  var offsets: List<Centimeters> = [0], length = 0
+  for at in 1..points.size {
+    // Two different points are at least one unit apart, so that every path has a length.
+    length += max(points[at - 1].distance_to(points[at]), 1)
+    offsets.push(length)
+  }
+
+  path = Path {
+    id: @shapes.size,
+    first: points[0],
+    last: points[points.size - 1],
+    length,
+    is_one_way: line.is_one_way,
+  }
+
+  @shapes.push(Shape { path, name: line.name, points, offsets })
+  for lane in path.lanes() { @exits.get_or_insert(lane.start(), []).push(lane) }
+}
+
+pub fn Network.lanes_from(self, point: Point) -> [Lane] {
+  claim every lane in result { lane.start() == point }
+
+  @exits.get(point) else []
+}
+
+pub fn Network.junction_at(self, point: Point) -> Str? { try @junctions.get(point) }
+
+pub fn Network.name_of(self, path: Path) -> Str? { try @shapes[path.id].name }
