@@ -1,0 +1,65 @@
+// Reads a map from GeoJSON whose properties have OpenStreetMap's names.
+import json { Node }
+import ./geo { Point }
+import ./network { Line, Network }
+
+type Traffic = both_ways | forward | backward
+
+pub fn read_map(source: [u8]) -> Network {
+  document = json.parse(source)
+  var lines = List<Line>(), junctions = Map<Point, Text>()
+  for feature in document.at("features").items() {
+    geometry = feature.at("geometry")
+    properties = feature.at("properties")
+    match geometry.at("type").text() {
+      "LineString" => lines.push(read_line(geometry.at("coordinates"), properties))
+      "Point" => if read_number(properties.at("rcn_ref")) is some(number) {
+        point = read_point(geometry.at("coordinates"))
+        if junctions.get(point) is some(other) and other != number {
+          fail feature.error("another junction is at the same point")
+        }
+
+        junctions[point] = number
+      }
+      else => fail geometry.at("type").error("must be LineString or Point")
+    }
+  }
+
+  Network(lines, junctions)
+}
+
+fn read_line(coordinates: Node, properties: Node) -> Line {
+  var points = coordinates.list(min_items: 2, node => read_point(node))
+  traffic = read_traffic(properties)
+  if traffic is :backward { points.reverse() }
+  Line { name: properties.at("name").opt_text(), points, is_one_way: traffic is not :both_ways }
+}
+
+fn read_point(node: Node) -> Point {
+  Point.of(latitude: node.item(1).float(), longitude: node.item(0).float())
+    else fail node.error("must be a longitude from -180 to 180 and a latitude from -90 to 90")
+}
+
+// A junction's number is text, since signs have numbers such as 07 and 12a.
+fn read_number(node: Node) -> Text? {
+  if node.as_int() is some(number) { "{number}" } else { node.opt_text(min: 1) }
+}
+
+// Many Dutch one-way streets are open both ways to cyclists, so their own rule comes first.
+fn read_traffic(properties: Node) -> Traffic {
+  is_roundabout = properties.at("junction").opt_text() == "roundabout"
+  read_one_way(properties.at("oneway:bicycle"))
+    else read_one_way(properties.at("oneway"))
+    else if is_roundabout { :forward } else { :both_ways }
+}
+
+// An unknown value is refused, since a guess could send guests the wrong way.
+fn read_one_way(node: Node) -> Traffic? {
+  match node.value() {
+    :missing | :null => none
+    :bool(true) | :text("yes" | "true" | "1") | :number("1") => :forward
+    :text("-1" | "reverse") | :number("-1") => :backward
+    :bool(false) | :text("no" | "false" | "0") | :number("0") => :both_ways
+    else => fail node.error("must be yes, no or -1")
+  }
+}
