@@ -1,0 +1,2 @@
+# The old module needs no packages.
+# files: legacy/nearest_path.py

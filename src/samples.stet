@@ -1,0 +1,63 @@
+// Picks the points of a trace that are worth matching, and asks the old module what's near each.
+import ./geo { Centimeters, Point, meter }
+import ./lanes { Path }
+import ./network { Network }
+import ./old_matcher { Candidate, OldMatcher }
+
+// Between points that are closer than this, most of the movement is noise.
+const spacing = 25 * meter
+
+pub const search_radius = 50 * meter
+
+// A place on a path where the guide may have been.
+pub data Spot { path: Path, along: Centimeters, point: Point } where 0 <= along <= path.length
+
+// A recorded point, the spots near it, and the one that the old module chose.
+pub data Sample { point: Point, spots: List<Spot>, snapped: Spot? }
+
+// The old module named a place that isn't on the map, or didn't answer for every point.
+pub data WrongAnswer {}
+
+pub fn of_trace(network: Network, trace: [Point]) -> List<Sample> {
+  points = thinned(trace)
+  paths = network.shapes.map(shape => coordinates(shape.points))
+  :ok(answers) = OldMatcher.look_up(paths, coordinates(points), F64(search_radius / meter))
+    else fail NoAnswer {}
+  if answers.size != points.size { fail WrongAnswer {} }
+  List.filled_by(points.size, at => Sample {
+    point: points[at],
+    spots: answers[at].candidates.map(candidate => spot_of(network, candidate)),
+    snapped: answers[at].snapped.map(candidate => spot_of(network, candidate)),
+  })
+}
+
+// Keeps the first point, the last, and each that's far enough from the one that was kept before it.
+fn thinned(trace: [Point]) -> List<Point> {
+  var kept = List<Point>()
+  for at, point in trace {
+    if kept.last() is some(last) and last.distance_to(point) < spacing and at < trace.size - 1 {
+      continue
+    }
+
+    kept.push(point)
+  }
+
+  kept
+}
+
+fn coordinates(points: [Point]) -> List<F64> {
+  points.flat_map(point => [F64(point.latitude), F64(point.longitude)])
+}
+
+fn spot_of(network: Network, candidate: Candidate) -> Spot {
+  Candidate { path, segment, fraction } = candidate
+  shape = network.shapes.get(path) else fail WrongAnswer {}
+  if not (0 <= segment < shape.points.size - 1 and 0.0 <= fraction <= 1.0) { fail WrongAnswer {} }
+  length = shape.offsets[segment + 1] - shape.offsets[segment]
+  beyond = (fraction * F64(length)).round().to_int() else panic("it's a part of a length")
+  Spot {
+    path: shape.path,
+    along: shape.offsets[segment] + beyond,
+    point: shape.points[segment].toward(shape.points[segment + 1], fraction),
+  }
+}

@@ -1,0 +1,38 @@
+import ./old_matcher { Nearby }
+import ./sketch { at, network_of, two_way }
+
+fn canal() -> Network {
+  network_of([
+    two_way("Zuid", [(0, 0), (100, 0), (400, 0)]),
+    two_way("Noord", [(400, 30), (0, 30)]),
+  ])
+}
+
+fn Spot.summary(self) -> (Int, Int) { (@path.id, (@along + 50) / meter) }
+
+test "the Python module finds the paths near a point, and snaps to the closest" {
+  [near, far] = of_trace(canal(), [at(250, 20), at(250, 90)]) else panic("two points")
+  expect near.spots.map(spot => spot.summary()) == [(1, 150), (0, 250)]
+  expect near.snapped?.summary() == (1, 150)
+  expect near.snapped?.point == at(250, 30)
+  expect far.spots.is_empty() and far.snapped is none
+}
+
+test "points that are close together are thinned, but the ends are kept" {
+  trace = List.filled_by(8, step => at(10 * step, 0))
+  expect thinned(trace) == [at(0, 0), at(30, 0), at(60, 0), at(70, 0)]
+  expect thinned([at(0, 0)]) == [at(0, 0)]
+}
+
+test "a place that isn't on the map is refused" {
+  (path, segment, fraction) =
+    each((2, 0, 0.5), (-1, 0, 0.5), (1, 1, 0.0), (0, -1, 0.5), (0, 0, 1.1))
+  wrong = Nearby { candidates: [Candidate { path, segment, fraction }], snapped: none }
+  OldMatcher.look_up.answer_next(:ok([wrong]))
+  expect of_trace(canal(), [at(0, 0)]) fails WrongAnswer {}
+}
+
+test "a missing answer is refused" {
+  OldMatcher.look_up.answer_next(:ok([]))
+  expect of_trace(canal(), [at(0, 0)]) fails WrongAnswer {}
+}
