@@ -31,6 +31,10 @@ pub fn Lane.end(self) -> Point {
   if @is_reversed { @path.first } else { @path.last }
 }
 
+pub fn Lane.turns_back_from(self, previous: Lane) -> Bool {
+  @path == previous.path and @is_reversed != previous.is_reversed
+}
+
 // The position on this lane that's `along` from its path's first point.
 pub fn Lane.position_at(self, along: Centimeters) -> Position {
   require 0 <= along <= @path.length

@@ -1,0 +1,37 @@
+// Unbroken parts of a ride.
+import ./geo { Centimeters }
+import ./lanes { Lane, Place, Position }
+
+// A part of a lane, ridden in the lane's direction.
+pub data Stretch { lane: Lane, from: Centimeters, to: Centimeters }
+  where 0 <= from <= to <= lane.path.length
+
+pub fn Stretch.start(self) -> Place { Position { lane: @lane, offset: @from }.place() }
+
+pub fn Stretch.end(self) -> Place { Position { lane: @lane, offset: @to }.place() }
+
+pub fn Stretch.length(self) -> Centimeters { @to - @from }
+
+// Each stretch begins exactly where the one before it ends.
+pub spec fn is_connected(stretches: [Stretch]) -> Bool {
+  every at in 1..stretches.size { stretches[at - 1].end() == stretches[at].start() }
+}
+
+// A ride with no gap in it. It has no stretches until the rider has moved.
+pub type Run { pub readonly stretches: List<Stretch>, pub readonly end: Place }
+  claim is_connected(@stretches)
+  claim if @stretches.last() is some(last) { last.end() == @end }
+
+pub fn Run.new(start: Place) -> Run {
+  claim result.end == start and result.stretches.is_empty()
+
+  Run { stretches: [], end: start }
+}
+
+pub fn Run.ride(edit self, stretch: Stretch) {
+  proved require stretch.start() == @end
+  claim @end == stretch.end()
+
+  if stretch.length() > 0 { @stretches.push(stretch) }
+  @end = stretch.end()
+}
