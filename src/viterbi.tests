@@ -1,0 +1,51 @@
+// costs[a][b] is the cost from state a to state b of the next layer, or none if there's no link.
+// State 0 always leads to state 0, so that some series exists.
+type SmallCost = Int where 0 <= it < 8
+data Step { costs: [[SmallCost?; 3]; 3] } where costs[0][0] is not none
+type Steps = List<Step> where it.size <= 5
+
+// The first layer has state 0 alone.
+fn layers_of(steps: [Step]) -> List<List<Node<Int>>> {
+  var layers: List<List<Node<Int>>> = [[Node { state: 0, total: 0, from: 0 }]]
+  for at, step in steps {
+    var layer = List<Node<Int>>()
+    for state in 0..3 {
+      var links = List<Link>()
+      for from, node in layers[at] {
+        if step.costs[node.state][state] is some(cost) { links.push(Link { from, cost }) }
+      }
+
+      if reach(state, links, layers[at]) is some(node) { layer.push(node) }
+    }
+
+    layers.push(layer)
+  }
+
+  layers
+}
+
+// Every possible series, with its cost.
+fn all_series(steps: [Step]) -> List<(List<Int>, Int)> {
+  var all: List<(List<Int>, Int)> = [([0], 0)]
+  for at, step in steps {
+    all = all.flat_map(((states, total)) => [0, 1, 2].filter_map(next => {
+      (states + [next], total + try step.costs[states[at]][next])
+    }))
+  }
+
+  all
+}
+
+test "the series that's found is possible, and none is cheaper" (steps: Steps) {
+  series = cheapest(layers_of(steps))
+  total = series[steps.size].total
+  all = all_series(steps)
+  expect all.has((series.map(node => node.state), total))
+  expect all.all(((_, other)) => other >= total)
+}
+
+test "a state that starts dearer can still win" {
+  fork = Step { costs: [[0, 2, none], [none; 3], [none; 3]] }
+  merge = Step { costs: [[7, none, none], [1, none, none], [none; 3]] }
+  expect cheapest(layers_of([fork, merge])).map(node => node.state) == [0, 1, 0]
+}
