@@ -31,3 +31,29 @@ pub fn grid_lines(grid: Grid) -> List<Line> {
     is_one_way: line.is_one_way,
   })
 }
+
+// A point every 30 m or a little more along each straight line, starting again at each corner.
+pub fn trace_through(corners: [(Int, Int)]) -> List<Point> {
+  var trace: List<Point> = [at(corners[0].0, corners[0].1)]
+  for next in 1..corners.size {
+    (from, to) =
+      (at(corners[next - 1].0, corners[next - 1].1), at(corners[next].0, corners[next].1))
+    steps = max((from.distance_to(to) + 50) / 3000, 1)
+    for step in 1..=steps { trace.push(from.toward(to, F64(step) / F64(steps))) }
+  }
+
+  trace
+}
+
+// Two banks, 30 m apart, with a bridge at each end.
+pub fn canal() -> Network {
+  network_of(
+    [
+      two_way("Zuid", [(0, 0), (900, 0)]),
+      two_way("Noord", [(0, 30), (900, 30)]),
+      two_way("Westbrug", [(0, 0), (0, 30)]),
+      two_way("Oostbrug", [(900, 0), (900, 30)]),
+    ],
+    [("1", 0, 0), ("2", 900, 0)],
+  )
+}

@@ -1,0 +1,53 @@
+// The ways to get from where the guide was at one point to where they may be at a later one.
+import ./costs
+import ./geo { Centimeters, meter }
+import ./lanes { Position }
+import ./network { Network }
+import ./routes { Routes }
+import ./runs { Run }
+import ./samples { search_radius }
+import ./viterbi { Cost }
+
+// A route between points that are further apart than this would only be a guess.
+const longest_silence = 1000 * meter
+
+// A route may set off straight ahead, or turn back first, and `cost` is the charge for that.
+data Departure { routes: Routes, cost: Cost }
+
+pub type Hop { pub readonly start: Position, straight: Centimeters, departures: List<Departure> }
+  claim every departure in @departures { departure.routes.start.place() == @start.place() }
+
+// `straight` is the distance between the two recorded points.
+pub fn Hop.new(network: Network, start: Position, straight: Centimeters) -> Hop {
+  claim result.start == start
+
+  if straight > longest_silence { return Hop { start, straight, departures: [] } }
+  limit = 2 * straight + 2 * search_radius
+  var departures: List<Departure> = [Departure { routes: Routes(network, start, limit), cost: 0 }]
+  if start.turned_around() is some(turned) {
+    departures.push(Departure { routes: Routes(network, turned, limit), cost: costs.turning_back })
+  }
+
+  Hop { start, straight, departures }
+}
+
+fn Departure.cost_to(self, target: Position, straight: Centimeters) -> Cost? {
+  @cost + costs.of_route(try @routes.distance_to(target), straight)
+}
+
+// Returns none if there's no route, or if a gap is likelier than any.
+pub fn Hop.cost_to(self, target: Position) -> Cost? {
+  cost = try @departures.filter_map(departure => departure.cost_to(target, @straight)).min()
+  if cost <= costs.gap { cost } else { none }
+}
+
+// Adds the cheapest route to the run.
+pub fn Hop.follow(self, target: Position, edit run: Run) {
+  proved require run.end == @start.place()
+  claim run.end == target.place()
+
+  cost = @cost_to(target) else panic("the caller found a route")
+  departure = @departures.first_where(departure => departure.cost_to(target, @straight) == cost)
+    else panic("the cost is that of a departure")
+  departure.routes.follow(target, edit run)
+}
