@@ -20,6 +20,11 @@ const max_held = 64
 // latest samples in a row that were beyond the search radius.
 pub data Fix { position: Position, point: Point, found_at: Size, strays: Size = 0 }
 
+// The ways on from here to the sample with index `next`.
+pub fn Fix.hop_to(self, next: Size, network: Network, samples: [Sample]) -> Hop {
+  Hop(network, @position, samples[@found_at].point.distance_to(samples[next].point))
+}
+
 pub type State = not_started | off_map | on_path(Fix)
 
 // Returns a state for each sample.
@@ -43,7 +48,7 @@ fn moved(
   sample = samples[at]
   hops = before.map(node => {
     :on_path(fix) = node.state else return none
-    some(Hop(network, fix.position, samples[fix.found_at].point.distance_to(sample.point)))
+    some(fix.hop_to(at, network, samples))
   })
 
   var nodes = List<Node<State>>()

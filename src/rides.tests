@@ -1,0 +1,101 @@
+import random
+import ./geo { meter }
+import ./samples { of_trace }
+import ./sketch { Grid, at, canal, grid_lines, network_of, one_way, trace_through, two_way }
+
+pub fn ride_of(network: Network, trace: [Point]) -> Ride {
+  samples = of_trace(network, trace)
+  Ride(network, samples, matcher.most_likely(network, samples).map(node => node.state))
+}
+
+// Each lane that's ridden and each gap, with its length in meters.
+fn story(network: Network, trace: [Point]) -> Text {
+  var parts = List<Text>()
+  for section in ride_of(network, trace).sections {
+    match section {
+      :gap(gap) => parts.push("gap {(gap.length() + 50) / meter}")
+      :run(run) => for stretches in run.stretches.chunks_by(stretch => stretch.lane) {
+        name = network.name_of(stretches[0].lane.path) else "?"
+        parts.push("{name} {(stretches.sum(stretch => stretch.length()) + 50) / meter}")
+      }
+    }
+  }
+
+  parts.join(", ")
+}
+
+test "the canal is crossed by its bridge" {
+  trace = trace_through([(600, 0), (900, 0), (900, 30), (690, 30)])
+  expect story(canal(), trace) == "Zuid 300, Oostbrug 30, Noord 210"
+}
+
+test "a guide may turn back in the middle of a path" {
+  expect story(canal(), trace_through([(300, 0), (600, 0), (450, 0)])) == "Zuid 300, Zuid 150"
+}
+
+test "noise at a crossing adds no trip into the side road" {
+  crossing =
+    network_of([two_way("A", [(0, 0), (300, 0), (600, 0)]), two_way("B", [(300, 0), (300, 200)])])
+  trace = [at(240, 0), at(270, 0), at(300, 22), at(330, 0), at(360, 0)]
+  expect story(crossing, trace) == "A 60, A 60"
+}
+
+test "a long stop adds no distance" {
+  var rng = random.new(1)
+  stop = List.filled_by(300, _ => at(450 + rng.between(-20, 20), rng.between(-20, 20)))
+  trace = trace_through([(300, 0), (450, 0)]) + stop + trace_through([(450, 0), (600, 0)])
+  expect story(canal(), trace) == "Zuid 300"
+}
+
+test "riding against a one-way path is one gap" {
+  street = network_of([
+    two_way("A", [(0, 0), (300, 0)]),
+    one_way("B", [(900, 0), (300, 0)]),
+    two_way("C", [(900, 0), (1200, 0)]),
+  ])
+
+  expect story(street, trace_through([(1200, 0), (0, 0)])) == "C 300, B 600, A 300"
+
+  // The first point on B is close enough to count as standing at the end of A.
+  expect story(street, trace_through([(0, 0), (1200, 0)])) == "A 300, gap 570, C 300"
+}
+
+test "a short loss of signal is bridged, but a long one is a gap" {
+  dike = network_of([two_way("A", [(0, 0), (5000, 0)])])
+  before = trace_through([(0, 0), (300, 0)])
+  expect story(dike, before + trace_through([(1290, 0), (1500, 0)])) == "A 1500"
+  expect story(dike, before + trace_through([(1320, 0), (1500, 0)])) == "A 300, gap 1020, A 180"
+  expect story(dike, before + [at(2000, 0)] + trace_through([(4000, 0), (4300, 0)]))
+    == "A 300, gap 3700, A 300"
+}
+
+test "a ride may begin or end off the map, or never be on it" {
+  expect story(canal(), trace_through([(300, -300), (300, 0), (600, 0)])) == "gap 270, Zuid 300"
+  expect story(canal(), trace_through([(300, 0), (600, 0)]) + [at(600, -90)]) == "Zuid 300, gap 90"
+  expect story(canal(), trace_through([(0, 900), (300, 900)])) == "gap 300"
+  expect story(canal(), [at(300, 0)]) == "gap 0"
+}
+
+type Meters = Int where -80 <= it <= 280
+type Corners = List<(Meters, Meters)> where 1 <= it.size <= 5
+
+test "any sample that's far from the map is in a gap, or a lone stray" (
+  grid: Grid,
+  corners: Corners,
+) {
+  network = network_of(grid_lines(grid))
+  trace = trace_through(corners.map(((east, north)) => (Int(east), Int(north))))
+  samples = of_trace(network, trace)
+  in_gaps = ride_of(network, trace).sections.flat_map(section => {
+    if section is :gap(gap) { gap.trace } else { [] }
+  })
+
+  var unexplained = 0
+  for sample in samples {
+    is_explained = sample.spots.size > 0 or in_gaps.has(sample.point)
+    unexplained = if is_explained { 0 } else { unexplained + 1 }
+    expect unexplained <= 2
+  }
+
+  expect unexplained == 0
+}
