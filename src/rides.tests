@@ -1,11 +1,8 @@
 import random
 import ./geo { meter }
 import ./samples { of_trace }
-import ./sketch { Grid, at, canal, grid_lines, network_of, one_way, trace_through, two_way }
-
-pub fn ride_of(network: Network, trace: [Point]) -> Ride {
-  samples = of_trace(network, trace)
-  Ride(network, samples, matcher.most_likely(network, samples).map(node => node.state))
+import ./sketch {
+  Grid, at, canal, grid_lines, network_of, one_way, ride_of, trace_through, two_way,
 }
 
 // Each lane that's ridden and each gap, with its length in meters.

@@ -1,6 +1,9 @@
 // Helpers for drawing small maps and traces in meters.
 import ./geo { Point }
+import ./matcher
 import ./network { Line, Network }
+import ./rides { Ride }
+import ./samples { of_trace }
 
 // The point that's so many meters east and north of 52 N, 5 E.
 pub fn at(east: Int, north: Int) -> Point {
@@ -56,4 +59,9 @@ pub fn canal() -> Network {
     ],
     [("1", 0, 0), ("2", 900, 0)],
   )
+}
+
+pub fn ride_of(network: Network, trace: [Point]) -> Ride {
+  samples = of_trace(network, trace)
+  Ride(network, samples, matcher.most_likely(network, samples).map(node => node.state))
 }

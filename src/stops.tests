@@ -1,0 +1,24 @@
+import ./sketch { network_of, ride_of, trace_through, two_way }
+
+// The stops of a ride along a dike, which has two corners of junction 2 and a second junction 1.
+fn stops_through(turns: List<Int>) -> Text {
+  junctions: List<(Str, Int, Int)> = [("1", 300, 0), ("2", 900, 0), ("2", 960, 0), ("1", 1500, 0)]
+  corners = [0, 300, 900, 960, 1500, 1800].map(east => (east, 0))
+  dike = network_of([two_way("Dijk", corners)], junctions)
+  [:run(run)] = ride_of(dike, trace_through(turns.map(east => (east, 0)))).sections
+    else panic("the ride has no gap")
+  stops = along(dike, run.stretches, :start, :finish)
+  stops.map(stop => "{stop.landmark.text()} at {(stop.distance + 50) / meter}").join(", ")
+}
+
+test stops_through {
+  [0, 1800]       => "start at 0, 1 at 300, 2 at 900, 1 at 1500, finish at 1800"
+  [400, 800]      => "start at 0, finish at 400"
+
+  // Starting or ending a little before or after a junction adds no leg.
+  [280, 1520]     => "1 at 0, 2 at 620, 1 at 1240"
+  [320, 1480]     => "1 at 0, 2 at 580, 1 at 1160"
+
+  [300, 700, 300] => "1 at 0, turn back at 400, 1 at 800"
+  [300, 880, 300] => "1 at 0, 2 at 580, 1 at 1160"
+}
