@@ -1,0 +1,65 @@
+// The text that the command prints.
+import unicode
+import ./cards { Card, Leg, rounded }
+import ./geo { meter }
+import ./network { Network }
+import ./rides { Gap }
+import ./runs { Stretch }
+
+pub fn of_card(network: Network, card: Card) -> Text {
+  var rows: List<List<Text>> = [["From", "To", "km", "Via"]]
+  for row in card.rows {
+    rows.push(match row {
+      :leg(leg) => [leg.from.text(), leg.to.text(), "{leg.distance}", via(network, leg)]
+      :gap(gap) => ["GAP", "", "", describe_gap(gap)]
+    })
+  }
+
+  note = if card.rows.any(row => row is :gap(_)) { "not counting gaps" } else { "" }
+  rows.push(["Total", "", "{card.total}", note])
+  unicode.format_table([["Junctions: {junction_list(card)}"]], [])
+    + "\n"
+    + unicode.format_table(rows, [:left, :left, :right])
+}
+
+// The short form, for a guest's handlebars.
+fn junction_list(card: Card) -> Text {
+  var words = List<Text>()
+  for at, row in card.rows {
+    match row {
+      :gap(_) => words.push("GAP")
+      :leg(leg) => {
+        is_first = at == 0 or card.rows[at - 1] is :gap(_)
+        if is_first and leg.from is not :gap { words.push(leg.from.text()) }
+        if leg.to is not :gap { words.push(leg.to.text()) }
+      }
+    }
+  }
+
+  words.join(" - ")
+}
+
+fn via(network: Network, leg: Leg) -> Text {
+  var stretches = leg.stretches[..]
+  if stretches.size > 1 and is_sliver(stretches[0]) and stretches[0].start() is :within(_, _) {
+    stretches = stretches[1..]
+  }
+
+  last = stretches[stretches.size - 1]
+  if stretches.size > 1 and is_sliver(last) and last.end() is :within(_, _) {
+    stretches = stretches[..stretches.size - 1]
+  }
+
+  var names = stretches.map(stretch => network.name_of(stretch.lane.path) else "unnamed path")
+  names.dedup()
+  names.join(", ")
+}
+
+// A ride that starts or ends at a crossing may seem to do so a few meters into any of its paths.
+// Naming that path would only confuse a guest.
+fn is_sliver(stretch: Stretch) -> Bool { stretch.length() < 15 * meter }
+
+fn describe_gap(gap: Gap) -> Text {
+  (from, to) = (gap.trace[0], gap.trace[gap.trace.size - 1])
+  "no match for about {rounded(gap.length())} km, from {from.text()} to {to.text()}"
+}
