@@ -5,7 +5,7 @@ import ./hops { Hop }
 import ./lanes { Position }
 import ./network { Network }
 import ./samples { Sample, search_radius }
-import ./viterbi { Link, Node }
+import ./viterbi { Choice, Link, Node }
 
 // A bad reflection may throw this many samples in a row this far. Any more is a gap.
 const max_strays = 2
@@ -28,8 +28,8 @@ pub fn Fix.hop_to(self, next: Size, network: Network, samples: [Sample]) -> Hop 
 pub type State = not_started | off_map | on_path(Fix)
 
 // Returns a state for each sample.
-pub fn most_likely(network: Network, samples: [Sample]) -> List<Node<State>> {
-  var layers: List<List<Node<State>>> = [[Node { state: :not_started, total: 0, from: 0 }]]
+pub fn most_likely(network: Network, samples: [Sample]) -> List<Choice<State>> {
+  var layers: List<List<Node<State>>> = [[Node { state: :not_started }]]
   for at, sample in samples {
     before = layers[at]
     layers.push(moved(network, samples, at, before) + held(sample, before) + off_map(before))
