@@ -4,12 +4,15 @@ import ./geo { Centimeters, meter }
 import ./lanes { Position }
 import ./network { Network }
 import ./routes { Routes }
-import ./runs { Run }
+import ./runs { Doubt, Run }
 import ./samples { search_radius }
 import ./viterbi { Cost }
 
 // A route between points that are further apart than this would only be a guess.
 const longest_silence = 1000 * meter
+
+// Beyond this, the route between two points is doubtful.
+const long_silence = 200 * meter
 
 // A route may set off straight ahead, or turn back first, and `cost` is the charge for that.
 data Departure { routes: Routes, cost: Cost }
@@ -41,13 +44,19 @@ pub fn Hop.cost_to(self, target: Position) -> Cost? {
   if cost <= costs.gap { cost } else { none }
 }
 
-// Adds the cheapest route to the run.
-pub fn Hop.follow(self, target: Position, edit run: Run) {
+// Adds the cheapest route to the run. It's marked with the caller's doubt, or else with its own.
+pub fn Hop.follow(self, target: Position, doubt: Doubt?, edit run: Run) {
   proved require run.end == @start.place()
   claim run.end == target.place()
 
   cost = @cost_to(target) else panic("the caller found a route")
   departure = @departures.first_where(departure => departure.cost_to(target, @straight) == cost)
     else panic("the cost is that of a departure")
-  departure.routes.follow(target, edit run)
+  length = departure.routes.distance_to(target) else panic("it has a cost")
+  departure.routes.follow(target, doubt else @doubt_about(length), edit run)
+}
+
+fn Hop.doubt_about(self, length: Centimeters) -> Doubt? {
+  if @straight > long_silence { return :no_signal }
+  if length > @straight * 3 / 2 + search_radius { :detour } else { none }
 }

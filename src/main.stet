@@ -51,7 +51,7 @@ fn read_samples(file: cli.File, network: Network) -> List<Sample> {
 fn run(options: Options) {
   map = read_map(options.map)
   trace = read_samples(options.trace, map)
-  ride = Ride(map, trace, matcher.most_likely(map, trace).map(choice => choice.state))
+  ride = Ride(map, trace, matcher.most_likely(map, trace))
   io.write_stdout(report.of_card(map, Card(map, ride))) catch e {
     fail Failure.lost_output("the output is incomplete: {e.text()}")
   }

@@ -1,18 +1,22 @@
 // The text that the command prints.
 import unicode
 import ./cards { Card, Leg, rounded }
-import ./geo { meter }
+import ./geo { Centimeters, meter }
 import ./network { Network }
 import ./rides { Gap }
 import ./runs { Stretch }
 
 pub fn of_card(network: Network, card: Card) -> Text {
-  var rows: List<List<Text>> = [["From", "To", "km", "Via"]]
+  var rows: List<List<Text>> = [["From", "To", "km", "Via"]], ridden = 0
   for row in card.rows {
-    rows.push(match row {
-      :leg(leg) => [leg.from.text(), leg.to.text(), "{leg.distance}", via(network, leg)]
-      :gap(gap) => ["GAP", "", "", describe_gap(gap)]
-    })
+    match row {
+      :leg(leg) => {
+        rows.push([leg.from.text(), leg.to.text(), "{leg.distance}", via(network, leg)])
+        for doubt in describe_doubts(leg, ridden) { rows.push(["", "", "", doubt]) }
+        ridden += length_of(leg.stretches)
+      }
+      :gap(gap) => rows.push(["GAP", "", "", describe_gap(gap)])
+    }
   }
 
   note = if card.rows.any(row => row is :gap(_)) { "not counting gaps" } else { "" }
@@ -58,6 +62,23 @@ fn via(network: Network, leg: Leg) -> Text {
 // A ride that starts or ends at a crossing may seem to do so a few meters into any of its paths.
 // Naming that path would only confuse a guest.
 fn is_sliver(stretch: Stretch) -> Bool { stretch.length() < 15 * meter }
+
+// Says where each doubt is, in kilometers of the whole ride, as a guest's odometer would.
+fn describe_doubts(leg: Leg, ridden_before: Centimeters) -> List<Text> {
+  var lines = List<Text>(), from = ridden_before
+  for stretches in leg.stretches.chunks_by(stretch => stretch.doubt) {
+    to = from + length_of(stretches)
+    if stretches[0].doubt is some(doubt) {
+      lines.push("? km {rounded(from)} to {rounded(to)}: {doubt.reason}")
+    }
+
+    from = to
+  }
+
+  lines
+}
+
+fn length_of(stretches: [Stretch]) -> Centimeters { stretches.sum(stretch => stretch.length()) }
 
 fn describe_gap(gap: Gap) -> Text {
   (from, to) = (gap.trace[0], gap.trace[gap.trace.size - 1])

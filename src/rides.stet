@@ -1,9 +1,11 @@
 // Joins a match's positions up into runs, with gaps between them.
+import ./doubts
 import ./geo { Centimeters, Point }
 import ./matcher { Fix, State }
 import ./network { Network }
 import ./runs { Run }
 import ./samples { Sample }
+import ./viterbi { Choice }
 
 // A part of the trace that has no match, with the matched samples on either side of it.
 pub data Gap { trace: List<Point> } where trace.size > 0
@@ -21,16 +23,16 @@ pub type Ride { pub readonly sections: List<Section> }
   claim every at in 1..@sections.size { @sections[at - 1] is :gap(_) or @sections[at] is :gap(_) }
 
 // Samples that don't end up in a run, for whatever reason, end up in a gap.
-pub fn Ride.new(network: Network, samples: [Sample], states: [State]) -> Ride {
-  require states.size == samples.size
+pub fn Ride.new(network: Network, samples: [Sample], choices: [Choice<State>]) -> Ride {
+  require choices.size == samples.size
 
   var sections = List<Section>(), at: Size = 0, last_matched: Size = 0
-  while at < states.size {
+  while at < choices.size {
     first = at
     at += 1
-    :on_path(fix) = states[first] else continue
+    :on_path(fix) = choices[first].state else continue
     if fix.found_at != first { continue }
-    (run, last) = run_from(network, samples, states, fix)
+    (run, last) = run_from(network, samples, choices, fix)
     if run.stretches.is_empty() { continue }
     if first > 0 {
       sections.push(:gap(gap_of(samples[last_matched..first + 1])))
@@ -51,14 +53,20 @@ pub fn Ride.new(network: Network, samples: [Sample], states: [State]) -> Ride {
 fn gap_of(samples: [Sample]) -> Gap { Gap { trace: samples.map(sample => sample.point) } }
 
 // Follows the match as far as it's connected. Returns the run, and the last sample that's on it.
-fn run_from(network: Network, samples: [Sample], states: [State], start: Fix) -> (Run, Size) {
+fn run_from(
+  network: Network,
+  samples: [Sample],
+  choices: [Choice<State>],
+  start: Fix,
+) -> (Run, Size) {
   var run = Run(start.position.place()), fix = start, last = start.found_at
-  for at in start.found_at + 1..states.size {
-    :on_path(next) = states[at] else break
+  for at in start.found_at + 1..choices.size {
+    :on_path(next) = choices[at].state else break
     if next.found_at == at {
       hop = fix.hop_to(at, network, samples)
       if hop.cost_to(next.position) is none { break }
-      hop.follow(next.position, edit run)
+      doubt = doubts.between(network, samples, choices, fix, next)
+      hop.follow(next.position, doubt, edit run)
       fix = next
     }
 

@@ -2,7 +2,7 @@
 import ./geo { Centimeters }
 import ./lanes { Lane, Position }
 import ./network { Network }
-import ./runs { Run, Stretch }
+import ./runs { Doubt, Run, Stretch }
 
 // How a lane is reached: from the end of `previous`, or of the starting lane if that's none.
 data Entry { lane: Lane, distance: Centimeters, previous: Lane? }
@@ -57,22 +57,22 @@ pub fn Routes.distance_to(self, target: Position) -> Centimeters? {
 }
 
 // Adds the route to `target` to a run that has got as far as this search's start.
-pub fn Routes.follow(self, target: Position, edit run: Run) {
+pub fn Routes.follow(self, target: Position, doubt: Doubt?, edit run: Run) {
   require @distance_to(target) is not none
   proved require run.end == @start.place()
   claim run.end == target.place()
 
   Position { lane: first, offset } = @start
   if @is_straight_ahead(target) {
-    return run.ride(Stretch { lane: first, from: offset, to: target.offset })
+    return run.ride(Stretch { lane: first, from: offset, to: target.offset, doubt })
   }
 
-  run.ride(Stretch { lane: first, from: offset, to: first.path.length })
+  run.ride(Stretch { lane: first, from: offset, to: first.path.length, doubt })
   for lane in @lanes_before(target.lane) {
-    run.ride(Stretch { lane, from: 0, to: lane.path.length })
+    run.ride(Stretch { lane, from: 0, to: lane.path.length, doubt })
   }
 
-  run.ride(Stretch { lane: target.lane, from: 0, to: target.offset })
+  run.ride(Stretch { lane: target.lane, from: 0, to: target.offset, doubt })
 }
 
 // The lanes between the starting one and `last`.

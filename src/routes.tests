@@ -14,7 +14,7 @@ test "a place behind on a one-way path is reached round the block" {
   (start, behind) = (position(network, 0, 60), position(network, 0, 40))
   routes = Routes(network, start, 300 * meter)
   var run = Run(start.place())
-  routes.follow(behind, edit run)
+  routes.follow(behind, none, edit run)
   expect run.stretches.map(stretch => (stretch.length() + 50) / meter) == [40, 200, 40]
   expect routes.distance_to(position(network, 0, 90)) == 30 * meter
   expect Routes(network, start, 279 * meter).distance_to(behind) is none
@@ -52,7 +52,7 @@ test "routes are as short as a plain search's, and as long as they say" (grid: G
       shortest = distances[a][b].map(between => first.path.length - 40 * meter + between)
       if shortest is some(length) and length <= limit {
         var run = Run(start.place())
-        routes.follow(target, edit run)
+        routes.follow(target, none, edit run)
         expect routes.distance_to(target) == length
         expect run.stretches.sum(stretch => stretch.length()) == length
       } else {

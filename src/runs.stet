@@ -2,8 +2,17 @@
 import ./geo { Centimeters }
 import ./lanes { Lane, Place, Position }
 
+// Why a stretch should be checked by someone who knows the ride.
+pub table Doubt | reason: Str {
+  stray_points  | "stray points were left out"
+  no_signal     | "no points were recorded"
+  detour        | "the route is much longer than the trace"
+  rival         | "another path fits almost as well"
+  far_off       | "the trace is far from the path"
+}
+
 // A part of a lane, ridden in the lane's direction.
-pub data Stretch { lane: Lane, from: Centimeters, to: Centimeters }
+pub data Stretch { lane: Lane, from: Centimeters, to: Centimeters, doubt: Doubt? }
   where 0 <= from <= to <= lane.path.length
 
 pub fn Stretch.start(self) -> Place { Position { lane: @lane, offset: @from }.place() }

@@ -63,5 +63,5 @@ pub fn canal() -> Network {
 
 pub fn ride_of(network: Network, trace: [Point]) -> Ride {
   samples = of_trace(network, trace)
-  Ride(network, samples, matcher.most_likely(network, samples).map(choice => choice.state))
+  Ride(network, samples, matcher.most_likely(network, samples))
 }
