@@ -10,3 +10,7 @@ GAP               no match for about 0.31 km, from 52.00630,5.00589 to 52.00652,
 gap    21   0.30  Overzijde
 21     45   0.77  Polderweg, Sluisbrug
 Total       3.71  not counting gaps
+
+Match         Points on a path  Mean offset  Gaps    km   Cost
+nearest path          82 of 86        5.1 m     4  3.51  237.5
+most likely           80 of 86        4.5 m     1  3.71   82.9

@@ -1,6 +1,6 @@
 // junctions MAP TRACE
 //
-// Prints the junction card of a recorded ride.
+// Prints the junction card of a recorded ride, and how the new match compares with the old one.
 import cli
 import io
 import json
@@ -8,11 +8,10 @@ import system
 import ./cards { Card }
 import ./geojson
 import ./gpx
-import ./matcher
 import ./network { Network, StrayJunction }
 import ./report
-import ./rides { Ride }
 import ./samples { Sample, WrongAnswer }
+import ./scores { Match }
 
 // Turns a ride's GPX trace into a card of the numbered junctions to follow, on a GeoJSON map.
 data Options { map: cli.File, trace: cli.File }
@@ -51,8 +50,11 @@ fn read_samples(file: cli.File, network: Network) -> List<Sample> {
 fn run(options: Options) {
   map = read_map(options.map)
   trace = read_samples(options.trace, map)
-  ride = Ride(map, trace, matcher.most_likely(map, trace))
-  io.write_stdout(report.of_card(map, Card(map, ride))) catch e {
+  old_match = Match(:nearest_path, map, trace)
+  new_match = Match(:most_likely, map, trace)
+  card = report.of_card(map, Card(map, new_match.ride))
+  scores = report.of_scores(old_match.score, new_match.score)
+  io.write_stdout("{card}\n{scores}") catch e {
     fail Failure.lost_output("the output is incomplete: {e.text()}")
   }
 }

@@ -27,15 +27,26 @@ pub fn Fix.hop_to(self, next: Size, network: Network, samples: [Sample]) -> Hop 
 
 pub type State = not_started | off_map | on_path(Fix)
 
+// With `nearest_path`, every sample has to be on the path that the old module snapped it to. The
+// search then only picks directions and routes, so that the old match is scored at its best.
+pub type Method = nearest_path | most_likely
+
 // Returns a state for each sample.
-pub fn most_likely(network: Network, samples: [Sample]) -> List<Choice<State>> {
+pub fn Method.match_samples(self, network: Network, samples: [Sample]) -> List<Choice<State>> {
   var layers: List<List<Node<State>>> = [[Node { state: :not_started }]]
   for at, sample in samples {
     before = layers[at]
-    layers.push(moved(network, samples, at, before) + held(sample, before) + off_map(before))
+    var layer = moved(network, samples, at, before) + held(sample, before) + off_map(before)
+    if self is :nearest_path { layer.retain(node => node.state.agrees_with_snap(sample)) }
+    layers.push(layer)
   }
 
   viterbi.cheapest(layers[1..])
+}
+
+fn State.agrees_with_snap(self, sample: Sample) -> Bool {
+  snapped = sample.snapped else return self is :off_map
+  self is :on_path(fix) and fix.strays == 0 and fix.position.lane.path == snapped.path
 }
 
 // The guide has come to one of the sample's spots, by a route or across a gap.

@@ -3,7 +3,7 @@ import ./sketch { at, canal, network_of, one_way, trace_through, two_way }
 
 // A letter for each sample: its path's initial, ? if it's a stray, or - if it's off the map.
 fn matched(network: Network, trace: [Point]) -> Text {
-  letters = most_likely(network, of_trace(network, trace)).map(choice => {
+  letters = Method.most_likely.match_samples(network, of_trace(network, trace)).map(choice => {
     :on_path(fix) = choice.state else return Text("-")
     if fix.strays > 0 { return Text("?") }
     Text((network.name_of(fix.position.lane.path) else "").first_bytes(1))

@@ -1,10 +1,12 @@
 // The text that the command prints.
 import unicode
 import ./cards { Card, Leg, rounded }
+import ./costs
 import ./geo { Centimeters, meter }
 import ./network { Network }
 import ./rides { Gap }
 import ./runs { Stretch }
+import ./scores { Score }
 
 pub fn of_card(network: Network, card: Card) -> Text {
   var rows: List<List<Text>> = [["From", "To", "km", "Via"]], ridden = 0
@@ -83,4 +85,25 @@ fn length_of(stretches: [Stretch]) -> Centimeters { stretches.sum(stretch => str
 fn describe_gap(gap: Gap) -> Text {
   (from, to) = (gap.trace[0], gap.trace[gap.trace.size - 1])
   "no match for about {rounded(gap.length())} km, from {from.text()} to {to.text()}"
+}
+
+pub fn of_scores(nearest_path: Score, most_likely: Score) -> Text {
+  headings: List<Text> = ["Match", "Points on a path", "Mean offset", "Gaps", "km", "Cost"]
+  unicode.format_table(
+    [headings, score_row("nearest path", nearest_path), score_row("most likely", most_likely)],
+    [:left, :right, :right, :right, :right, :right],
+  )
+}
+
+fn score_row(name: Str, score: Score) -> List<Text> {
+  offset = score.mean_offset.map(mean => "{(F64(mean) / F64(meter)).to_fixed(1)} m") else "-"
+  cost = (F64(score.cost) / F64(costs.unit)).to_fixed(1)
+  [
+    name,
+    "{score.on_path} of {score.samples}",
+    offset,
+    "{score.gaps}",
+    "{rounded(score.ridden)}",
+    cost,
+  ]
 }

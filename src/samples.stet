@@ -2,7 +2,7 @@
 import ./geo { Centimeters, Point, meter }
 import ./lanes { Path }
 import ./network { Network }
-import ./old_matcher { Candidate, OldMatcher }
+import ./old_matcher { Candidate, Nearby, OldMatcher }
 
 // Between points that are closer than this, most of the movement is noise.
 const spacing = 25 * meter
@@ -12,10 +12,11 @@ pub const search_radius = 50 * meter
 // A place on a path where the guide may have been.
 pub data Spot { path: Path, along: Centimeters, point: Point } where 0 <= along <= path.length
 
-// A recorded point, the spots near it, and the one that the old module chose.
+// A recorded point, the spots near it, and the one of them that the old module chose.
 pub data Sample { point: Point, spots: List<Spot>, snapped: Spot? }
 
-// The old module named a place that isn't on the map, or didn't answer for every point.
+// The old module named a place that isn't on the map, snapped to one that isn't a candidate, or
+// didn't answer for every point.
 pub data WrongAnswer {}
 
 pub fn of_trace(network: Network, trace: [Point]) -> List<Sample> {
@@ -24,10 +25,14 @@ pub fn of_trace(network: Network, trace: [Point]) -> List<Sample> {
   :ok(answers) = OldMatcher.look_up(paths, coordinates(points), F64(search_radius / meter))
     else fail NoAnswer {}
   if answers.size != points.size { fail WrongAnswer {} }
-  List.filled_by(points.size, at => Sample {
-    point: points[at],
-    spots: answers[at].candidates.map(candidate => spot_of(network, candidate)),
-    snapped: answers[at].snapped.map(candidate => spot_of(network, candidate)),
+  List.filled_by(points.size, at => {
+    Nearby { candidates, snapped } = answers[at]
+    if snapped is some(closest) and not candidates.has(closest) { fail WrongAnswer {} }
+    Sample {
+      point: points[at],
+      spots: candidates.map(candidate => spot_of(network, candidate)),
+      snapped: snapped.map(candidate => spot_of(network, candidate)),
+    }
   })
 }
 

@@ -1,4 +1,3 @@
-import ./old_matcher { Nearby }
 import ./sketch { at, network_of, two_way }
 
 fn canal() -> Network {
@@ -28,6 +27,12 @@ test "a place that isn't on the map is refused" {
   (path, segment, fraction) =
     each((2, 0, 0.5), (-1, 0, 0.5), (1, 1, 0.0), (0, -1, 0.5), (0, 0, 1.1))
   wrong = Nearby { candidates: [Candidate { path, segment, fraction }], snapped: none }
+  OldMatcher.look_up.answer_next(:ok([wrong]))
+  expect of_trace(canal(), [at(0, 0)]) fails WrongAnswer {}
+}
+
+test "a snap to something that isn't a candidate is refused" {
+  wrong = Nearby { candidates: [], snapped: Candidate { path: 0, segment: 0, fraction: 0.5 } }
   OldMatcher.look_up.answer_next(:ok([wrong]))
   expect of_trace(canal(), [at(0, 0)]) fails WrongAnswer {}
 }

@@ -1,6 +1,6 @@
 // Helpers for drawing small maps and traces in meters.
 import ./geo { Point }
-import ./matcher
+import ./matcher { Method }
 import ./network { Line, Network }
 import ./rides { Ride }
 import ./samples { of_trace }
@@ -63,5 +63,5 @@ pub fn canal() -> Network {
 
 pub fn ride_of(network: Network, trace: [Point]) -> Ride {
   samples = of_trace(network, trace)
-  Ride(network, samples, matcher.most_likely(network, samples))
+  Ride(network, samples, Method.most_likely.match_samples(network, samples))
 }

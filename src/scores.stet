@@ -1,0 +1,48 @@
+// Measures the old match and the new one in the same way.
+import ./geo { Centimeters }
+import ./matcher { Method, State }
+import ./network { Network }
+import ./rides { Ride }
+import ./samples { Sample }
+import ./viterbi { Cost }
+
+pub data Score {
+  samples: Size,
+  on_path: Size,
+  mean_offset: Centimeters?,  // from each of those samples to its path
+  gaps: Size,
+  ridden: Centimeters,
+  cost: Cost,
+}
+
+pub data Match { ride: Ride, score: Score }
+
+pub fn Match.new(method: Method, network: Network, samples: [Sample]) -> Match {
+  choices = method.match_samples(network, samples)
+  ride = Ride(network, samples, choices)
+  var offsets = List<Centimeters>()
+  for at, sample in samples {
+    offsets.push(offset(sample, choices[at].state) else continue)
+  }
+
+  stretches =
+    ride.sections.flat_map(section => if section is :run(run) { run.stretches } else { [] })
+  score = Score {
+    samples: samples.size,
+    on_path: offsets.size,
+    mean_offset: offsets.sum().checked_div(offsets.size),
+    gaps: ride.sections.count(section => section is :gap(_)),
+    ridden: stretches.sum(stretch => stretch.length()),
+    cost: choices.last()?.total else 0,
+  }
+
+  Match { ride, score }
+}
+
+// How far the sample is from the path that it was matched to, if it was.
+fn offset(sample: Sample, state: State) -> Centimeters? {
+  :on_path(fix) = state else return none
+  if fix.strays > 0 { return none }
+  spots = sample.spots.filter(spot => spot.path == fix.position.lane.path)
+  spots.map(spot => spot.point.distance_to(sample.point)).min()
+}
