@@ -14,8 +14,8 @@ const noise = 10 * meter
 pub const gap: Cost = 25 * unit
 pub const off_map: Cost = 6 * unit
 
-// This keeps a noisy point at a crossing from adding a trip into the side road.
-pub const turning_back: Cost = 10 * unit
+// This keeps noise from adding a trip into a side road, or trips to and fro during a stop.
+pub const turning_back: Cost = 15 * unit
 
 // For a point that's this far from where the guide was. A stray point, beyond the search radius,
 // says nothing about where that was, so its distance makes no difference.

@@ -44,6 +44,12 @@ test "a long stop adds no distance" {
   expect story(canal(), trace) == "Zuid 300"
 }
 
+test "points that swing to and fro during a stop add no turns" {
+  stop = [465, 492, 460, 430, 404, 435, 461].map(east => at(east, 0))
+  trace = trace_through([(300, 0), (420, 0)]) + [at(450, 0)] + stop + [at(435, 0), at(460, 0)]
+  expect story(canal(), trace + trace_through([(490, 0), (600, 0)])) == "Zuid 300"
+}
+
 test "riding against a one-way path is one gap" {
   street = network_of([
     two_way("A", [(0, 0), (300, 0)]),
