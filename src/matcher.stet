@@ -5,7 +5,7 @@ import ./hops { Hop }
 import ./lanes { Position }
 import ./network { Network }
 import ./samples { Sample, search_radius }
-import ./viterbi { Choice, Link, Node }
+import ./viterbi { Choice, Cost, Link, Node }
 
 // A bad reflection may throw this many samples in a row this far. Any more is a gap.
 const max_strays = 2
@@ -49,6 +49,9 @@ fn State.agrees_with_snap(self, sample: Sample) -> Bool {
   self is :on_path(fix) and fix.strays == 0 and fix.position.lane.path == snapped.path
 }
 
+// A new fix, the cost of its distance from the sample, and the ways to it.
+data Arrival { fix: Fix, error: Cost, links: List<Link> = [] }
+
 // The guide has come to one of the sample's spots, by a route or across a gap.
 fn moved(
   network: Network,
@@ -57,27 +60,28 @@ fn moved(
   before: [Node<State>],
 ) -> List<Node<State>> {
   sample = samples[at]
-  hops = before.map(node => {
-    :on_path(fix) = node.state else return none
-    some(fix.hop_to(at, network, samples))
-  })
-
-  var nodes = List<Node<State>>()
+  var arrivals = List<Arrival>()
   for spot in sample.spots {
     error = costs.of_error(spot.point.distance_to(sample.point))
     for lane in spot.path.lanes() {
-      position = lane.position_at(spot.along)
-      links = List.filled_by(before.size, from => {
-        travel = if hops[from] is some(hop) { hop.cost_to(position) else costs.gap } else { 0 }
-        Link { from, cost: travel + error }
-      })
-
-      state = State.on_path(Fix { position, point: spot.point, found_at: at })
-      if viterbi.reach(state, links, before) is some(node) { nodes.push(node) }
+      fix = Fix { position: lane.position_at(spot.along), point: spot.point, found_at: at }
+      arrivals.push(Arrival { fix, error })
     }
   }
 
-  nodes
+  if arrivals.is_empty() { return [] }
+  least = before.map(node => node.total).min() else panic("every layer has a state")
+  for from, node in before {
+    // No route from here can beat a gap from the likeliest state, so the search is saved.
+    if node.total > least + costs.gap { continue }
+    hop = if node.state is :on_path(fix) { some(fix.hop_to(at, network, samples)) } else { none }
+    for edit arrival in arrivals {
+      travel = if hop is some(ways) { ways.cost_to(arrival.fix.position) else costs.gap } else { 0 }
+      arrival.links.push(Link { from, cost: travel + arrival.error })
+    }
+  }
+
+  arrivals.filter_map(arrival => viterbi.reach(State.on_path(arrival.fix), arrival.links, before))
 }
 
 // The guide is still at an earlier position.
