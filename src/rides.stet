@@ -26,8 +26,20 @@ pub type Ride { pub readonly sections: List<Section> }
 pub fn Ride.new(network: Network, samples: [Sample], choices: [Choice<State>]) -> Ride {
   require choices.size == samples.size
 
+  // Every sample that the match puts off the map is in a gap.
+  claim every at in 0..samples.size {
+    if choices[at].state is :off_map { is_in_a_gap(samples[at].point, result.sections) }
+  }
+
   var sections = List<Section>(), at: Size = 0, last_matched: Size = 0
   while at < choices.size {
+    invariant last_matched <= at <= choices.size
+    invariant sections.is_empty() or choices[last_matched].state is :on_path(_)
+    invariant if sections.is_empty() { last_matched == 0 }
+    invariant every done in 0..last_matched {
+      if choices[done].state is :off_map { is_in_a_gap(samples[done].point, sections) }
+    }
+
     first = at
     at += 1
     :on_path(fix) = choices[first].state else continue
@@ -50,7 +62,15 @@ pub fn Ride.new(network: Network, samples: [Sample], choices: [Choice<State>]) -
   Ride { sections }
 }
 
-fn gap_of(samples: [Sample]) -> Gap { Gap { trace: samples.map(sample => sample.point) } }
+spec fn is_in_a_gap(point: Point, sections: [Section]) -> Bool {
+  any section in sections { section is :gap(gap) and gap.trace.has(point) }
+}
+
+fn gap_of(samples: [Sample]) -> Gap {
+  claim every sample in samples { result.trace.has(sample.point) }
+
+  Gap { trace: samples.map(sample => sample.point) }
+}
 
 // Follows the match as far as it's connected. Returns the run, and the last sample that's on it.
 fn run_from(
@@ -59,6 +79,10 @@ fn run_from(
   choices: [Choice<State>],
   start: Fix,
 ) -> (Run, Size) {
+  proved require start.found_at < choices.size
+  claim start.found_at <= result.1 < choices.size
+  claim every at in start.found_at + 1..=result.1 { choices[at].state is :on_path(_) }
+
   var run = Run(start.position.place()), fix = start, last = start.found_at
   for at in start.found_at + 1..choices.size {
     :on_path(next) = choices[at].state else break
