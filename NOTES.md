@@ -11,3 +11,17 @@
 3. A part of the ride that can't be matched is shown as a gap, and never papered over.
 4. The legs' distances add up exactly to the printed total, and that total is the length of the paths on the card.
 5. A few noisy points don't move my ride to the other side of a canal.
+
+## Other rules
+- A point's candidates are the paths within 50 m. The first point, the last, and each that's at least 25 m from the one kept before it are matched. Times, and breaks between GPX segments, are ignored.
+- Up to two points in a row may be left out as strays, if they're within 200 m of the last matched place. More, or further, is a gap.
+- Points over 200 m apart are joined by the shortest legal route and marked as doubtful. Over 1 km apart, there's a gap. So there is if the route would be more than 100 m over twice the straight line.
+- A long part of the trace that stays more than about 35 m from any path is a gap, even if it's a stop. Riding against a one-way path is a gap too, unless a legal path runs beside it.
+- A point that's over 25 m from its matched place is doubtful. A stretch shows only one reason for doubt.
+- A guide may turn back on a two-way path, and the card has a `turn back` there. A side trip of a few tens of meters is taken for noise.
+- A ride that starts, ends or turns back on a path within 30 m of the junction at its end is said to do so at that junction.
+- Meeting the same junction number again within 250 m, with no other stop between, doesn't start a new leg.
+- `Via` leaves out a first or last bit of under 15 m where the ride starts, ends or turns back inside a path. It still counts in the distance.
+- A trace that never moves along a path, such as a single point, is one gap.
+- A map is refused if it has a geometry other than LineString or Point, or a one-way value such as `reversible`, since skipping or guessing could mislead a guest. Access tags and turn restrictions aren't read.
+- The old match is scored at its best: each point stays on the path that it was snapped to, and the search picks only the directions and the routes between.
