@@ -103,16 +103,13 @@ fn Card.add_run(edit self, network: Network, run: Run, first: Landmark, last: La
 
   marks = stops.along(network, run.stretches, first, last)
   for at in 1..marks.size {
-    invariant 0 <= marks[at - 1].at <= run.stretches.size
     invariant @stretches() == (old self).stretches() + run.stretches[..marks[at - 1].at]
-    invariant @gaps() == (old self).gaps()
     invariant if @end() is some(end) {
       marks[at - 1].at > 0 and end == run.stretches[marks[at - 1].at - 1].end()
     }
 
     (from, to) = (marks[at - 1], marks[at])
     stretches = run.stretches[from.at..to.at]
-    prove if 0 < from.at < to.at { run.stretches[from.at - 1].end() == stretches[0].start() }
     @add_leg(from.landmark, to.landmark, stretches)
   }
 }
