@@ -49,6 +49,14 @@ pub data Position { lane: Lane, offset: Centimeters } where 0 <= offset <= lane.
 pub type Place = node(Point) | within(path: Path, along: Centimeters)
 
 pub fn Position.place(self) -> Place {
+  // Every claim that paths connect rests on this, so it mustn't make different places look the
+  // same.
+  claim if @offset == 0 { result == :node(@lane.start()) }
+  claim if @offset == @lane.path.length { result == :node(@lane.end()) }
+  claim if 0 < @offset < @lane.path.length {
+    result is :within(on, distance) and on == @lane.path and @lane.position_at(distance) == self
+  }
+
   path = @lane.path
   along = if @lane.is_reversed { path.length - @offset } else { @offset }
   if along == 0 {
