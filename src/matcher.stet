@@ -90,7 +90,11 @@ fn held(sample: Sample, before: [Node<State>]) -> List<Node<State>> {
   for from, earlier in before {
     :on_path(fix) = earlier.state else continue
     distance = fix.point.distance_to(sample.point)
-    strays = if distance <= search_radius { 0 } else { fix.strays + 1 }
+
+    // At the very edge of the radius, our rounded distance may be inside and the old module's not.
+    is_near =
+      distance <= search_radius and sample.spots.any(spot => spot.path == fix.position.lane.path)
+    strays = if is_near { 0 } else { fix.strays + 1 }
     if strays > max_strays or distance > max_stray_distance { continue }
     link = Link { from, cost: costs.of_error(distance) }
     state = State.on_path(Fix { ..fix, strays })

@@ -79,6 +79,15 @@ test "a ride may begin or end off the map, or never be on it" {
   expect story(canal(), [at(300, 0)]) == "gap 0"
 }
 
+test "a point that's a hair beyond the search radius is in a gap" {
+  lane = network_of([two_way("A", [(0, 100), (0, 200)])])
+  gaps = ride_of(lane, trace_through([(0, 110), (1, 50)])).sections.filter_map(section => {
+    if section is :gap(gap) { some(gap) } else { none }
+  })
+
+  expect gaps.any(gap => gap.trace.has(at(1, 50)))
+}
+
 type Meters = Int where -80 <= it <= 280
 type Corners = List<(Meters, Meters)> where 1 <= it.size <= 5
 
