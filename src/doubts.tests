@@ -1,5 +1,7 @@
 import ./geo { Point }
-import ./sketch { at, canal, network_of, ride_of, trace_through, two_way }
+import ./network { Line }
+import ./runs { Stretch }
+import ./sketch { at, canal, network_of, one_way, ride_of, trace_through, two_way }
 
 // The ride's parts, each with its doubt and its length in meters.
 fn marked(network: Network, trace: [Point]) -> Text {
@@ -36,4 +38,161 @@ test "a loss of signal, a stray point and a far one are marked" {
 test "a route round something that the trace goes through is marked" {
   bend = network_of([two_way("", [(0, 0), (340, 0), (340, 70), (380, 70), (380, 0), (900, 0)])])
   expect marked(bend, dike_with([], 420)) == "sure 300, detour 260, sure 480"
+}
+
+// A crossing at (0, 0) to generate. The ride is on its east side, and there may be a road toward
+// each of the other seven points of the compass. `ride_index` is the ride's place among the map's
+// lines, which decides ties.
+type Road = absent | both_ways | inward | outward
+type RideIndex = Int where 0 <= it <= 7
+data Crossing { roads: [Road; 7], ride_index: RideIndex, has_short_paths: Bool }
+
+const compass: List<(Int, Int)> = [(1, 1), (0, 1), (-1, 1), (-1, 0), (-1, -1), (0, -1), (1, -1)]
+
+fn Crossing.network_with(self, ride: [Line]) -> Network {
+  joints: List<Int> = if @has_short_paths { [0, 9, 18, 27, 300] } else { [0, 300] }
+  var groups = List.filled_by(compass.size, index => {
+    (east, north) = compass[index]
+    var lines = List<Line>()
+    for next in 1..joints.size {
+      ends = [joints[next - 1], joints[next]].map(joint => (joint * east, joint * north))
+      match @roads[index] {
+        :absent => {}
+        :both_ways => lines.push(two_way("", ends))
+        :inward => lines.push(one_way("", ends.reversed()))
+        :outward => lines.push(one_way("", ends))
+      }
+    }
+
+    lines
+  })
+
+  groups.insert(@ride_index, ride)
+  network_of(groups.flat_map(lines => lines))
+}
+
+// What the ride does at the crossing.
+type Visit = starts | ends | resumes | breaks_off | turns_back
+
+// A dike east of the crossing, and a road that's too far away to be reached without a gap.
+fn Visit.lines(self, prefers_one_way: Bool) -> List<Line> {
+  dike = match self {
+    :starts | :resumes if prefers_one_way => one_way("", [(0, 0), (900, 0)])
+    :ends | :breaks_off if prefers_one_way => one_way("", [(900, 0), (0, 0)])
+    else => two_way("", [(0, 0), (900, 0)])
+  }
+
+  [dike, two_way("", [(0, 3000), (300, 3000)])]
+}
+
+// `outward` has the points from the crossing on.
+fn Visit.trace(self, take outward: List<Point>) -> List<Point> {
+  far_away = trace_through([(0, 3000), (300, 3000)])
+  match self {
+    :starts => outward
+    :ends => outward.reversed()
+    :resumes => far_away + outward
+    :breaks_off => outward.reversed() + far_away
+    :turns_back => outward[1..].reversed() + outward
+  }
+}
+
+fn stretches_of(network: Network, trace: [Point]) -> List<Stretch> {
+  ride_of(network, trace).sections.flat_map(section => {
+    if section is :run(run) { run.stretches } else { [] }
+  })
+}
+
+fn expect_no_doubt(network: Network, trace: [Point]) {
+  expect Set.of(stretches_of(network, trace).map(stretch => stretch.doubt)).keys() == [none]
+}
+
+type Spacing = Int where 10 <= it <= 120
+type Beyond = Int where 0 <= it <= 50
+type FewMeters = Int where -8 <= it <= 8
+
+// About 300 m of points along the dike.
+fn eastward(from: Int, spacing: Spacing) -> List<Point> {
+  List.filled_by(300 / spacing + 1, step => at(from + step * spacing, 0))
+}
+
+test "an exact trace has no doubts, whatever roads meet it at a crossing" (
+  crossing: Crossing,
+  prefers_one_way: Bool,
+  beyond: Beyond,
+  spacing: Spacing,
+) {
+  for visit in Visit.all {
+    network = crossing.network_with(visit.lines(prefers_one_way))
+    expect_no_doubt(network, visit.trace(eastward(beyond, spacing)))
+  }
+}
+
+test "a point that's a few meters beside a crossing is no reason for doubt" (
+  crossing: Crossing,
+  prefers_one_way: Bool,
+  east: FewMeters,
+  north: FewMeters,
+  spacing: Spacing,
+) {
+  var outward = eastward(0, spacing)
+  outward[0] = at(east, north)
+  for visit in Visit.all {
+    expect_no_doubt(crossing.network_with(visit.lines(prefers_one_way)), visit.trace(outward))
+  }
+}
+
+// Two quays that part at (0, 0) and meet again after `length`, where a dike goes on.
+fn quays(length: Int, half_width: Int) -> List<Line> {
+  banks = [-half_width, half_width].map(north => {
+    two_way("Kade", [(0, 0), (20, north), (length - 20, north), (length, 0)])
+  })
+
+  banks + [two_way("", [(length, 0), (900, 0)]), two_way("", [(0, 3000), (300, 3000)])]
+}
+
+type HalfWidth = Int where 2 <= it <= 20
+
+test "a trace midway between two quays is marked, right up to the crossing where they part" (
+  crossing: Crossing,
+  half_width: HalfWidth,
+  spacing: Spacing,
+) {
+  network = crossing.network_with(quays(600, half_width))
+  for visit in Visit.all {
+    stretches = stretches_of(network, visit.trace([at(0, 0)] + eastward(60, spacing)))
+    on_a_quay = stretches.filter(stretch => network.name_of(stretch.lane.path) == "Kade")
+    expect Set.of(on_a_quay.map(stretch => stretch.doubt)).keys() == [:rival]
+  }
+}
+
+test "two quays from a crossroads are marked though no point lies between them" {
+  network = network_of([two_way("", [(0, -300), (0, 0), (0, 300)])] + quays(80, 10))
+  expect marked(network, [0, 150, 300].map(east => at(east, 0))) == "rival 155, sure 150"
+}
+
+test "a ride that ends between the arms of a fork is marked" {
+  arms = [-60, 60].map(north => one_way("", [(300, 0), (600, north)]))
+  fork = network_of([two_way("", [(0, 0), (300, 0)])] + arms)
+  expect marked(fork, [20, 120, 220, 320].map(east => at(east, 0))) == "sure 200, rival 100"
+}
+
+test "a very short ride between two banks is marked" {
+  expect marked(canal(), [at(300, 15), at(310, 15)]) == "rival 10"
+}
+
+test "a short path that leaves the ride and rejoins it is marked" {
+  island = network_of([
+    one_way("", [(0, 0), (185, 0), (215, 0), (400, 0)]),
+    one_way("", [(185, 0), (200, 18), (215, 0)]),
+  ])
+
+  trace = [0, 100, 200, 300, 400].map(east => at(east, -5))
+  expect marked(island, trace) == "sure 100, rival 200, sure 100"
+}
+
+test "a point just inside a fork isn't doubtful, but one where its arms rejoin is" {
+  network = network_of([two_way("", [(-300, 0), (0, 0)])] + quays(300, 10))
+  trace = [-90, 10, 100, 200, 300, 400, 500].map(east => at(east, 0))
+  expect marked(network, trace) == "sure 99, rival 396, sure 100"
 }
