@@ -26,8 +26,8 @@ pub fn between(
 
 // Most runners-up are a little ahead or behind on the same ride. A rival is on another way.
 fn has_rival(network: Network, chosen: Fix, choice: Choice<State>) -> Bool {
-  choice.runners_up.any(state => {
-    :on_path(other) = state else return false
+  choice.runners_up.any((_, runner_up) => {
+    :on_path(other) = runner_up.state else return false
     other.found_at == chosen.found_at
       and other.position.lane.path != chosen.position.lane.path
       and not leads_to(network, chosen, other)

@@ -14,8 +14,13 @@ pub data Link { from: Size, cost: Cost }
 // `close_links` has the ways in that a runner-up could take, each with what it costs extra.
 pub data Node<S> { state: S, total: Cost = 0, from: Size = 0, close_links: List<Link> = [] }
 
-// A layer's state in the cheapest series, and the other states that runners-up have there.
-pub data Choice<S> { state: S, total: Cost, runners_up: List<S> }
+// A state that a runner-up has. The cheapest series through it costs `extra` more than the best,
+// and `from` and `to` are the indexes of that series' states in the layers before and after.
+pub data RunnerUp<S> { state: S, extra: Cost, from: Size, to: Size }
+
+// A layer's state in the cheapest series, and the other states that runners-up have there, by
+// index. A runner-up that leads to an index that isn't among them has joined the cheapest series.
+pub data Choice<S> { state: S, total: Cost, runners_up: Map<Size, RunnerUp<S>> }
 
 // Returns none if nothing leads to the state. Of equal links, the first wins.
 pub fn reach<S>(take state: S, links: [Link], before: [Node<S>]) -> Node<S>? {
@@ -35,30 +40,47 @@ pub fn cheapest<S: Copy>(layers: [List<Node<S>>]) -> List<Choice<S>> {
   var series = List<Choice<S>>()
   var index = last.find_min_by(node => node.total) else panic("every layer has a state")
 
-  // For a layer's states, by index: how much more the best whole series through each one costs.
-  var extras = Map<Int, Cost>()
-  for at, node in last { extras[at] = node.total - last[index].total }
+  // For a layer's states, by index: the best whole series through each one.
+  var onward = Map<Size, Onward>()
+  for at, node in last {
+    onward[at] = Onward { extra: node.total - last[index].total }
+  }
 
   for _, layer in reverse layers {
-    extras.retain((_, extra) => extra < close_call)
-    runners_up = extras.keys().filter(at => at != index).map(at => layer[at].state)
+    var runners_up = Map<Size, RunnerUp<S>>()
+    for at, way in onward {
+      if at == index or way.extra >= close_call { continue }
+      runners_up[at] = RunnerUp {
+        state: layer[at].state,
+        extra: way.extra,
+        from: layer[at].from,
+        to: way.to,
+      }
+    }
+
+    // The cheapest series goes first, so that a runner-up joins it if there's a tie.
+    onward.clear()
+    layer[index].offer(Onward { extra: 0, to: index }, edit onward)
+    for at, other in runners_up {
+      layer[at].offer(Onward { extra: other.extra, to: at }, edit onward)
+    }
+
     series.push(Choice { state: layer[index].state, total: layer[index].total, runners_up })
     index = layer[index].from
-    extras = extras_before(layer, extras)
   }
 
   series.reverse()
   series
 }
 
-fn extras_before<S>(layer: [Node<S>], extras: Map<Int, Cost>) -> Map<Int, Cost> {
-  var before = Map<Int, Cost>()
-  for at, extra in extras {
-    for link in layer[at].close_links {
-      edit least = before.get_or_insert(link.from, extra + link.cost)
-      least = min(least, extra + link.cost)
-    }
-  }
+// A series that goes on to the next layer's state `to`, and costs `extra` more than the best.
+data Onward { extra: Cost, to: Size = 0 }
 
-  before
+// Offers a series through this node to each state before it, which keeps the cheapest that it gets.
+fn Node.offer(self, way: Onward, edit before: Map<Size, Onward>) {
+  for link in @close_links {
+    offered = Onward { ..way, extra: way.extra + link.cost }
+    edit best = before.get_or_insert(link.from, offered)
+    if offered.extra < best.extra { best = offered }
+  }
 }

@@ -51,8 +51,40 @@ test "the runners-up are the other states of the series that are nearly as cheap
   close = all_series(steps).filter(((_, total)) => total < series[steps.size].total + close_call)
   for at, choice in series {
     others = close.map(((states, _)) => states[at]).filter(state => state != choice.state)
-    expect Set.of(choice.runners_up) == Set.of(others)
+    expect Set.of(choice.runners_up.map((_, other) => other.state)) == Set.of(others)
   }
+}
+
+test "a runner-up leads along the cheapest series that has its state" (steps: Steps) {
+  series = cheapest(layers_of(steps))
+  all = all_series(steps)
+  for at, choice in series {
+    for index, runner_up in choice.runners_up {
+      var states = series.map(chosen => chosen.state), from = index, to = index
+      for earlier in reverse 0..=at {
+        other = series[earlier].runners_up.get(from) else break
+        states[earlier] = other.state
+        from = other.from
+      }
+
+      for later in at..series.size {
+        other = series[later].runners_up.get(to) else break
+        states[later] = other.state
+        to = other.to
+      }
+
+      total = series[steps.size].total + runner_up.extra
+      expect all.has((states, total))
+      expect all.all(((others, cost)) => others[at] != runner_up.state or cost >= total)
+    }
+  }
+}
+
+test "a runner-up joins the cheapest series if that costs no more" {
+  fork = Step { costs: [[1, 0, none], [none; 3], [none; 3]] }
+  tie = Step { costs: [[0, 0, none], [none, 0, none], [none; 3]] }
+  series = cheapest(layers_of([fork, tie]))
+  expect series[2].state == 1 and series[1].runners_up[0].to == 1
 }
 
 test "a state that starts dearer can still win" {
