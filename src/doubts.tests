@@ -177,6 +177,15 @@ test "a ride that ends between the arms of a fork is marked" {
   expect marked(fork, [20, 120, 220, 320].map(east => at(east, 0))) == "sure 200, rival 100"
 }
 
+test "a path beside the last 25 m of a ride is marked, but not one that turns away there" {
+  dike = one_way("", [(0, 0), (300, 0), (600, 0)])
+  beside = one_way("", [(300, 0), (305, 7), (600, 7)])
+  away = one_way("", [(300, 0), (560, 150)])
+  trace = [25, 125, 225, 325].map(east => at(east, 0))
+  expect marked(network_of([dike, beside]), trace) == "sure 200, rival 100"
+  expect marked(network_of([dike, away]), trace) == "sure 300"
+}
+
 test "a very short ride between two banks is marked" {
   expect marked(canal(), [at(300, 15), at(310, 15)]) == "rival 10"
 }

@@ -1,6 +1,6 @@
 // Finds the most likely place of the guide at each sample.
 import ./costs
-import ./geo { Point, meter }
+import ./geo { Centimeters, Point, meter }
 import ./hops { Hop }
 import ./lanes { Position }
 import ./network { Network }
@@ -23,6 +23,11 @@ pub data Fix { position: Position, point: Point, found_at: Size, strays: Size = 
 // The ways on from here to the sample with index `next`.
 pub fn Fix.hop_to(self, next: Size, network: Network, samples: [Sample]) -> Hop {
   Hop(network, @position, samples[@found_at].point.distance_to(samples[next].point))
+}
+
+// How far this is from the sample that it was found for.
+pub fn Fix.error(self, samples: [Sample]) -> Centimeters {
+  @point.distance_to(samples[@found_at].point)
 }
 
 pub type State = not_started | off_map | on_path(Fix)
