@@ -142,6 +142,39 @@ test "a point that's a few meters beside a crossing is no reason for doubt" (
   }
 }
 
+type GapWidth = Int where 10 <= it <= 100
+
+test "the road on the far side of a short gap is no rival" (
+  crossing: Crossing,
+  width: GapWidth,
+  beyond: Beyond,
+  spacing: Spacing,
+) {
+  // A road to the west would close the gap, and with one on each side of it, either could be meant.
+  var dead_end = crossing
+  for index, (east, _) in compass {
+    if east < 0 { dead_end.roads[index] = :absent }
+  }
+
+  network =
+    dead_end.network_with([two_way("", [(0, 0), (900, 0)]), two_way("", [(-width, 0), (-900, 0)])])
+  eastbound = List.filled_by(600 / spacing + 1, step => at(beyond - 300 + step * spacing, 0))
+  for trace in [eastbound, eastbound.reversed()] {
+    expect not stretches_of(network, trace).any(stretch => stretch.doubt == :rival)
+  }
+}
+
+test "a point that could be on either side of a gap leaves no doubt about the path" {
+  broken = network_of([two_way("", [(0, 0), (300, 0)]), two_way("", [(340, 0), (700, 0)])])
+  expect_no_doubt(broken, List.filled_by(7, step => at(20 + 100 * step, 0)))
+}
+
+test "a turn at a crossing just after a gap isn't doubtful, though the gap could end there" {
+  network = network_of(Visit.resumes.lines(false) + [two_way("", [(0, 0), (300, -300)])])
+  turn = [(182, 0), (117, 0), (52, 0), (10, -10), (14, -14), (45, 0), (111, 0), (176, 0)]
+  expect_no_doubt(network, Visit.resumes.trace(turn.map(((east, north)) => at(east, north))))
+}
+
 // Two quays that part at (0, 0) and meet again after `length`, where a dike goes on.
 fn quays(length: Int, half_width: Int) -> List<Line> {
   banks = [-half_width, half_width].map(north => {
@@ -184,6 +217,14 @@ test "a path beside the last 25 m of a ride is marked, but not one that turns aw
   trace = [25, 125, 225, 325].map(east => at(east, 0))
   expect marked(network_of([dike, beside]), trace) == "sure 200, rival 100"
   expect marked(network_of([dike, away]), trace) == "sure 300"
+}
+
+test "a bank that runs beside the ride where it resumes is marked" {
+  banks = network_of([two_way("", [(0, 0), (460, 0)]), two_way("", [(200, 20), (900, 20)])])
+  trace =
+    [0, 100, 200, 300].map(east => at(east, 8)) + [400, 500, 600, 700].map(east => at(east, 12))
+  expect stretches_of(banks, trace).last_items(3).map(stretch => stretch.doubt)
+    == [:rival, none, none]
 }
 
 test "a very short ride between two banks is marked" {
