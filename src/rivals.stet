@@ -31,7 +31,7 @@ pub fn has_rival(
   if not others.any(((fix, _)) => is_elsewhere(network, chosen, fix)) { return false }
   ride = Excerpt(network, samples, choices, chosen, none)
   others.any(((fix, runner_up)) => {
-    Excerpt(network, samples, choices, fix, runner_up).takes_another_way(ride, chosen.point)
+    Excerpt(network, samples, choices, fix, runner_up).takes_another_way(ride)
   })
 }
 
@@ -46,8 +46,24 @@ fn leads_to(network: Network, from: Fix, to: Fix) -> Bool {
   Hop(network, from.position, straight: 0).cost_to(to.position) is not none
 }
 
-// The part of a ride around one fix. `error` is the furthest that a fix in it is from its sample.
-data Excerpt { stretches: List<Stretch>, error: Centimeters }
+// What's ridden between the samples with indexes `from` and `to`.
+data Move { from: Size, to: Size, stretches: List<Stretch> }
+
+// Returns none if there's a gap between the fixes.
+fn Move.between(network: Network, samples: [Sample], from: Fix, to: Fix) -> Move? {
+  hop = from.hop_to(to.found_at, network, samples)
+  if hop.cost_to(to.position) is none { return none }
+  var run = Run(from.position.place())
+  hop.follow(to.position, none, edit run)
+  Move { from: from.found_at, to: to.found_at, stretches: run.stretches }
+}
+
+// The part of a ride around one fix.
+data Excerpt {
+  fix: Fix,
+  moves: List<Move>,
+  error: Centimeters,  // the furthest that any of its fixes is from its sample
+}
 
 // Follows the runner-up, or else the chosen ride, both ways from the fix, but not across a gap.
 fn Excerpt.new(
@@ -57,7 +73,7 @@ fn Excerpt.new(
   fix: Fix,
   runner_up: RunnerUp<State>?,
 ) -> Excerpt {
-  var stretches = List<Stretch>(), error = fix.error(samples)
+  var moves = List<Move>(), error = fix.error(samples)
   for is_onward in [false, true] {
     var at: Int = fix.found_at, last = fix, series = runner_up, hops = 0
     while hops < hops_compared {
@@ -70,62 +86,72 @@ fn Excerpt.new(
       :on_path(next) = (series?.state else choice.state) else break
       if next.found_at == last.found_at { continue }
       (from, to) = if is_onward { (last, next) } else { (next, last) }
-      route = route_between(network, samples, from, to) else break
-      stretches = if is_onward { stretches + route } else { route + stretches }
+      moves.push(Move.between(network, samples, from, to) else break)
       error = max(error, next.error(samples))
       last = next
       hops += 1
     }
   }
 
-  Excerpt { stretches, error }
+  moves.sort_by(move => move.from)
+  Excerpt { fix, moves, error }
 }
 
-// Returns none if there's a gap between them.
-fn route_between(network: Network, samples: [Sample], from: Fix, to: Fix) -> List<Stretch>? {
-  hop = from.hop_to(to.found_at, network, samples)
-  if hop.cost_to(to.position) is none { return none }
-  var run = Run(from.position.place())
-  hop.follow(to.position, none, edit run)
-  run.stretches
-}
+fn Excerpt.takes_another_way(self, chosen: Excerpt) -> Bool {
+  if length_apart(@stretches(), chosen.stretches()) == 0 { return false }
+  (crossings, ride_crossings) = (@crossings_near(chosen.fix), chosen.crossings_near(@fix))
+  if crossings.is_empty() or ride_crossings.is_empty() { return true }
 
-fn Excerpt.takes_another_way(self, ride: Excerpt, here: Point) -> Bool {
-  // If one ride is only longer than the other, no stretch has two paths that fit it.
-  apart = min(@length_off(ride), ride.length_off(self))
+  // At a crossing, the two may differ only in which side of a gap they put a point on.
+  (other, ride) = (@during(chosen), chosen.during(self))
+  apart = length_apart(other, ride)
   if apart == 0 { return false }
-  meet_here = @crossings_near(here).has_any(ride.crossings_near(here))
-  if not meet_here or @leaves_and_rejoins(ride) { return true }
+  if not crossings.has_any(ride_crossings) or leaves_and_rejoins(ride, other) { return true }
 
-  // The two part at a crossing. A path that turns away, by about 30 degrees or more, gets a meter
+  // They part at the crossing. A path that turns away, by about 30 degrees or more, gets a meter
   // further from the trace for every two that it goes. One that runs beside the ride doesn't.
-  apart > crossing_reach and apart > 2 * (@error - ride.error)
+  apart > crossing_reach and apart > 2 * (@error - chosen.error)
 }
 
-// How far this goes on lanes that `ride` doesn't use. A trip there and back counts once.
-fn Excerpt.length_off(self, ride: Excerpt) -> Centimeters {
-  off = @stretches.filter(stretch => not ride.has_lane(stretch.lane))
+fn Excerpt.stretches(self) -> List<Stretch> { @moves.flat_map(move => move.stretches) }
+
+// The ends of this ride's paths that are near its own fix or the other one.
+fn Excerpt.crossings_near(self, other: Fix) -> Set<Point> {
+  lanes = @stretches().map(stretch => stretch.lane) + [@fix.position.lane]
+  ends = lanes.flat_map(lane => [lane.start(), lane.end()])
+  Set.of(ends.filter(end => [@fix, other].any(fix => fix.point.distance_to(end) <= search_radius)))
+}
+
+// What's ridden while `other` is riding too.
+fn Excerpt.during(self, other: Excerpt) -> List<Stretch> {
+  both = @moves.filter(move => other.moves.any(its => its.from < move.to and move.from < its.to))
+  both.flat_map(move => move.stretches)
+}
+
+// How far two rides take different lanes. It's 0 if one is only longer than the other.
+fn length_apart(a: [Stretch], b: [Stretch]) -> Centimeters {
+  min(length_off(a, b), length_off(b, a))
+}
+
+// How far `other` goes on lanes that `ride` doesn't use. A trip there and back counts once.
+fn length_off(ride: [Stretch], other: [Stretch]) -> Centimeters {
+  off = other.filter(stretch => not has_lane(ride, stretch.lane))
   off.sum(stretch => {
     is_retraced = off.any(back => back.lane.turns_back_from(stretch.lane))
     if is_retraced { stretch.length() / 2 } else { stretch.length() }
   })
 }
 
-fn Excerpt.crossings_near(self, point: Point) -> Set<Point> {
-  ends = @stretches.flat_map(stretch => [stretch.lane.start(), stretch.lane.end()])
-  Set.of(ends.filter(end => end.distance_to(point) <= search_radius))
-}
-
-fn Excerpt.leaves_and_rejoins(self, ride: Excerpt) -> Bool {
-  @stretches.split_where(stretch => ride.has_lane(stretch.lane)).any(off => {
+fn leaves_and_rejoins(ride: [Stretch], other: [Stretch]) -> Bool {
+  other.split_where(stretch => has_lane(ride, stretch.lane)).any(off => {
     if off.is_empty() { return false }
     (start, end) = (off[0].start(), off[off.size - 1].end())
-    start != end and ride.passes(start) and ride.passes(end)
+    start != end and passes(ride, start) and passes(ride, end)
   })
 }
 
-fn Excerpt.has_lane(self, lane: Lane) -> Bool { @stretches.any(stretch => stretch.lane == lane) }
+fn has_lane(ride: [Stretch], lane: Lane) -> Bool { ride.any(stretch => stretch.lane == lane) }
 
-fn Excerpt.passes(self, place: Place) -> Bool {
-  @stretches.any(stretch => stretch.start() == place or stretch.end() == place)
+fn passes(ride: [Stretch], place: Place) -> Bool {
+  ride.any(stretch => stretch.start() == place or stretch.end() == place)
 }
