@@ -4,6 +4,7 @@
 - SPEC.md names no file formats. The map is GeoJSON with OpenStreetMap's property names, and the trace is GPX.
 - Should a gap count toward the total? Here it doesn't, since nobody knows how long the real way across it is. The card says so.
 - The organizer's own Python module wasn't given, so legacy/nearest_path.py is written from SPEC.md's description of it.
+- Should two paths be marked as doubtful where they part and rejoin with no recorded point between, or where a ride ends within 25 m of a fork of two-way paths? Here they're often not, since a mark needs a point that could be on either.
 
 ## Rules that must always hold
 1. Each path on my card begins where the one before it ends, unless the card shows a gap between them.
@@ -11,6 +12,8 @@
 3. A part of the ride that can't be matched is shown as a gap, and never papered over.
 4. The legs' distances add up exactly to the printed total, and that total is the length of the paths on the card.
 5. A few noisy points don't move my ride to the other side of a canal.
+6. If my trace lies exactly on a legal ride, with no other path running beside it, I'm never told that another path fits almost as well.
+7. A stretch where my recorded points can't tell two paths apart is marked, also if they leave from the crossroads where I start.
 
 ## Other rules
 - A point's candidates are the paths within 50 m. The first point, the last, and each that's at least 25 m from the one kept before it are matched. Times, and breaks between GPX segments, are ignored.
@@ -18,6 +21,8 @@
 - Points over 200 m apart are joined by the shortest legal route and marked as doubtful. Over 1 km apart, there's a gap. So there is if the route would be more than 100 m over twice the straight line.
 - A long part of the trace that stays more than about 35 m from any path is a gap, even if it's a stop. Riding against a one-way path is a gap too, unless a legal path runs beside it.
 - A point that's over 25 m from its matched place is doubtful. A stretch shows only one reason for doubt.
+- Paths that only meet the ride at the crossing where it starts, ends, breaks off, resumes or turns back are no reason for doubt. Up to 15 m into a path counts as at the crossing. Beyond that, a path is a reason only if it gets less than a meter further from the trace than the ride does for every two that it goes, so one that turns away by about 30 degrees or more isn't. A path that leaves the ride and rejoins it runs beside it, however short it is.
+- A point that could be at the crossing on either side of a short gap is no reason for doubt.
 - A guide may turn back on a two-way path, and the card has a `turn back` there. A side trip of a few tens of meters is taken for noise.
 - A ride that starts, ends or turns back on a path within 30 m of the junction at its end is said to do so at that junction.
 - Meeting the same junction number again within 250 m, with no other stop between, doesn't start a new leg.
