@@ -29,10 +29,24 @@ pub fn read_map(source: [u8]) -> Network {
 }
 
 fn read_line(coordinates: Node, properties: Node) -> Line {
-  var points = coordinates.list(min_items: 2, node => read_point(node))
+  // The line has the file's points, in the order in which they may be ridden.
+  claim if succeeds {
+    drawn = read_points(coordinates)
+    match read_traffic(properties) {
+      :both_ways => not result.is_one_way and result.points == drawn
+      :forward => result.is_one_way and result.points == drawn
+      :backward => result.is_one_way and result.points == drawn.reversed()
+    }
+  }
+
+  var points = read_points(coordinates)
   traffic = read_traffic(properties)
   if traffic is :backward { points.reverse() }
   Line { name: properties.at("name").opt_text(), points, is_one_way: traffic is not :both_ways }
+}
+
+fn read_points(coordinates: Node) -> List<Point> {
+  coordinates.list(min_items: 2, node => read_point(node))
 }
 
 fn read_point(node: Node) -> Point {

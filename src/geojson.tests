@@ -33,6 +33,38 @@ test exits {
   `{"junction":"roundabout","oneway":"no"}` => (1, 1)
 }
 
+// Every way to write a one-way value, and whether it lets a cyclist go as drawn and the other way.
+const spellings: List<(Text, (Bool, Bool)?)> = [
+  (`null`, none),
+  (`"yes"`, (true, false)),
+  (`"true"`, (true, false)),
+  (`"1"`, (true, false)),
+  (`true`, (true, false)),
+  (`1`, (true, false)),
+  (`"-1"`, (false, true)),
+  (`"reverse"`, (false, true)),
+  (`-1`, (false, true)),
+  (`"no"`, (true, true)),
+  (`"false"`, (true, true)),
+  (`"0"`, (true, true)),
+  (`false`, (true, true)),
+  (`0`, (true, true)),
+]
+
+test "a line with bends is open just as its tags say, however they're combined" {
+  bends = "[[5,52],[5.002,52.001],[5.007,51.999],[5.01,52]]"
+  for (general, for_all) in spellings {
+    for (bicycle, for_cyclists) in spellings {
+      for (kind, by_default) in [("roundabout", (true, false)), ("yes", (true, true))] {
+        tags = "\{\"oneway\":{general},\"oneway:bicycle\":{bicycle},\"junction\":\"{kind}\"}"
+        network = map_of([feature("LineString", bends, tags)])
+        expect (network.lanes_from(west).size > 0, network.lanes_from(east).size > 0)
+          == (for_cyclists else for_all else by_default)
+      }
+    }
+  }
+}
+
 test "names and junction numbers are read, and other points are ignored" {
   (written, number) = each((`"07"`, "07"), ("7", "7"))
   bench = feature("Point", "[6,53]", `{"amenity":"bench"}`)
@@ -49,6 +81,8 @@ fn complaint(features: [Text]) -> Text {
 test "a mistake in the map is refused, with its place" {
   expect complaint([line(`{"oneway":"reversible"}`)])
     == `"features[0].properties.oneway": must be yes, no or -1`
+  expect complaint([line(`{"oneway":"no","oneway:bicycle":"opposite"}`)])
+    .contains("must be yes, no or -1")
   expect complaint([feature("Polygon", "[]", "null")]).contains("must be LineString or Point")
   expect complaint([feature("LineString", "[[5,52]]", "null")]).contains("coordinates")
   expect complaint([feature("LineString", "[[5,52],[155000,463000]]", "null")])
