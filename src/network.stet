@@ -19,8 +19,50 @@ pub type Network {
     every lane in lanes { lane.start() == point }
   }
 
+  // A path's ends and its length are those of its points.
+  claim every id, shape in @shapes { shape.path.id == id and shape.fits_its_path() }
+
+  // A junction is never in the middle of a path, where a card wouldn't look for it.
+  claim every shape in @shapes {
+    every at in 1..shape.points.size - 1 { not @junctions.has(shape.points[at]) }
+  }
+
+spec fn Shape.fits_its_path(self) -> Bool {
+  @points.size >= 2
+    and @path.first == @points[0]
+    and @path.last == @points[@points.size - 1]
+    and @path.length == length_through(@points)
+}
+
+spec fn length_through(points: [Point]) -> Int {
+  if points.size < 2 { return 0 }
+  last = points.size - 1
+  length_through(points[..last]) + max(points[last - 1].distance_to(points[last]), 1)
+}
+
+// The points go from `from` straight on to `to`, in that direction.
+spec fn has_segment(points: [Point], from: Point, to: Point) -> Bool {
+  any at in 1..points.size { points[at - 1] == from and points[at] == to }
+}
+
+// It has the line's name and restriction, and follows the line in the order of its points.
+pub spec fn Shape.is_part_of(self, line: Line) -> Bool {
+  @name == line.name
+    and @path.is_one_way == line.is_one_way
+    and every at in 1..@points.size { has_segment(line.points, @points[at - 1], @points[at]) }
+}
+
 // Lines meet only where they share a point, so a bridge doesn't meet the towpath below it.
 pub fn Network.new(lines: [Line], take junctions: Map<Point, Text>) -> Network {
+  // Each path is a part of one of the lines, in the same direction.
+  claim if succeeds {
+    every shape in result.shapes {
+      any line in lines { shape.is_part_of(line) }
+    }
+  }
+
+  claim if succeeds { result.junctions == old junctions }
+
   outlines = lines.map(line => without_repeats(line.points))
   var visits = Map<Point, Int>()
   for points in outlines {
@@ -48,13 +90,25 @@ pub fn Network.new(lines: [Line], take junctions: Map<Point, Text>) -> Network {
 }
 
 fn without_repeats(take points: List<Point>) -> List<Point> {
+  claim every at in 1..result.size { has_segment(old points, result[at - 1], result[at]) }
+
   points.dedup()
   points
 }
 
 fn Network.add_path(edit self, line: Line, points: [Point]) {
+  proved require points.size >= 2
+  proved require every at in 1..points.size { has_segment(line.points, points[at - 1], points[at]) }
+  proved require every at in 1..points.size - 1 { not @junctions.has(points[at]) }
+  claim @shapes.last() is some(added)
+    and added.is_part_of(line)
+    and @shapes == old @shapes + [added]
+  claim identical(@junctions, old @junctions)
+
   var offsets: List<Centimeters> = [0], length = 0
   for at in 1..points.size {
+    invariant length == length_through(points[..at])
+
     // Two different points are at least one unit apart, so that every path has a length.
     length += max(points[at - 1].distance_to(points[at]), 1)
     offsets.push(length)

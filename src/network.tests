@@ -1,4 +1,4 @@
-import ./sketch { at, network_of, one_way, two_way }
+import ./sketch { GridIndex, at, network_of, one_way, two_way }
 
 fn Network.meters(self) -> List<Int> { @shapes.map(shape => (shape.path.length + 50) / 100) }
 
@@ -33,5 +33,41 @@ test "a junction has to be on a path" {
   expect network_of([two_way("", [(0, 0), (100, 0)])], [("7", 50, 0)]) fails StrayJunction {
     number: "7",
     ..,
+  }
+}
+
+// Lines of several points each, which may repeat a point, cross themselves and overlap. The
+// corners are an array, since a list that's generated inside another has too few items for a bend.
+data Scribble { corners: [(GridIndex, GridIndex); 5], is_one_way: Bool }
+type Scribbles = List<Scribble> where it.size <= 4
+
+fn segments(points: [Point]) -> List<(Point, Point)> {
+  var pairs = List<(Point, Point)>()
+  for next in 1..points.size {
+    if points[next - 1] != points[next] { pairs.push((points[next - 1], points[next])) }
+  }
+
+  pairs
+}
+
+test "all of every line can be ridden, and lines meet wherever they share a point" (
+  scribbles: Scribbles,
+) {
+  lines = scribbles.map(scribble => Line {
+    name: none,
+    points: scribble.corners.map(((column, row)) => at(100 * column, 100 * row)),
+    is_one_way: scribble.is_one_way,
+  })
+
+  network = network_of(lines)
+  expect network.shapes.flat_map(shape => segments(shape.points))
+    == lines.flat_map(line => segments(line.points))
+
+  all_points = network.shapes.flat_map(shape => shape.points)
+  for shape in network.shapes {
+    expect shape.path.lanes().all(lane => network.lanes_from(lane.start()).has(lane))
+    for bend in shape.points[1..shape.points.size - 1] {
+      expect all_points.count(point => point == bend) == 1
+    }
   }
 }
