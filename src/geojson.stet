@@ -6,9 +6,23 @@ import ./network { Line, Network }
 type Traffic = both_ways | forward | backward
 
 pub fn read_map(source: [u8]) -> Network {
+  // Each path is a part of one of the file's lines.
+  claim if succeeds {
+    file = json.parse(source)
+    drawn = file.at("features").items().list()
+    every shape in result.shapes {
+      any feature in drawn { line_in(feature) is some(line) and shape.is_part_of(line) }
+    }
+  }
+
   document = json.parse(source)
+  features = document.at("features").items().list()
   var lines = List<Line>(), junctions = Map<Point, Text>()
-  for feature in document.at("features").items() {
+  for feature in features {
+    invariant every line in lines {
+      any earlier in features { line_in(earlier) == line }
+    }
+
     geometry = feature.at("geometry")
     properties = feature.at("properties")
     match geometry.at("type").text() {
@@ -26,6 +40,10 @@ pub fn read_map(source: [u8]) -> Network {
   }
 
   Network(lines, junctions)
+}
+
+spec fn line_in(feature: Node) -> Line? {
+  read_line(feature.at("geometry").at("coordinates"), feature.at("properties")) catch _ { none }
 }
 
 fn read_line(coordinates: Node, properties: Node) -> Line {
