@@ -4,7 +4,7 @@ import ./geo { Centimeters, Point, meter }
 import ./hops { Hop }
 import ./lanes { Position }
 import ./network { Network }
-import ./samples { Sample, search_radius }
+import ./samples { Sample, Spot, search_radius }
 import ./viterbi { Choice, Cost, Link, Node }
 
 // A bad reflection may throw this many samples in a row this far. Any more is a gap.
@@ -32,16 +32,60 @@ pub fn Fix.error(self, samples: [Sample]) -> Centimeters {
 
 pub type State = not_started | off_map | on_path(Fix)
 
+// Each sample is off the map, at one of its own spots, or near enough to the fix before it.
+pub spec fn is_match(samples: [Sample], choices: [Choice<State>]) -> Bool {
+  choices.size == samples.size and every at, choice in choices {
+    choice.state.explains(samples, at, if at == 0 { :not_started } else { choices[at - 1].state })
+  }
+}
+
+// The limits are those of NOTES.md, written out so that a change to the constants is noticed.
+pub spec fn State.explains(self, samples: [Sample], at: Int, before: State) -> Bool {
+  sample = samples.get(at) else return false
+  :on_path(fix) = self else return self is :off_map
+  if fix.found_at >= at { return fix.is_found_for(sample, at) }
+  :on_path(earlier) = before else return false
+  distance = fix.point.distance_to(sample.point)
+  is_near = fix.strays == 0 and distance <= 50 * meter
+  is_stray = fix.strays == earlier.strays + 1 and fix.strays <= 2 and distance <= 200 * meter
+  fix == Fix { ..earlier, strays: fix.strays } and (is_near or is_stray)
+}
+
+spec fn Fix.is_found_for(self, sample: Sample, at: Int) -> Bool {
+  @found_at == at and @strays == 0 and any spot in sample.spots {
+    @point == spot.point
+      and @position.lane.path == spot.path
+      and @position == @position.lane.position_at(spot.along)
+  }
+}
+
+// Each of the nodes explains sample `at`, after the node of the layer before that it comes from.
+spec fn all_explain(
+  nodes: [Node<State>],
+  samples: [Sample],
+  at: Int,
+  before: [Node<State>],
+) -> Bool {
+  every node in nodes {
+    node.state.explains(samples, at, before.get(node.from)?.state else :not_started)
+  }
+}
+
 // With `nearest_path`, every sample has to be on the path that the old module snapped it to. The
 // search then only picks directions and routes, so that the old match is scored at its best.
 pub type Method = nearest_path | most_likely
 
 // Returns a state for each sample.
 pub fn Method.match_samples(self, network: Network, samples: [Sample]) -> List<Choice<State>> {
+  claim is_match(samples, result)
+
   var layers: List<List<Node<State>>> = [[Node { state: :not_started }]]
   for at, sample in samples {
+    invariant layers.size == at + 1 and every node in layers[0] { node.state is :not_started }
+    invariant every done in 0..at { all_explain(layers[done + 1], samples, done, layers[done]) }
+
     before = layers[at]
-    var layer = moved(network, samples, at, before) + held(sample, before) + off_map(before)
+    var layer = moved(network, samples, at, before) + held(samples, at, before) + off_map(before)
     if self is :nearest_path { layer.retain(node => node.state.agrees_with_snap(sample)) }
     layers.push(layer)
   }
@@ -64,9 +108,13 @@ fn moved(
   at: Size,
   before: [Node<State>],
 ) -> List<Node<State>> {
+  claim all_explain(result, samples, at, before)
+
   sample = samples[at]
   var arrivals = List<Arrival>()
   for spot in sample.spots {
+    invariant every arrival in arrivals { arrival.fix.is_found_for(sample, at) }
+
     error = costs.of_error(spot.point.distance_to(sample.point))
     for lane in spot.path.lanes() {
       fix = Fix { position: lane.position_at(spot.along), point: spot.point, found_at: at }
@@ -77,6 +125,8 @@ fn moved(
   if arrivals.is_empty() { return [] }
   least = before.map(node => node.total).min() else panic("every layer has a state")
   for from, node in before {
+    invariant every arrival in arrivals { arrival.fix.is_found_for(sample, at) }
+
     // No route from here can beat a gap from the likeliest state, so the search is saved.
     if node.total > least + costs.gap { continue }
     hop = if node.state is :on_path(fix) { some(fix.hop_to(at, network, samples)) } else { none }
@@ -90,7 +140,14 @@ fn moved(
 }
 
 // The guide is still at an earlier position.
-fn held(sample: Sample, before: [Node<State>]) -> List<Node<State>> {
+fn held(samples: [Sample], at: Size, before: [Node<State>]) -> List<Node<State>> {
+  proved require every node in before {
+    if node.state is :on_path(fix) { fix.found_at < at }
+  }
+
+  claim all_explain(result, samples, at, before)
+
+  sample = samples[at]
   var nodes = List<Node<State>>()
   for from, earlier in before {
     :on_path(fix) = earlier.state else continue

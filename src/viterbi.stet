@@ -24,6 +24,10 @@ pub data Choice<S> { state: S, total: Cost, runners_up: Map<Size, RunnerUp<S>> }
 
 // Returns none if nothing leads to the state. Of equal links, the first wins.
 pub fn reach<S>(take state: S, links: [Link], before: [Node<S>]) -> Node<S>? {
+  claim if result is some(node) {
+    identical(node.state, old state) and any link in links { link.from == node.from }
+  }
+
   best = try links.min_by(link => before[link.from].total + link.cost)
   total = before[best.from].total + best.cost
   close_links = links.filter_map(link => {
@@ -36,6 +40,15 @@ pub fn reach<S>(take state: S, links: [Link], before: [Node<S>]) -> Node<S>? {
 
 // The cheapest series of states, with one for each layer.
 pub fn cheapest<S: Copy>(layers: [List<Node<S>>]) -> List<Choice<S>> {
+  // Each state is one of its layer's, and is reached from the one before it.
+  claim result.size == layers.size
+  claim every at, choice in result {
+    any node in layers[at] {
+      identical(node.state, choice.state)
+        and (at == 0 or has_state(layers[at - 1], node.from, result[at - 1].state))
+    }
+  }
+
   last = layers.last() else return []
   var series = List<Choice<S>>()
   var index = last.find_min_by(node => node.total) else panic("every layer has a state")
@@ -46,7 +59,15 @@ pub fn cheapest<S: Copy>(layers: [List<Node<S>>]) -> List<Choice<S>> {
     onward[at] = Onward { extra: node.total - last[index].total }
   }
 
-  for _, layer in reverse layers {
+  // The index of each state in the series, which is built from its end.
+  spec var indexes: List<Int> = []
+  for layer_index, layer in reverse layers {
+    invariant series.size == indexes.size == layers.size - layer_index
+    invariant every back, choice in series {
+      has_state(layers[layers.size - 1 - back], indexes[back], choice.state)
+        and layers[layers.size - 1 - back][indexes[back]].from == (indexes.get(back + 1) else index)
+    }
+
     var runners_up = Map<Size, RunnerUp<S>>()
     for at, way in onward {
       if at == index or way.extra >= close_call { continue }
@@ -66,11 +87,16 @@ pub fn cheapest<S: Copy>(layers: [List<Node<S>>]) -> List<Choice<S>> {
     }
 
     series.push(Choice { state: layer[index].state, total: layer[index].total, runners_up })
+    spec indexes += [index]
     index = layer[index].from
   }
 
   series.reverse()
   series
+}
+
+spec fn has_state<S>(layer: [Node<S>], index: Int, state: S) -> Bool {
+  layer.get(index) is some(node) and identical(node.state, state)
 }
 
 // A series that goes on to the next layer's state `to`, and costs `extra` more than the best.
