@@ -1,7 +1,7 @@
 // The ways to get from where the guide was at one point to where they may be at a later one.
 import ./costs
 import ./geo { Centimeters, meter }
-import ./lanes { Position }
+import ./lanes { Place, Position }
 import ./network { Network }
 import ./routes { Routes }
 import ./runs { Doubt, Run }
@@ -48,6 +48,9 @@ pub fn Hop.cost_to(self, target: Position) -> Cost? {
 pub fn Hop.follow(self, target: Position, doubt: Doubt?, edit run: Run) {
   proved require run.end == @start.place()
   claim run.end == target.place()
+  claim every place: Place {
+    if (old run).has_been_at(place) { run.has_been_at(place) }
+  }
 
   cost = @cost_to(target) else panic("the caller found a route")
   departure = @departures.first_where(departure => departure.cost_to(target, @straight) == cost)

@@ -1,14 +1,16 @@
 // Joins a match's positions up into runs, with gaps between them.
 import ./doubts
 import ./geo { Centimeters, Point }
-import ./matcher { Fix, State }
+import ./lanes { Place }
+import ./matcher { Fix, State, is_match }
 import ./network { Network }
 import ./runs { Run }
 import ./samples { Sample }
-import ./viterbi { Choice }
+import ./viterbi { Choice, Cost }
 
-// A part of the trace that has no match, with the matched samples on either side of it.
-pub data Gap { trace: List<Point> } where trace.size > 0
+// A part of the trace that has no match, with the matched samples on either side of it. `first` is
+// the index of its first sample.
+pub data Gap { first: Size, trace: List<Point> } where trace.size > 0
 
 pub fn Gap.length(self) -> Centimeters {
   var length = 0
@@ -23,40 +25,63 @@ pub type Ride { pub readonly sections: List<Section> }
   claim every at in 1..@sections.size { @sections[at - 1] is :gap(_) or @sections[at] is :gap(_) }
 
 // Samples that don't end up in a run, for whatever reason, end up in a gap.
+//
+// In the claims, step `at` is the way from sample `at - 1` to sample `at`.
 pub fn Ride.new(network: Network, samples: [Sample], choices: [Choice<State>]) -> Ride {
-  require choices.size == samples.size
+  proved require is_match(samples, choices)
 
   // Every sample that the match puts off the map is in a gap.
   claim every at in 0..samples.size {
     if choices[at].state is :off_map { is_in_a_gap(samples[at].point, result.sections) }
   }
 
+  // Nothing is papered over: a step that's in no gap has a route, and one run has both its ends.
+  claim every at in 1..samples.size {
+    any section in result.sections { section.covers(network, samples, choices, at) }
+  }
+
+  // Nothing is given up: no gap has a step in which the match rides from one place to another.
+  claim every section in result.sections {
+    if section is :gap(gap) { gap.is_unridden(network, samples, choices) }
+  }
+
   var sections = List<Section>(), at: Size = 0, last_matched: Size = 0
   while at < choices.size {
     invariant last_matched <= at <= choices.size
     invariant sections.is_empty() or choices[last_matched].state is :on_path(_)
-    invariant if sections.is_empty() { last_matched == 0 }
+    invariant if sections.is_empty() { last_matched == 0 } else { at > 0 }
+    invariant every later in 1..sections.size {
+      sections[later - 1] is :gap(_) or sections[later] is :gap(_)
+    }
+
     invariant every done in 0..last_matched {
       if choices[done].state is :off_map { is_in_a_gap(samples[done].point, sections) }
     }
 
+    invariant every done in 1..=last_matched {
+      any section in sections { section.covers(network, samples, choices, done) }
+    }
+
+    invariant every section in sections {
+      if section is :gap(gap) { gap.is_unridden(network, samples, choices) }
+    }
+
+    invariant every done in last_matched + 1..at { not is_move(network, samples, choices, done) }
+    invariant not is_joined(network, samples, choices, at)
+
     first = at
     at += 1
     :on_path(fix) = choices[first].state else continue
-    if fix.found_at != first { continue }
-    (run, last) = run_from(network, samples, choices, fix)
+    Progress { run, last, next } = run_from(network, samples, choices, fix)
+    at = next
     if run.stretches.is_empty() { continue }
-    if first > 0 {
-      sections.push(:gap(gap_of(samples[last_matched..first + 1])))
-    }
-
+    if first > 0 { sections.push(:gap(gap_of(samples, last_matched, first))) }
     sections.push(:run(run))
     last_matched = last
-    at = last + 1
   }
 
   if last_matched + 1 < samples.size or (sections.is_empty() and samples.size > 0) {
-    sections.push(:gap(gap_of(samples[last_matched..])))
+    sections.push(:gap(gap_of(samples, last_matched, samples.size - 1)))
   }
 
   Ride { sections }
@@ -66,25 +91,90 @@ spec fn is_in_a_gap(point: Point, sections: [Section]) -> Bool {
   any section in sections { section is :gap(gap) and gap.trace.has(point) }
 }
 
-fn gap_of(samples: [Sample]) -> Gap {
-  claim every sample in samples { result.trace.has(sample.point) }
-
-  Gap { trace: samples.map(sample => sample.point) }
+spec fn fix_at(choices: [Choice<State>], at: Int) -> Fix? {
+  :on_path(fix) = (try choices.get(at)).state else return none
+  fix
 }
 
-// Follows the match as far as it's connected. Returns the run, and the last sample that's on it.
-fn run_from(
+spec fn place_at(choices: [Choice<State>], at: Int) -> Place? {
+  (try fix_at(choices, at)).position.place()
+}
+
+// In this step, the match stays where it is or takes a legal route.
+spec fn is_joined(network: Network, samples: [Sample], choices: [Choice<State>], at: Int) -> Bool {
+  from = fix_at(choices, at - 1) else return false
+  to = fix_at(choices, at) else return false
+  to.found_at != at or cost_between(network, samples, Fix { ..from, strays: 0 }, to) is not none
+}
+
+fn cost_between(network: Network, samples: [Sample], from: Fix, to: Fix) -> Cost? {
+  from.hop_to(to.found_at, network, samples).cost_to(to.position)
+}
+
+spec fn is_move(network: Network, samples: [Sample], choices: [Choice<State>], at: Int) -> Bool {
+  is_joined(network, samples, choices, at) and place_at(choices, at - 1) != place_at(choices, at)
+}
+
+spec fn passes(run: Run, place: Place?) -> Bool {
+  any stretch in run.stretches { place == stretch.start() or place == stretch.end() }
+}
+
+spec fn Section.covers(
+  self,
   network: Network,
   samples: [Sample],
   choices: [Choice<State>],
-  start: Fix,
-) -> (Run, Size) {
-  proved require start.found_at < choices.size
-  claim start.found_at <= result.1 < choices.size
-  claim every at in start.found_at + 1..=result.1 { choices[at].state is :on_path(_) }
+  at: Int,
+) -> Bool {
+  match self {
+    :gap(gap) => gap.first < at < gap.first + gap.trace.size
+    :run(run) => is_joined(network, samples, choices, at)
+      and passes(run, place_at(choices, at - 1))
+      and passes(run, place_at(choices, at))
+  }
+}
 
-  var run = Run(start.position.place()), fix = start, last = start.found_at
-  for at in start.found_at + 1..choices.size {
+spec fn Gap.is_unridden(
+  self,
+  network: Network,
+  samples: [Sample],
+  choices: [Choice<State>],
+) -> Bool {
+  (every at, point in @trace { samples.get(@first + at)?.point == point })
+    and every at in @first + 1..@first + @trace.size { not is_move(network, samples, choices, at) }
+}
+
+fn gap_of(samples: [Sample], first: Size, last: Size) -> Gap {
+  claim every at in first..=last { result.trace.has(samples[at].point) }
+
+  Gap { first, trace: samples[first..last + 1].map(sample => sample.point) }
+}
+
+// A run, with the index of the last sample that's on it. Any more before `next` are strays.
+data Progress { run: Run, last: Size, next: Size }
+
+// Follows the match as far as it's connected.
+fn run_from(network: Network, samples: [Sample], choices: [Choice<State>], start: Fix) -> Progress {
+  proved require is_match(samples, choices) and fix_at(choices, start.found_at) == start
+  claim start.found_at <= result.last < result.next <= choices.size
+  claim every at in start.found_at + 1..result.next { is_joined(network, samples, choices, at) }
+  claim not is_joined(network, samples, choices, result.next)
+  claim every at in result.last..result.next { place_at(choices, at) == result.run.end }
+  claim every at in start.found_at..result.next {
+    place_at(choices, at) is some(place) and result.run.has_been_at(place)
+  }
+
+  var run = Run(start.position.place()), fix = start, last = start.found_at, at: Size = last + 1
+  while at < choices.size {
+    invariant start.found_at <= last < at <= choices.size
+    invariant fix_at(choices, at - 1) is some(held) and fix == Fix { ..held, strays: 0 }
+    invariant run.end == fix.position.place()
+    invariant every done in last..at { place_at(choices, done) == run.end }
+    invariant every done in start.found_at + 1..at { is_joined(network, samples, choices, done) }
+    invariant every done in start.found_at..at {
+      place_at(choices, done) is some(place) and run.has_been_at(place)
+    }
+
     :on_path(next) = choices[at].state else break
     if next.found_at == at {
       hop = fix.hop_to(at, network, samples)
@@ -95,7 +185,8 @@ fn run_from(
     }
 
     if next.strays == 0 { last = at }
+    at += 1
   }
 
-  (run, last)
+  Progress { run, last, next: at }
 }

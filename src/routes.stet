@@ -1,6 +1,6 @@
 // The shortest legal routes from one position to those around it.
 import ./geo { Centimeters }
-import ./lanes { Lane, Position }
+import ./lanes { Lane, Place, Position }
 import ./network { Network }
 import ./runs { Doubt, Run, Stretch }
 
@@ -61,6 +61,9 @@ pub fn Routes.follow(self, target: Position, doubt: Doubt?, edit run: Run) {
   require @distance_to(target) is not none
   proved require run.end == @start.place()
   claim run.end == target.place()
+  claim every place: Place {
+    if (old run).has_been_at(place) { run.has_been_at(place) }
+  }
 
   Position { lane: first, offset } = @start
   if @is_straight_ahead(target) {

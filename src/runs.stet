@@ -31,6 +31,10 @@ pub type Run { pub readonly stretches: List<Stretch>, pub readonly end: Place }
   claim is_connected(@stretches)
   claim if @stretches.last() is some(last) { last.end() == @end }
 
+pub spec fn Run.has_been_at(self, place: Place) -> Bool {
+  place == @end or any stretch in @stretches { place == stretch.start() }
+}
+
 pub fn Run.new(start: Place) -> Run {
   claim result.end == start and result.stretches.is_empty()
 
@@ -40,6 +44,9 @@ pub fn Run.new(start: Place) -> Run {
 pub fn Run.ride(edit self, stretch: Stretch) {
   proved require stretch.start() == @end
   claim @end == stretch.end()
+  claim every place: Place {
+    if (old self).has_been_at(place) { @has_been_at(place) }
+  }
 
   if stretch.length() > 0 { @stretches.push(stretch) }
   @end = stretch.end()
