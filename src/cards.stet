@@ -64,6 +64,10 @@ spec fn Card.end(self) -> Place? {
 
 spec fn Card.stretches(self) -> [Stretch] { @rows.flat_map(row => row.stretches()) }
 
+pub spec fn Card.is_on(self, network: Network) -> Bool {
+  every stretch in @stretches() { network.has(stretch.lane.path) }
+}
+
 spec fn Card.gaps(self) -> [Gap] {
   @rows.flat_map(row => if row is :gap(gap) { [gap] } else { [] })
 }
@@ -80,6 +84,7 @@ pub fn Card.new(network: Network, ride: Ride) -> Card {
   // The card has all of the ride's paths and all of its gaps, in order, and nothing else.
   claim result.stretches() == stretches_in(ride.sections)
   claim result.gaps() == gaps_in(ride.sections)
+  claim if ride.is_on(network) { result.is_on(network) }
 
   var card = Card {}
   for at, section in ride.sections {

@@ -20,9 +20,14 @@ data Departure { routes: Routes, cost: Cost }
 pub type Hop { pub readonly start: Position, straight: Centimeters, departures: List<Departure> }
   claim every departure in @departures { departure.routes.start.place() == @start.place() }
 
+pub spec fn Hop.is_on(self, network: Network) -> Bool {
+  every departure in @departures { departure.routes.is_on(network) }
+}
+
 // `straight` is the distance between the two recorded points.
 pub fn Hop.new(network: Network, start: Position, straight: Centimeters) -> Hop {
   claim result.start == start
+  claim if network.has(start.lane.path) { result.is_on(network) }
 
   if straight > longest_silence { return Hop { start, straight, departures: [] } }
   limit = 2 * straight + 2 * search_radius
@@ -48,6 +53,10 @@ pub fn Hop.cost_to(self, target: Position) -> Cost? {
 pub fn Hop.follow(self, target: Position, doubt: Doubt?, edit run: Run) {
   proved require run.end == @start.place()
   claim run.end == target.place()
+  claim every network: Network {
+    if @is_on(network) and (old run).is_on(network) { run.is_on(network) }
+  }
+
   claim every place: Place {
     if (old run).has_been_at(place) { run.has_been_at(place) }
   }

@@ -16,7 +16,9 @@ pub type Network {
   junctions: Map<Point, Text>,
 }
   claim every point, lanes in @exits {
-    every lane in lanes { lane.start() == point }
+    every lane in lanes {
+      lane.start() == point and @shapes.get(lane.path.id)?.path == lane.path
+    }
   }
 
   // A path's ends and its length are those of its points.
@@ -26,6 +28,8 @@ pub type Network {
   claim every shape in @shapes {
     every at in 1..shape.points.size - 1 { not @junctions.has(shape.points[at]) }
   }
+
+pub spec fn Network.has(self, path: Path) -> Bool { @shapes.get(path.id)?.path == path }
 
 spec fn Shape.fits_its_path(self) -> Bool {
   @points.size >= 2
@@ -127,7 +131,7 @@ fn Network.add_path(edit self, line: Line, points: [Point]) {
 }
 
 pub fn Network.lanes_from(self, point: Point) -> [Lane] {
-  claim every lane in result { lane.start() == point }
+  claim every lane in result { lane.start() == point and @has(lane.path) }
 
   @exits.get(point) else []
 }

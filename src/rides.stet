@@ -24,11 +24,18 @@ pub type Ride { pub readonly sections: List<Section> }
   // A ride never jumps from one run to the next without a gap.
   claim every at in 1..@sections.size { @sections[at - 1] is :gap(_) or @sections[at] is :gap(_) }
 
+pub spec fn Ride.is_on(self, network: Network) -> Bool {
+  every section in @sections {
+    if section is :run(run) { run.is_on(network) }
+  }
+}
+
 // Samples that don't end up in a run, for whatever reason, end up in a gap.
 //
 // In the claims, step `at` is the way from sample `at - 1` to sample `at`.
 pub fn Ride.new(network: Network, samples: [Sample], choices: [Choice<State>]) -> Ride {
-  proved require is_match(samples, choices)
+  proved require is_match(samples, choices) and every sample in samples { sample.is_on(network) }
+  claim result.is_on(network)
 
   // Every sample that the match puts off the map is in a gap.
   claim every at in 0..samples.size {
@@ -156,6 +163,8 @@ data Progress { run: Run, last: Size, next: Size }
 // Follows the match as far as it's connected.
 fn run_from(network: Network, samples: [Sample], choices: [Choice<State>], start: Fix) -> Progress {
   proved require is_match(samples, choices) and fix_at(choices, start.found_at) == start
+  proved require every sample in samples { sample.is_on(network) }
+  claim result.run.is_on(network)
   claim start.found_at <= result.last < result.next <= choices.size
   claim every at in start.found_at + 1..result.next { is_joined(network, samples, choices, at) }
   claim not is_joined(network, samples, choices, result.next)
@@ -169,6 +178,7 @@ fn run_from(network: Network, samples: [Sample], choices: [Choice<State>], start
     invariant start.found_at <= last < at <= choices.size
     invariant fix_at(choices, at - 1) is some(held) and fix == Fix { ..held, strays: 0 }
     invariant run.end == fix.position.place()
+    invariant run.is_on(network) and network.has(fix.position.lane.path)
     invariant every done in last..at { place_at(choices, done) == run.end }
     invariant every done in start.found_at + 1..at { is_joined(network, samples, choices, done) }
     invariant every done in start.found_at..at {

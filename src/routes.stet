@@ -10,10 +10,15 @@ data Entry { lane: Lane, distance: Centimeters, previous: Lane? }
 pub type Routes { pub readonly start: Position, limit: Centimeters, entries: Map<Lane, Entry> }
   claim every lane, entry in @entries { lane.start() == (entry.previous else @start.lane).end() }
 
+pub spec fn Routes.is_on(self, network: Network) -> Bool {
+  network.has(@start.lane.path) and every lane, _ in @entries { network.has(lane.path) }
+}
+
 // Searches as far as `limit`, by Dijkstra's algorithm. A route never turns straight back onto the
 // path that it came by, since the matcher charges for that separately.
 pub fn Routes.new(network: Network, start: Position, limit: Centimeters) -> Routes {
   claim result.start == start
+  claim if network.has(start.lane.path) { result.is_on(network) }
 
   var entries = Map<Lane, Entry>(), waiting = Heap<Entry>()
   var previous: Lane? = none, distance = start.lane.path.length - start.offset
@@ -61,6 +66,10 @@ pub fn Routes.follow(self, target: Position, doubt: Doubt?, edit run: Run) {
   require @distance_to(target) is not none
   proved require run.end == @start.place()
   claim run.end == target.place()
+  claim every network: Network {
+    if @is_on(network) and (old run).is_on(network) { run.is_on(network) }
+  }
+
   claim every place: Place {
     if (old run).has_been_at(place) { run.has_been_at(place) }
   }
@@ -80,6 +89,7 @@ pub fn Routes.follow(self, target: Position, doubt: Doubt?, edit run: Run) {
 
 // The lanes between the starting one and `last`.
 fn Routes.lanes_before(self, last: Lane) -> List<Lane> {
+  claim every lane in result { @entries.has(lane) }
   claim every at in 0..=result.size {
     (result.get(at - 1) else @start.lane).end() == (result.get(at) else last).start()
   }

@@ -1,6 +1,7 @@
 // Unbroken parts of a ride.
 import ./geo { Centimeters }
 import ./lanes { Lane, Place, Position }
+import ./network { Network }
 
 // Why a stretch should be checked by someone who knows the ride.
 pub table Doubt | reason: Str {
@@ -30,6 +31,11 @@ pub spec fn is_connected(stretches: [Stretch]) -> Bool {
 pub type Run { pub readonly stretches: List<Stretch>, pub readonly end: Place }
   claim is_connected(@stretches)
   claim if @stretches.last() is some(last) { last.end() == @end }
+
+// All of its paths are the map's own, with the map's ends and restrictions.
+pub spec fn Run.is_on(self, network: Network) -> Bool {
+  every stretch in @stretches { network.has(stretch.lane.path) }
+}
 
 pub spec fn Run.has_been_at(self, place: Place) -> Bool {
   place == @end or any stretch in @stretches { place == stretch.start() }

@@ -19,7 +19,15 @@ pub data Sample { point: Point, spots: List<Spot>, snapped: Spot? }
 // didn't answer for every point.
 pub data WrongAnswer {}
 
+pub spec fn Sample.is_on(self, network: Network) -> Bool {
+  every spot in @spots { network.has(spot.path) }
+}
+
 pub fn of_trace(network: Network, trace: [Point]) -> List<Sample> {
+  claim if succeeds {
+    every sample in result { sample.is_on(network) }
+  }
+
   points = thinned(trace)
   paths = network.shapes.map(shape => coordinates(shape.points))
   :ok(answers) = OldMatcher.look_up(paths, coordinates(points), F64(search_radius / meter))
@@ -55,6 +63,8 @@ fn coordinates(points: [Point]) -> List<F64> {
 }
 
 fn spot_of(network: Network, candidate: Candidate) -> Spot {
+  claim if succeeds { network.has(result.path) }
+
   Candidate { path, segment, fraction } = candidate
   shape = network.shapes.get(path) else fail WrongAnswer {}
   if not (0 <= segment < shape.points.size - 1 and 0.0 <= fraction <= 1.0) { fail WrongAnswer {} }

@@ -18,6 +18,9 @@ pub data Score {
 pub data Match { ride: Ride, score: Score }
 
 pub fn Match.new(method: Method, network: Network, samples: [Sample]) -> Match {
+  proved require every sample in samples { sample.is_on(network) }
+  claim result.ride.is_on(network)
+
   choices = method.match_samples(network, samples)
   ride = Ride(network, samples, choices)
   var offsets = List<Centimeters>()
