@@ -3,7 +3,7 @@ import ./geo { Centimeters }
 import ./lanes { Place }
 import ./network { Network }
 import ./rides { Gap, Ride, Section }
-import ./runs { Run, Stretch, is_connected }
+import ./runs { Run, Stretch, is_connected, length_of }
 import ./stops { Landmark }
 
 // A distance as it's printed. Its unit is 10 m.
@@ -48,8 +48,6 @@ spec fn Row.printed_units(self) -> Int {
   if self is :leg(leg) { leg.distance.units } else { 0 }
 }
 
-spec fn length_of(stretches: [Stretch]) -> Int { stretches.sum(stretch => stretch.length()) }
-
 spec fn leads_to(before: Row, after: Row) -> Bool {
   :leg(first) = before else return true
   :leg(second) = after else return true
@@ -66,6 +64,15 @@ spec fn Card.stretches(self) -> [Stretch] { @rows.flat_map(row => row.stretches(
 
 pub spec fn Card.is_on(self, network: Network) -> Bool {
   every stretch in @stretches() { network.has(stretch.lane.path) }
+}
+
+// Every junction that's ridden through is on the card, and every one on the card is on the ride.
+pub spec fn Card.has_its_junctions(self, network: Network) -> Bool {
+  every row in @rows {
+    if row is :leg(leg) {
+      stops.is_named_right(network, leg.from, leg.to, leg.stretches)
+    }
+  }
 }
 
 spec fn Card.gaps(self) -> [Gap] {
@@ -85,6 +92,7 @@ pub fn Card.new(network: Network, ride: Ride) -> Card {
   claim result.stretches() == stretches_in(ride.sections)
   claim result.gaps() == gaps_in(ride.sections)
   claim if ride.is_on(network) { result.is_on(network) }
+  claim result.has_its_junctions(network)
 
   var card = Card {}
   for at, section in ride.sections {
@@ -102,7 +110,8 @@ pub fn Card.new(network: Network, ride: Ride) -> Card {
 }
 
 fn Card.add_run(edit self, network: Network, run: Run, first: Landmark, last: Landmark) {
-  proved require @end() is none
+  proved require @end() is none and first is not :junction(_) and last is not :junction(_)
+  claim if (old self).has_its_junctions(network) { @has_its_junctions(network) }
   claim @stretches() == (old self).stretches() + run.stretches
   claim @gaps() == (old self).gaps()
 

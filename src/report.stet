@@ -11,6 +11,7 @@ import ./scores { Score }
 pub fn of_card(network: Network, card: Card) -> Text {
   // Any code can make up a Path, but only the map's own are ever printed.
   proved require card.is_on(network)
+  proved require card.has_its_junctions(network)
 
   var rows: List<List<Text>> = [["From", "To", "km", "Via"]], ridden = 0
   for row in card.rows {

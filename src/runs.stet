@@ -22,6 +22,8 @@ pub fn Stretch.end(self) -> Place { Position { lane: @lane, offset: @to }.place(
 
 pub fn Stretch.length(self) -> Centimeters { @to - @from }
 
+pub spec fn length_of(stretches: [Stretch]) -> Int { stretches.sum(stretch => stretch.length()) }
+
 // Each stretch begins exactly where the one before it ends.
 pub spec fn is_connected(stretches: [Stretch]) -> Bool {
   every at in 1..stretches.size { stretches[at - 1].end() == stretches[at].start() }

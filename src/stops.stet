@@ -1,8 +1,10 @@
 // Where on a run one leg of the card ends and the next begins.
+part proofs/stops
+
 import ./geo { Centimeters, meter }
-import ./lanes { Lane }
+import ./lanes { Lane, Place }
 import ./network { Network }
-import ./runs { Stretch }
+import ./runs { Stretch, is_connected, length_of }
 
 // A ride that starts, ends or turns back this close to a junction does so at the junction.
 const junction_reach = 30 * meter
@@ -15,6 +17,38 @@ pub type Landmark = junction(Text) | turn_back | start | finish | gap
 // A landmark that comes just before the stretch with index `at`, and `distance` into the run.
 pub data Stop { landmark: Landmark, at: Size, distance: Centimeters }
 
+// Whether a leg over these stretches may be said to go from one landmark to the other. The limits
+// here are those of NOTES.md, written out so that a change to the constants is noticed.
+pub spec fn is_named_right(network: Network, from: Landmark, to: Landmark, leg: [Stretch]) -> Bool {
+  first = leg.first() else return false
+  last = leg.last() else return false
+  from.names(network, first.lane, first.from)
+    and to.names(network, last.lane, last.to)
+    and every at in 1..leg.size {
+      if junction_on(network, leg[at - 1].end()) is some(passed) {
+        (passed == from and length_of(leg[..at]) <= 250 * meter)
+          or (passed == to and length_of(leg[at..]) <= 250 * meter)
+      }
+    }
+}
+
+// A place that's a junction goes by its number, and a number is never over 30 m from its junction.
+spec fn Landmark.names(self, network: Network, lane: Lane, offset: Int) -> Bool {
+  (behind, ahead) =
+    (junction_on(network, :node(lane.start())), junction_on(network, :node(lane.end())))
+  left = lane.path.length - offset
+  if offset == 0 and behind is some(junction) { return self == junction }
+  if left == 0 and ahead is some(junction) { return self == junction }
+  self is not :junction(_)
+    or (behind == self and offset <= 30 * meter)
+    or (ahead == self and left <= 30 * meter)
+}
+
+spec fn junction_on(network: Network, place: Place) -> Landmark? {
+  :node(point) = place else return none
+  :junction(try network.junction_at(point))
+}
+
 // `first` and `last` name the run's ends, unless those are at junctions.
 pub fn along(
   network: Network,
@@ -23,11 +57,27 @@ pub fn along(
   last: Landmark,
 ) -> List<Stop> {
   require stretches.size > 0
+  proved require is_connected(stretches) and first is not :junction(_) and last is not :junction(_)
   claim result.size >= 2 and result[0].at == 0 and result[result.size - 1].at == stretches.size
+
+  // Every junction that's ridden through is a stop, and no stop is made up.
+  claim every next in 1..result.size {
+    (from, to) = (result[next - 1], result[next])
+    from.at < to.at <= stretches.size
+      and is_named_right(network, from.landmark, to.landmark, stretches[from.at..to.at])
+  }
 
   start = junction_near(network, stretches[0].lane, stretches[0].from) else first
   var stops: List<Stop> = [Stop { landmark: start, at: 0, distance: 0 }], distance = 0
   for at in 1..stretches.size {
+    invariant distance == length_of(stretches[..at - 1])
+    invariant every stop in stops { stop.at < at and stop.is_on(network, stretches) }
+    invariant every index, stop in stops {
+      until = stops.get(index + 1)?.at else at
+      stop.at < until
+        and every passed in stop.at + 1..until { stop.stands_for(passed, network, stretches) }
+    }
+
     distance += stretches[at - 1].length()
     landmark = landmark_between(network, stretches[at - 1], stretches[at]) else continue
     stop = Stop { landmark, at, distance }
@@ -43,6 +93,15 @@ pub fn along(
 
   if stops.size > 1 and end.repeats(stops[stops.size - 1]) { _ = stops.pop() }
   stops.push(end)
+  prove every stop in stops { stop.is_on(network, stretches) }
+  prove every next in 1..stops.size { stops[next - 1].leads_to(stops[next], network, stretches) }
+  prove every next in 1..stops.size {
+    (from, to) = (stops[next - 1], stops[next])
+    is_named_right(network, from.landmark, to.landmark, stretches[from.at..to.at])
+  } by {
+    names_a_leg(network, stretches, stops[next - 1], stops[next])
+  }
+
   stops
 }
 
@@ -53,6 +112,14 @@ fn Stop.repeats(self, previous: Stop) -> Bool {
 }
 
 fn landmark_between(network: Network, before: Stretch, after: Stretch) -> Landmark? {
+  proved require before.end() == after.start()
+  claim if result is some(landmark) {
+    landmark.names(network, before.lane, before.to)
+      and landmark.names(network, after.lane, after.from)
+  }
+
+  claim if junction_on(network, before.end()) is some(junction) { result == junction }
+
   if after.lane.turns_back_from(before.lane) {
     return junction_near(network, before.lane, before.to) else :turn_back
   }
@@ -63,6 +130,9 @@ fn landmark_between(network: Network, before: Stretch, after: Stretch) -> Landma
 
 // The junction at the nearer end of the lane that has one, if that's within reach.
 fn junction_near(network: Network, lane: Lane, offset: Centimeters) -> Landmark? {
+  proved require 0 <= offset <= lane.path.length
+  claim (result else :turn_back).names(network, lane, offset)
+
   ends = [(offset, lane.start()), (lane.path.length - offset, lane.end())]
   for (distance, point) in ends.sorted_by(end => end.0) {
     if distance <= junction_reach and network.junction_at(point) is some(number) {

@@ -19,6 +19,10 @@ test stops_through {
   [280, 1520]     => "1 at 0, 2 at 620, 1 at 1240"
   [320, 1480]     => "1 at 0, 2 at 580, 1 at 1160"
 
+  // That reaches for 30 m.
+  [329, 871]      => "1 at 0, 2 at 542"
+  [331, 869]      => "start at 0, finish at 538"
+
   [300, 700, 300] => "1 at 0, turn back at 400, 1 at 800"
   [300, 880, 300] => "1 at 0, 2 at 580, 1 at 1160"
 }
