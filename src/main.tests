@@ -3,7 +3,8 @@ import server/scenarios { CommandResult, run_command, start_command, write_file 
 import ./geo { Point }
 import ./network { Line }
 import ./old_matcher { OldMatcher }
-import ./sketch { at, one_way, two_way }
+import ./sketch { at, junction_feature, line_feature, one_way, two_way }
+import ./town { Tour, Town, trace_of }
 
 const map: [u8] = embed "../examples/polder.geojson"
 const trace: [u8] = embed "../examples/ride.gpx"
@@ -65,32 +66,38 @@ test "output that's lost is reported" with scenarios {
   })
 }
 
-fn feature(properties: Str, kind: Str, coordinates: Str) -> Text {
-  geometry = "\{\"type\":\"{kind}\",\"coordinates\":{coordinates}}"
-  "\{\"type\":\"Feature\",\"properties\":\{{properties}},\"geometry\":{geometry}}"
+// Runs the command on these GeoJSON features and this trace, and passes on what it prints.
+fn with_output(features: [Text], points: [Point], check: fn(Str)) {
+  track = points.map(point => "<trkpt lat=\"{point.latitude}\" lon=\"{point.longitude}\"/>")
+  with_tool(() => {
+    write_file("map", "\{\"type\":\"FeatureCollection\",\"features\":[{features.join(",")}]}")
+    write_file("trace", "<gpx><trk><trkseg>{track.join("")}</trkseg></trk></gpx>")
+    outcome = run_command("map trace")
+    expect outcome == CommandResult { stdout: outcome.stdout }
+    check(outcome.stdout)
+  })
 }
-
-fn position(point: Point) -> Text { "[{point.longitude},{point.latitude}]" }
 
 // Runs the command on a sketched map and trace.
 fn expect_output(lines: [Line], junctions: [(Str, Int, Int)], points: [Point], output: Str) {
-  paths = lines.map(line => {
-    properties = "\"name\":\"{line.name else ""}\",\"oneway\":{line.is_one_way}"
-    feature(properties, "LineString", "[{line.points.map(position).join(",")}]")
-  })
+  paths = lines.map(line => line_feature(line.name else "", "{line.is_one_way}", line.points))
+  signs = junctions.map(((number, east, north)) => junction_feature(number, at(east, north)))
+  with_output(paths + signs, points, printed => { expect printed == "{output}\n" })
+}
 
-  signs = junctions.map(((number, east, north)) => {
-    feature("\"rcn_ref\":\"{number}\"", "Point", position(at(east, north)))
-  })
+// The card's lines, with one space between words, and without its headings.
+fn card_in(output: Str) -> List<Text> {
+  [junctions, legs, _] = output.split_text("\n\n").list() else panic("the output has three parts")
+  ([junctions] + legs.lines()[1..]).map(line => line.words().list().join(" "))
+}
 
-  track = points.map(point => "<trkpt lat=\"{point.latitude}\" lon=\"{point.longitude}\"/>")
-  with_tool(() => {
-    write_file(
-      "map",
-      "\{\"type\":\"FeatureCollection\",\"features\":[{(paths + signs).join(",")}]}",
-    )
-    write_file("trace", "<gpx><trk><trkseg>{track.join("")}</trkseg></trk></gpx>")
-    expect run_command("map trace") == CommandResult { stdout: "{output}\n" }
+test "an exact trace through any town gives the card that its guide would write" (
+  town: Town,
+  tour: Tour,
+) with scenarios {
+  blocks = town.blocks_of(tour)
+  with_output(town.features(), trace_of(blocks), output => {
+    expect card_in(output) == town.card_of(blocks)
   })
 }
 

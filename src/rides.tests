@@ -63,6 +63,13 @@ test "riding against a one-way path is one gap" {
   expect story(street, trace_through([(0, 0), (1200, 0)])) == "A 300, gap 570, C 300"
 }
 
+test "a last few points back against a one-way path are a gap, after what may be a stop" {
+  street = network_of([one_way("A", [(0, 0), (900, 0)])])
+  trace = [0, 40, 80, 120, 160, 200, 160, 120, 80, 40].map(east => at(east, 0))
+  expect story(street, trace) == "A 160, gap 80"
+  expect story(street, trace + [at(0, 0)]) == "A 200, gap 200"
+}
+
 test "a short loss of signal is bridged, but a long one is a gap" {
   dike = network_of([two_way("A", [(0, 0), (5000, 0)])])
   before = trace_through([(0, 0), (300, 0)])

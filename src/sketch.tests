@@ -65,3 +65,20 @@ pub fn ride_of(network: Network, trace: [Point]) -> Ride {
   samples = of_trace(network, trace)
   Ride(network, samples, Method.most_likely.match_samples(network, samples))
 }
+
+fn feature(properties: Str, kind: Str, coordinates: Str) -> Text {
+  geometry = "\{\"type\":\"{kind}\",\"coordinates\":{coordinates}}"
+  "\{\"type\":\"Feature\",\"properties\":\{{properties}},\"geometry\":{geometry}}"
+}
+
+fn position(point: Point) -> Text { "[{point.longitude},{point.latitude}]" }
+
+// A line in GeoJSON. `oneway` is that property's JSON.
+pub fn line_feature(name: Str, oneway: Str, points: [Point]) -> Text {
+  properties = "\"name\":\"{name}\",\"oneway\":{oneway}"
+  feature(properties, "LineString", "[{points.map(position).join(",")}]")
+}
+
+pub fn junction_feature(number: Str, point: Point) -> Text {
+  feature("\"rcn_ref\":\"{number}\"", "Point", position(point))
+}
