@@ -26,7 +26,7 @@
 - A guide may turn back on a two-way path, and the card has a `turn back` there. A side trip of a few tens of meters is taken for noise.
 - A ride that starts, ends or turns back on a path within 30 m of the junction at its end is said to do so at that junction.
 - Meeting the same junction number again within 250 m, with no other stop between, doesn't start a new leg.
-- `Via` leaves out a first or last bit of under 15 m where the ride starts, ends or turns back inside a path. It still counts in the distance.
+- `Via` leaves out a bit of under 15 m where the ride starts, ends or turns back inside a path, unless the leg has nothing else. It still counts in the distance.
 - A trace that never moves along a path, such as a single point, is one gap.
 - A map is refused if it has a geometry other than LineString or Point, or a one-way value such as `reversible`, since skipping or guessing could mislead a guest. Access tags and turn restrictions aren't read.
 - The old match is scored at its best: each point stays on the path that it was snapped to, and the search picks only the directions and the routes between.

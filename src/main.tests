@@ -1,9 +1,11 @@
 // These tests run the real main, and the real Python module, on a simulated machine.
+import random
 import server/scenarios { CommandResult, run_command, start_command, write_file }
 import ./geo { Point }
+import ./guest { expect_to_follow }
 import ./network { Line }
 import ./old_matcher { OldMatcher }
-import ./sketch { at, junction_feature, line_feature, one_way, two_way }
+import ./sketch { at, junction_feature, line_feature, moved_by, one_way, two_way }
 import ./town { Tour, Town, trace_of }
 
 const map: [u8] = embed "../examples/polder.geojson"
@@ -99,6 +101,22 @@ test "an exact trace through any town gives the card that its guide would write"
   with_output(town.features(), trace_of(blocks), output => {
     expect card_in(output) == town.card_of(blocks)
   })
+}
+
+type Noise = Int where 0 <= it <= 80
+
+test "however noisy the trace, a guest can follow its card and obey every sign" (
+  town: Town,
+  tour: Tour,
+  noise: Noise,
+  seed: u32,
+) with scenarios {
+  var rng = random.new(seed)
+  points = trace_of(town.blocks_of(tour)).map(point => {
+    moved_by(point, rng.between(-noise, noise), rng.between(-noise, noise))
+  })
+
+  with_output(town.features(), points, output => expect_to_follow(card_in(output), town))
 }
 
 const dike_ends: List<(Str, Int, Int)> = [("01", 0, 0), ("02", 1000, 0)]

@@ -50,24 +50,21 @@ fn junction_list(card: Card) -> Text {
 }
 
 fn via(network: Network, leg: Leg) -> Text {
-  var stretches = leg.stretches[..]
-  if stretches.size > 1 and is_sliver(stretches[0]) and stretches[0].start() is :within(_, _) {
-    stretches = stretches[1..]
-  }
+  visits = leg.stretches.chunks_by(stretch => stretch.lane)
+  var paths = visits.filter(visit => not is_sliver(visit)).map(visit => visit[0].lane.path)
+  if paths.is_empty() { paths.push(leg.stretches[leg.stretches.size - 1].lane.path) }
 
-  last = stretches[stretches.size - 1]
-  if stretches.size > 1 and is_sliver(last) and last.end() is :within(_, _) {
-    stretches = stretches[..stretches.size - 1]
-  }
-
-  var names = stretches.map(stretch => network.name_of(stretch.lane.path) else "unnamed path")
+  var names = paths.map(path => network.name_of(path) else "unnamed path")
   names.dedup()
   names.join(", ")
 }
 
-// A ride that starts or ends at a crossing may seem to do so a few meters into any of its paths.
-// Naming that path would only confuse a guest.
-fn is_sliver(stretch: Stretch) -> Bool { stretch.length() < 15 * meter }
+// A ride that starts, ends or turns back at a crossing may seem to do so a few meters into any of
+// its paths. Naming that path would only confuse a guest.
+fn is_sliver(visit: [Stretch]) -> Bool {
+  is_partial = visit[0].start() is :within(_, _) or visit[visit.size - 1].end() is :within(_, _)
+  is_partial and length_of(visit) < 15 * meter
+}
 
 // Says where each doubt is, in kilometers of the whole ride, as a guest's odometer would.
 fn describe_doubts(leg: Leg, ridden_before: Centimeters) -> List<Text> {

@@ -7,7 +7,14 @@ import ./samples { of_trace }
 
 // The point that's so many meters east and north of 52 N, 5 E.
 pub fn at(east: Int, north: Int) -> Point {
-  Point.of(52.0 + F64(north) / 111_195.0, 5.0 + F64(east) / 68_458.0) else panic("it's nearby")
+  moved_by(Point { latitude: 52, longitude: 5 }, east, north)
+}
+
+pub fn moved_by(point: Point, east: Int, north: Int) -> Point {
+  Point.of(
+    F64(point.latitude) + F64(north) / 111_195.0,
+    F64(point.longitude) + F64(east) / 68_458.0,
+  ) else panic("it's nearby")
 }
 
 pub fn two_way(name: Str, corners: [(Int, Int)]) -> Line {
