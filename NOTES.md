@@ -1,6 +1,7 @@
 # Notes
 
 ## Open questions
+- Should rule 5 hold even if the noisy points are just what a real ride on the far bank would record? Here they're believed in two cases. One is where bridges let the ride reach them with little detour, as with three points between bridges 90 m apart, and more often if points are sparse. The other is two or three points on a bank that's about 40 m away or more, near the start or the end of the trace or at one bridge. The card then has a gap next to them. Overruling either would also hide real short rides there.
 - SPEC.md names no file formats. The map is GeoJSON with OpenStreetMap's property names, and the trace is GPX.
 - Should a gap count toward the total? Here it doesn't, since nobody knows how long the real way across it is. The card says so.
 - The organizer's own Python module wasn't given, so legacy/nearest_path.py is written from SPEC.md's description of it.

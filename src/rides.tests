@@ -118,3 +118,85 @@ test "any sample that's far from the map is in a gap, or a lone stray" (
 
   expect unexplained == 0
 }
+
+// A ride along the south bank of a canal, on which a few points in a row are thrown north.
+type CanalWidth = Int where 15 <= it <= 120
+type PointSpacing = Int where 30 <= it <= 100
+type ThrownCount = Int where 1 <= it <= 3
+data CanalRide { width: CanalWidth, thrown: ThrownCount, is_westbound: Bool, seed: u32 }
+
+// `bridges` has how far east each one is, in order.
+fn CanalRide.network(self, bridges: [Int]) -> Network {
+  corners = [-1000] + bridges + [5000]
+  banks = [
+    two_way("Noord", corners.map(east => (east, Int(@width)))),
+    two_way("Zuid", corners.map(east => (east, 0))),
+  ]
+
+  network_of(banks + bridges.map(east => two_way("Brug", [(east, 0), (east, @width)])))
+}
+
+const good_points = 24
+
+// The good points are up to 2 m off, and `before` of them come before the thrown ones.
+fn CanalRide.trace(self, spacing: Int, before: Int, thrown_by: Int) -> List<Point> {
+  var rng = random.new(@seed)
+  trace = List.filled_by(good_points + @thrown, step => {
+    is_thrown = before <= step < before + @thrown
+    at(step * spacing + rng.between(-2, 2), if is_thrown { thrown_by } else { rng.between(-2, 2) })
+  })
+
+  if @is_westbound { trace.reversed() } else { trace }
+}
+
+// The story without its lengths.
+fn outline(network: Network, trace: [Point]) -> Text {
+  var names = story(network, trace).split(',').map(part => Text(part.trim().cut(' ').0))
+  names.dedup()
+  names.join(", ")
+}
+
+type ShortThrow = Int where 0 <= it <= 35
+type AnyThrow = Int where 0 <= it <= 150
+type GoodPoints = Int where 0 <= it <= good_points
+
+test "a few points that are up to 35 m off never move a ride across a canal" (
+  ride: CanalRide,
+  spacing: PointSpacing,
+  before: GoodPoints,
+  thrown_by: ShortThrow,
+) {
+  expect outline(ride.network([]), ride.trace(spacing, before, thrown_by)) == "Zuid"
+}
+
+test "in the middle of a ride, a few points that are far across a canal make at most a gap" (
+  ride: CanalRide,
+  spacing: PointSpacing,
+  thrown_by: AnyThrow,
+) {
+  for north in [Int(thrown_by), ride.width] {
+    told = outline(ride.network([]), ride.trace(spacing, good_points / 2, north))
+    expect told is "Zuid" | "Zuid, gap, Zuid"
+  }
+}
+
+type BridgePlace = Int where 200 <= it <= 600
+
+test "a few points on the far bank don't draw a ride over a bridge that's near them" (
+  ride: CanalRide,
+  bridge: BridgePlace,
+) {
+  trace = ride.trace(30, good_points / 2, min(ride.width, 30))
+  expect outline(ride.network([bridge]), trace) == "Zuid"
+  expect outline(ride.network([bridge - 125, bridge + 75]), trace) == "Zuid"
+}
+
+// These traces could be true records of a ride on the far bank. See the open question in NOTES.md.
+test "a few points on the far bank are believed between close bridges, or if a ride starts there" {
+  ride = CanalRide { width: 30, thrown: 3, is_westbound: false, seed: 1 }
+  expect outline(ride.network([345, 435]), ride.trace(30, 12, 30))
+    == "Zuid, Brug, Noord, Brug, Zuid"
+
+  wide = CanalRide { ..ride, width: 60, thrown: 2 }
+  expect outline(wide.network([]), wide.trace(30, 0, 60)) == "Noord, gap, Zuid"
+}
