@@ -2,6 +2,7 @@
 
 ## Open questions
 - Should rule 5 hold even if the noisy points are just what a real ride on the far bank would record? Here they're believed in two cases. One is where bridges let the ride reach them with little detour, as with three points between bridges 90 m apart, and more often if points are sparse. The other is two or three points on a bank that's about 40 m away or more, near the start or the end of the trace or at one bridge. The card then has a gap next to them. Overruling either would also hide real short rides there.
+- Should odd points be marked where the guide seems to stand still? Here a stray isn't if nothing is ridden around it, since a mark needs a stretch. Nor is a point 25 to 50 m from where they stand, since nearly every stop has one.
 - SPEC.md names no file formats. The map is GeoJSON with OpenStreetMap's property names, and the trace is GPX.
 - Should a gap count toward the total? Here it doesn't, since nobody knows how long the real way across it is. The card says so.
 - The organizer's own Python module wasn't given, so legacy/nearest_path.py is written from SPEC.md's description of it.
@@ -19,7 +20,7 @@
 ## Other rules
 - A point's candidates are the paths within 50 m. The first point, the last, and each that's at least 25 m from the one kept before it are matched. Times, and breaks between GPX segments, are ignored.
 - Up to two points in a row may be left out as strays, if they're within 200 m of the last matched place. More, or further, is a gap.
-- Points over 200 m apart are joined by the shortest legal route and marked as doubtful. Over 1 km apart, there's a gap. So there is if the route would be more than 100 m over twice the straight line.
+- Points over 200 m apart are joined by the shortest legal route and marked as doubtful. Over 1 km apart, there's a gap. So there is if the route would be more than 100 m over twice the straight line. These are measured past any strays, and from the first point of a stop.
 - A long part of the trace that stays more than about 35 m from any path is a gap, even if it's a stop. Riding against a one-way path is a gap too, unless a legal path runs beside it.
 - A point that's over 25 m from its matched place is doubtful. A stretch shows only one reason for doubt.
 - Paths that only meet the ride at the crossing where it starts, ends, breaks off, resumes or turns back are no reason for doubt. Up to 15 m into a path counts as at the crossing. Beyond that, a path is a reason only if it gets less than a meter further from the trace than the ride does for every two that it goes, so one that turns away by about 30 degrees or more isn't. A path that leaves the ride and rejoins it runs beside it, however short it is.

@@ -1,7 +1,7 @@
 import ./geo { Point }
 import ./network { Line }
 import ./runs { Stretch }
-import ./sketch { at, canal, network_of, one_way, ride_of, trace_through, two_way }
+import ./sketch { at, canal, dike_with_bend, network_of, one_way, ride_of, trace_through, two_way }
 
 // The ride's parts, each with its doubt and its length in meters.
 fn marked(network: Network, trace: [Point]) -> Text {
@@ -36,8 +36,23 @@ test "a loss of signal, a stray point and a far one are marked" {
 }
 
 test "a route round something that the trace goes through is marked" {
-  bend = network_of([two_way("", [(0, 0), (340, 0), (340, 70), (380, 70), (380, 0), (900, 0)])])
-  expect marked(bend, dike_with([], 420)) == "sure 300, detour 260, sure 480"
+  expect marked(dike_with_bend(70), dike_with([], 420)) == "sure 300, detour 260, sure 480"
+}
+
+test "each doubt begins at its limit" {
+  expect marked(canal(), dike_with([], 499)) == "sure 900"
+  expect marked(canal(), dike_with([], 501)) == "sure 300, no_signal 201, sure 399"
+  expect marked(canal(), dike_with([at(360, -24)], 420)) == "sure 900"
+  expect marked(canal(), dike_with([at(360, -26)], 420)) == "sure 300, far_off 120, sure 480"
+  expect marked(dike_with_bend(54), dike_with([], 420)) == "sure 1008"
+  expect marked(dike_with_bend(56), dike_with([], 420)) == "sure 300, detour 232, sure 480"
+}
+
+// See the open question in NOTES.md.
+test "a stray point with no riding around it has no stretch to mark" {
+  expect marked(canal(), dike_with([at(300, -120)], 300)) == "sure 900"
+  ends_there = trace_through([(0, 0), (300, 0)]) + [at(300, -120), at(300, 0)]
+  expect marked(canal(), ends_there) == "sure 300"
 }
 
 // A crossing at (0, 0) to generate. The ride is on its east side, and there may be a road toward
@@ -208,6 +223,10 @@ test "a ride that ends between the arms of a fork is marked" {
   arms = [-60, 60].map(north => one_way("", [(300, 0), (600, north)]))
   fork = network_of([two_way("", [(0, 0), (300, 0)])] + arms)
   expect marked(fork, [20, 120, 220, 320].map(east => at(east, 0))) == "sure 200, rival 100"
+
+  // Up to 15 m into the fork counts as at the crossing.
+  expect marked(fork, [16, 116, 216, 316].map(east => at(east, 0))) == "sure 200, rival 100"
+  expect marked(fork, [14, 114, 214, 314].map(east => at(east, 0))) == "sure 300"
 }
 
 test "a path beside the last 25 m of a ride is marked, but not one that turns away there" {

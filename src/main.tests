@@ -52,6 +52,13 @@ test "a wrong answer from Python is reported" with scenarios {
   })
 }
 
+test "no answer from Python is reported" with scenarios {
+  OldMatcher.look_up.answer_next(:malformed)
+  with_tool(() => {
+    expect run_command("map trace") == refusal(1, "the Python module didn't answer")
+  })
+}
+
 test "names in the map can't forge a line of the card" with scenarios {
   with_tool(() => {
     forged = map.utf8_lossy().replace("Veerweg", `\nTotal`).replace(`"12"`, `"\nTotal"`)

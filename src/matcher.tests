@@ -42,6 +42,12 @@ test "a point that's far away is off the map, even alone" {
   expect matched(canal(), trace) == "ZZZZ-ZZZZ"
 }
 
+test "a point is on a path up to 50 m away, and a stray up to 200 m from the last place" {
+  (south, letter) = each((49, "Z"), (51, "?"), (199, "?"), (201, "-"))
+  (before, after) = (trace_through([(210, 0), (300, 0)]), trace_through([(330, 0), (420, 0)]))
+  expect matched(canal(), before + [at(300, -south)] + after) == "ZZZZ{letter}ZZZZ"
+}
+
 test "crossing a path doesn't end a gap" {
   road = network_of([two_way("A", [(0, 0), (900, 0)])])
   expect matched(road, trace_through([(300, -120), (300, 120)])) == "---------"

@@ -2,7 +2,7 @@ import random
 import ./geo { meter }
 import ./samples { of_trace }
 import ./sketch {
-  Grid, at, canal, grid_lines, network_of, one_way, ride_of, trace_through, two_way,
+  Grid, at, canal, dike_with_bend, grid_lines, network_of, one_way, ride_of, trace_through, two_way,
 }
 
 // Each lane that's ridden and each gap, with its length in meters.
@@ -77,6 +77,13 @@ test "a short loss of signal is bridged, but a long one is a gap" {
   expect story(dike, before + trace_through([(1320, 0), (1500, 0)])) == "A 300, gap 1020, A 180"
   expect story(dike, before + [at(2000, 0)] + trace_through([(4000, 0), (4300, 0)]))
     == "A 300, gap 3700, A 300"
+}
+
+test "a route that's more than 100 m over twice the straight line is a gap" {
+  // The points are far apart, so that none can count as a stray and leave a longer straight line.
+  trace = [0, 240, 450, 900].map(east => at(east, 0))
+  expect story(dike_with_bend(154), trace) == "Dijk 1208"
+  expect story(dike_with_bend(156), trace) == "Dijk 240, gap 210, Dijk 450"
 }
 
 test "a ride may begin or end off the map, or never be on it" {

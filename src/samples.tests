@@ -17,10 +17,16 @@ test "the Python module finds the paths near a point, and snaps to the closest" 
   expect far.spots.is_empty() and far.snapped is none
 }
 
+test "a spot's distance along its path counts every bend before it" {
+  steps = network_of([two_way("", [(0, 0), (200, 0), (200, 200), (400, 200), (400, 400)])])
+  expect of_trace(steps, [at(410, 350)])[0].spots.map(spot => spot.summary()) == [(0, 750)]
+}
+
 test "points that are close together are thinned, but the ends are kept" {
   trace = List.filled_by(8, step => at(10 * step, 0))
   expect thinned(trace) == [at(0, 0), at(30, 0), at(60, 0), at(70, 0)]
   expect thinned([at(0, 0)]) == [at(0, 0)]
+  expect thinned([0, 24, 26, 90].map(east => at(east, 0))) == [at(0, 0), at(26, 0), at(90, 0)]
 }
 
 test "a place that isn't on the map is refused" {

@@ -68,6 +68,11 @@ pub fn canal() -> Network {
   )
 }
 
+// A dike that goes round something between 340 and 380 m.
+pub fn dike_with_bend(depth: Int) -> Network {
+  network_of([two_way("Dijk", [(0, 0), (340, 0), (340, depth), (380, depth), (380, 0), (900, 0)])])
+}
+
 pub fn ride_of(network: Network, trace: [Point]) -> Ride {
   samples = of_trace(network, trace)
   Ride(network, samples, Method.most_likely.match_samples(network, samples))
