@@ -117,6 +117,7 @@ fn Card.add_run(edit self, network: Network, run: Run, first: Landmark, last: La
 
   marks = stops.along(network, run.stretches, first, last)
   for at in 1..marks.size {
+    // The card has the run up to the previous stop, and ends there.
     invariant @stretches() == (old self).stretches() + run.stretches[..marks[at - 1].at]
     invariant if @end() is some(end) {
       marks[at - 1].at > 0 and end == run.stretches[marks[at - 1].at - 1].end()

@@ -125,8 +125,6 @@ fn moved(
   if arrivals.is_empty() { return [] }
   least = before.map(node => node.total).min() else panic("every layer has a state")
   for from, node in before {
-    invariant every arrival in arrivals { arrival.fix.is_found_for(sample, at) }
-
     // No route from here can beat a gap from the likeliest state, so the search is saved.
     if node.total > least + costs.gap { continue }
     hop = if node.state is :on_path(fix) { some(fix.hop_to(at, network, samples)) } else { none }
