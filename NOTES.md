@@ -16,6 +16,7 @@
 5. A few noisy points don't move my ride to the other side of a canal.
 6. If my trace lies exactly on a legal ride, with no other path running beside it, I'm never told that another path fits almost as well.
 7. A stretch where my recorded points can't tell two paths apart is marked, also if they leave from the crossroads where I start.
+8. Every numbered junction that I ride through is on my card, and every number on it is a junction on my ride.
 
 ## Other rules
 - A point's candidates are the paths within 50 m. The first point, the last, and each that's at least 25 m from the one kept before it are matched. Times, and breaks between GPX segments, are ignored.
