@@ -1,3 +1,4 @@
+import sim
 import ./sketch { at, network_of, two_way }
 
 fn canal() -> Network {
@@ -46,4 +47,18 @@ test "a snap to something that isn't a candidate is refused" {
 test "a missing answer is refused" {
   OldMatcher.look_up.answer_next(:ok([]))
   expect of_trace(canal(), [at(0, 0)]) fails WrongAnswer {}
+}
+
+// A foreign call panics if Python raises an exception, dies, or returns a value of the wrong type.
+type BrokenModule {}
+
+BrokenModule is OldMatcher {
+  fn look_up(self, _paths: [List<F64>], _points: [F64], _radius: F64) -> OldMatcher.look_up {
+    panic("ValueError")
+  }
+}
+
+test "a module that breaks has given no answer" with OldMatcher = BrokenModule {} {
+  sim.allow_panics(1)
+  expect of_trace(canal(), [at(0, 0)]) fails NoAnswer {}
 }
