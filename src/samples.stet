@@ -1,4 +1,5 @@
 // Picks the points of a trace that are worth matching, and asks the old module what's near each.
+import tasks
 import ./geo { Centimeters, Point, meter }
 import ./lanes { Path }
 import ./network { Network }
@@ -29,9 +30,7 @@ pub fn of_trace(network: Network, trace: [Point]) -> List<Sample> {
   }
 
   points = thinned(trace)
-  paths = network.shapes.map(shape => coordinates(shape.points))
-  :ok(answers) = OldMatcher.look_up(paths, coordinates(points), F64(search_radius / meter))
-    else fail NoAnswer {}
+  answers = look_up(network, points)
   if answers.size != points.size { fail WrongAnswer {} }
   List.filled_by(points.size, at => {
     Nearby { candidates, snapped } = answers[at]
@@ -42,6 +41,18 @@ pub fn of_trace(network: Network, trace: [Point]) -> List<Sample> {
       snapped: snapped.map(candidate => spot_of(network, candidate)),
     }
   })
+}
+
+// The call panics if Python raises an exception, dies, or returns a value of the wrong type.
+fn look_up(network: Network, points: [Point]) -> List<Nearby> {
+  paths = network.shapes.map(shape => coordinates(shape.points))
+  tasks.isolated(() => {
+    :ok(answers) = OldMatcher.look_up(paths, coordinates(points), F64(search_radius / meter))
+      else fail NoAnswer {}
+    answers
+  }) catch tasks.StopReport(_) {
+    fail NoAnswer {}
+  }
 }
 
 // Keeps the first point, the last, and each that's far enough from the one that was kept before it.
