@@ -39,3 +39,8 @@ test "the points that are written are read back" (first: Point, rest: List<Point
   tags = points.map(point => "<trkpt lat='{point.latitude}' lon='{point.longitude}'/>")
   expect read_trace("<gpx><trk><trkseg>{tags.join("\n")}</trkseg></trk></gpx>") == points
 }
+
+test "an extension's names needn't be ASCII" {
+  extended = sample.replace("<ele>-1.5</ele>", `<extensions><höhe één="1">2</höhe></extensions>`)
+  expect read_trace(extended) == read_trace(sample)
+}
