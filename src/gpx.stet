@@ -3,8 +3,6 @@
 import scan { Scanner }
 import ./geo { Point }
 
-const name_bytes = ascii_set_where(c => c.is_letter() or c.is_digit() or c is ':' | '_' | '-' | '.')
-
 // The markup that holds no elements, by how it begins after "<" and how it ends.
 const skipped: List<(Text, Text)> = [("!--", "-->"), ("![CDATA[", "]]>"), ("?", "?>"), ("!", ">")]
 
@@ -25,7 +23,7 @@ pub fn read_trace(source: [u8]) -> List<Point> {
       _ = scanner.eat_until_text(end)
       scanner.expect_token(end)
     } else if scanner.eat("/") {
-      name = scanner.eat_while(name_bytes)
+      name = read_name(edit scanner)
       if open.pop() != name {
         fail scanner.error_at(start, "this end tag matches no start tag")
       }
@@ -46,17 +44,24 @@ pub fn read_trace(source: [u8]) -> List<Point> {
 }
 
 fn read_tag(edit scanner: Scanner) -> Tag {
-  var tag = Tag { name: scanner.eat_while(name_bytes) }
+  var tag = Tag { name: read_name(edit scanner) }
   if tag.name.is_empty() { fail scanner.error("expected an element's name") }
   loop {
     if scanner.eat_token(">") { return tag }
     if scanner.eat_token("/>") { return Tag { ..tag, is_empty: true } }
-    attribute = scanner.eat_word(name_bytes)
+    _ = scanner.skip_to_token()
+    attribute = read_name(edit scanner)
     scanner.expect_token("=")
     value = read_quoted(edit scanner)
     if attribute == "lat" { tag.latitude = value.trim().to_float() }
     if attribute == "lon" { tag.longitude = value.trim().to_float() }
   }
+}
+
+fn read_name(edit scanner: Scanner) -> Str {
+  scanner.eat_chars_while(c => {
+    c is 'a'..='z' | 'A'..='Z' | '0'..='9' | ':' | '_' | '-' | '.' or c.utf8_size() > 1
+  })
 }
 
 fn read_quoted(edit scanner: Scanner) -> Str {
