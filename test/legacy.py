@@ -37,6 +37,10 @@ class NearestPathTest(unittest.TestCase):
         self.assertEqual(len(hairpin.candidates(at(100, -40), 50)), 1)
         self.assertEqual([c.segment for c in hairpin.candidates(at(50, 5), 50)], [0, 3])
 
+    def test_a_hairpin_with_a_single_corner_gives_two_candidates(self):
+        hairpin = PathIndex([[at(0, 0), at(600, 0), at(0, 40)]])
+        self.assertEqual([c.segment for c in hairpin.candidates(at(270, 14), 50)], [1, 0])
+
     def test_the_grid_misses_no_path(self):
         rng = random.Random(1)
         spot = lambda: (rng.uniform(-1500, 1500), rng.uniform(-1500, 1500))
