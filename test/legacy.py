@@ -41,6 +41,22 @@ class NearestPathTest(unittest.TestCase):
         hairpin = PathIndex([[at(0, 0), at(600, 0), at(0, 40)]])
         self.assertEqual([c.segment for c in hairpin.candidates(at(270, 14), 50)], [1, 0])
 
+    def test_every_pass_of_a_winding_path_is_a_candidate(self):
+        rng = random.Random(1)
+        for _ in range(100):
+            corners = [(rng.uniform(-80, 80), rng.uniform(-80, 80)) for _ in range(5)]
+            walk = [
+                math.hypot(x0 + (x1 - x0) * i / 1000, y0 + (y1 - y0) * i / 1000)
+                for (x0, y0), (x1, y1) in zip(corners, corners[1:])
+                for i in range(1000)
+            ]
+            walk = [math.inf, *walk, math.hypot(*corners[-1]), math.inf]
+            passes = sorted(b for a, b, c in zip(walk, walk[1:], walk[2:]) if a > b <= c and b <= 50)
+            found = PathIndex([[at(*corner) for corner in corners]]).candidates(at(0, 0), 50)
+            self.assertEqual(len(found), len(passes), corners)
+            for candidate, distance in zip(found, passes):
+                self.assertAlmostEqual(candidate.distance, distance, delta=0.12)  # half a step of the walk
+
     def test_the_grid_misses_no_path(self):
         rng = random.Random(1)
         spot = lambda: (rng.uniform(-1500, 1500), rng.uniform(-1500, 1500))
