@@ -34,9 +34,7 @@ class PathIndex:
         return sorted(
             place
             for (path, segment), place in places.items()
-            if place.distance <= radius
-            and place <= places.get((path, segment - 1), place)
-            and place <= places.get((path, segment + 1), place)
+            if place.distance <= radius and _is_closest_of_its_pass(place, places.get((path, segment + 1)))
         )
 
     def _closest_place(self, point, path, segment):
@@ -51,6 +49,13 @@ class PathIndex:
 def snap(candidates):
     """Returns the closest of a point's candidates, or None if it has none."""
     return min(candidates, default=None)
+
+
+def _is_closest_of_its_pass(place, next_place):
+    """Whether the path leads away from the point on both sides. A corner counts for the segment before it."""
+    if place.fraction == 0:
+        return place.segment == 0
+    return place.fraction < 1 or next_place is None or next_place.fraction == 0
 
 
 def _meters_from(origin, point):
