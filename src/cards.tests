@@ -27,3 +27,9 @@ test "a gap is a row of its own, and isn't in the total" {
 test "a ride that's never on the map has no legs" {
   expect summary(canal(), trace_through([(0, 900), (300, 900)])) == ["gap", "total 0.00"]
 }
+
+test "a ride that turns back at a junction gets there" {
+  dike = network_of([two_way("Dijk", [(0, 0), (320, 0)])], [("1", 0, 0), ("2", 320, 0)])
+  expect summary(dike, trace_through([(0, 0), (320, 0), (0, 0)], meters: 10))
+    == ["1 to 2 0.32", "2 to 1 0.32", "total 0.64"]
+}

@@ -42,13 +42,13 @@ pub fn grid_lines(grid: Grid) -> List<Line> {
   })
 }
 
-// A point every 30 m or a little more along each straight line, starting again at each corner.
-pub fn trace_through(corners: [(Int, Int)]) -> List<Point> {
+// A point every `meters` or a little more along each straight line, starting again at each corner.
+pub fn trace_through(corners: [(Int, Int)], meters: Int = 30) -> List<Point> {
   var trace: List<Point> = [at(corners[0].0, corners[0].1)]
   for next in 1..corners.size {
     (from, to) =
       (at(corners[next - 1].0, corners[next - 1].1), at(corners[next].0, corners[next].1))
-    steps = max((from.distance_to(to) + 50) / 3000, 1)
+    steps = max((from.distance_to(to) + 50) / (100 * meters), 1)
     for step in 1..=steps { trace.push(from.toward(to, F64(step) / F64(steps))) }
   }
 
