@@ -30,6 +30,19 @@ test "a guide may turn back in the middle of a path" {
   expect story(canal(), trace_through([(300, 0), (600, 0), (450, 0)])) == "Zuid 300, Zuid 150"
 }
 
+type Reach = Int where 150 <= it <= 400
+type Step = Int where 1 <= it <= 40
+
+test "an exact ride is matched right up to each turn, however often it's recorded" (
+  out: Reach,
+  back: Reach,
+  step: Step,
+) {
+  dike = network_of([two_way("A", [(-900, 0), (900, 0)])])
+  trace = trace_through([(0, 0), (out, 0), (out - back, 0), (600, 0)], step)
+  expect story(dike, trace) == "A {out}, A {back}, A {600 - out + back}"
+}
+
 test "noise at a crossing adds no trip into the side road" {
   crossing =
     network_of([two_way("A", [(0, 0), (300, 0), (600, 0)]), two_way("B", [(300, 0), (300, 200)])])
