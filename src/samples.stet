@@ -4,9 +4,7 @@ import ./geo { Centimeters, Point, meter }
 import ./lanes { Path }
 import ./network { Network }
 import ./old_matcher { Candidate, Nearby, OldMatcher }
-
-// Between points that are closer than this, most of the movement is noise.
-const spacing = 25 * meter
+import ./thinning { thinned }
 
 pub const search_radius = 50 * meter
 
@@ -53,20 +51,6 @@ fn look_up(network: Network, points: [Point]) -> List<Nearby> {
   }) catch tasks.StopReport(_) {
     fail NoAnswer {}
   }
-}
-
-// Keeps the first point, the last, and each that's far enough from the one that was kept before it.
-fn thinned(trace: [Point]) -> List<Point> {
-  var kept = List<Point>()
-  for at, point in trace {
-    if kept.last() is some(last) and last.distance_to(point) < spacing and at < trace.size - 1 {
-      continue
-    }
-
-    kept.push(point)
-  }
-
-  kept
 }
 
 fn coordinates(points: [Point]) -> List<F64> {

@@ -23,13 +23,6 @@ test "a spot's distance along its path counts every bend before it" {
   expect of_trace(steps, [at(410, 350)])[0].spots.map(spot => spot.summary()) == [(0, 750)]
 }
 
-test "points that are close together are thinned, but the ends are kept" {
-  trace = List.filled_by(8, step => at(10 * step, 0))
-  expect thinned(trace) == [at(0, 0), at(30, 0), at(60, 0), at(70, 0)]
-  expect thinned([at(0, 0)]) == [at(0, 0)]
-  expect thinned([0, 24, 26, 90].map(east => at(east, 0))) == [at(0, 0), at(26, 0), at(90, 0)]
-}
-
 test "a place that isn't on the map is refused" {
   (path, segment, fraction) =
     each((2, 0, 0.5), (-1, 0, 0.5), (1, 1, 0.0), (0, -1, 0.5), (0, 0, 1.1))
