@@ -57,6 +57,42 @@ test "a long stop adds no distance" {
   expect story(canal(), trace) == "Zuid 300"
 }
 
+// An hour of points, or so many, that are mostly within half of `noise` of the place.
+fn stop_at(east: Int, north: Int, noise: Int, seed: u32, points: Int = 3600) -> List<Point> {
+  var rng = random.new(seed)
+  List.filled_by(points, _ => {
+    errors = List.filled_by(2, _ => rng.between(0, noise) - rng.between(0, noise))
+    at(east + errors[0], north + errors[1])
+  })
+}
+
+fn roundabout(radius: Int) -> Network {
+  network_of([
+    two_way("A", [(-300, 0), (0, 0)]),
+    one_way("R", [(0, 0), (radius, -radius), (2 * radius, 0), (radius, radius), (0, 0)]),
+    two_way("B", [(2 * radius, 0), (300, 0)]),
+  ])
+}
+
+// A ride that waits where it enters the roundabout.
+fn past_roundabout(radius: Int, stop: List<Point>) -> List<Point> {
+  onward = trace_through([(0, 0), (radius, -radius), (2 * radius, 0), (300, 0)], meters: 5)
+  trace_through([(-300, 0), (0, 0)], meters: 5) + stop + onward
+}
+
+test "a long stop at a roundabout adds no laps" {
+  trace = past_roundabout(12, stop_at(0, 0, noise: 20, seed: 1))
+  expect story(roundabout(12), trace) == "A 300, R 34, B 276"
+}
+
+test "a long stop off the map doesn't lengthen its gap" {
+  there = trace_through([(0, 0), (300, 0), (300, -150)])
+  back = trace_through([(300, -150), (300, 0), (600, 0)])
+  stop = stop_at(300, -150, noise: 20, seed: 1)
+  expect story(canal(), there + back) == "Zuid 300, gap 240, Zuid 300"
+  expect story(canal(), there + stop + back) == "Zuid 300, gap 241, Zuid 300"
+}
+
 test "points that swing to and fro during a stop add no turns" {
   stop = [465, 492, 460, 430, 404, 435, 461].map(east => at(east, 0))
   trace = trace_through([(300, 0), (420, 0)]) + [at(450, 0)] + stop + [at(435, 0), at(460, 0)]
