@@ -93,6 +93,25 @@ test "a long stop off the map doesn't lengthen its gap" {
   expect story(canal(), there + stop + back) == "Zuid 300, gap 241, Zuid 300"
 }
 
+type Radius = Int where 5 <= it <= 25
+type StopNoise = Int where 0 <= it <= 25
+type Minutes = Int where 0 <= it <= 60
+
+test "however long and noisy a stop is, it changes a ride by less than 100 m" (
+  radius: Radius,
+  noise: StopNoise,
+  minutes: Minutes,
+  seed: u32,
+) {
+  lengths = [0, 60 * Int(minutes)].map(points => {
+    trace = past_roundabout(radius, stop_at(0, 0, noise, seed, points))
+    [:run(run)] = ride_of(roundabout(radius), trace).sections else panic("the ride has no gap")
+    run.stretches.sum(stretch => stretch.length())
+  })
+
+  expect (lengths[1] - lengths[0]).abs() < 100 * meter
+}
+
 test "points that swing to and fro during a stop add no turns" {
   stop = [465, 492, 460, 430, 404, 435, 461].map(east => at(east, 0))
   trace = trace_through([(300, 0), (420, 0)]) + [at(450, 0)] + stop + [at(435, 0), at(460, 0)]
