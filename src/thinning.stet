@@ -4,17 +4,23 @@ import ./geo { Point, meter }
 // Between points that are closer than this, most of the movement is noise.
 const spacing = 25 * meter
 
-// Turns that are this close to their center are in one place.
-const swing_reach = 50 * meter
+// A trace is in one place while it stays this close to where it has been doubling back.
+const swing_reach = 60 * meter
 
+// A ramp up a dike or a bridge may have this many hairpins in one place.
+const max_hairpins = 4
+
+// Keeps about one point in 25 m. A turn keeps its tip, and a stop becomes one point at its center.
 pub fn thinned(trace: [Point]) -> List<Point> {
   kept = spaced(trace)
   points = kept.map(index => trace[index])
   var chosen = List<Point>(), at: Size = 0
   while at < points.size {
-    Swings { count, last } = swings_from(points, at)
+    Swings { count, last, center } = swings_from(points, at)
     if count == 1 {
       chosen.push(tip_of(trace[kept[at - 1]..kept[at + 1] + 1]))
+    } else if count > 1 and is_a_stop(trace[kept[at - 1]..kept[last + 1] + 1]) {
+      chosen.push(center)
     } else {
       chosen.extend(points[at..last + 1])
     }
@@ -36,19 +42,35 @@ fn spaced(trace: [Point]) -> List<Size> {
   kept
 }
 
-// How often a trace doubles back in one place, and the index of the last point where it does.
-data Swings { count: Size, last: Size }
+// The points where a thinned trace doubles back in one place: how many there are, the index of the
+// last, and their mean.
+data Swings { count: Size, last: Size, center: Point }
 
 fn swings_from(points: [Point], first: Size) -> Swings {
-  var swings = Swings { count: 0, last: first }, center = points[first]
-  if not doubles_back(points, first) { return swings }
+  var swings = Swings { count: 0, last: first, center: points[first] }
+  if not is_swing(points, first) { return swings }
   for at in first..points.size {
-    if center.distance_to(points[at]) > swing_reach { break }
-    center = center.toward(points[at], 1.0 / F64(at - first + 1))
-    if doubles_back(points, at) { swings = Swings { count: swings.count + 1, last: at } }
+    if swings.center.distance_to(points[at]) > swing_reach { break }
+    if not is_swing(points, at) { continue }
+    count = swings.count + 1
+    swings = Swings { count, last: at, center: swings.center.toward(points[at], 1.0 / F64(count)) }
   }
 
   swings
+}
+
+// The step to the last point may be so short that its direction is only noise.
+fn is_swing(points: [Point], at: Size) -> Bool {
+  doubles_back(points, at) and points[at].distance_to(points[at + 1]) >= spacing
+}
+
+fn is_a_stop(recorded: [Point]) -> Bool {
+  var turns = 0
+  for at in 0..recorded.size {
+    if doubles_back(recorded, at) { turns += 1 }
+  }
+
+  turns > max_hairpins
 }
 
 // Whether the trace turns by more than 120 degrees here, by the law of cosines.
@@ -57,9 +79,7 @@ fn doubles_back(points: [Point], at: Int) -> Bool {
   after = points.get(at + 1) else return false
   (there, back) = (F64(before.distance_to(points[at])), F64(points[at].distance_to(after)))
   across = F64(before.distance_to(after))
-
-  // The step to the last point may be too short to have a direction.
-  back >= F64(spacing) and across * across < there * there + back * back - there * back
+  across * across < there * there + back * back - there * back
 }
 
 // The point that's furthest out of the way from the first to the last.
