@@ -48,11 +48,14 @@ test "each doubt begins at its limit" {
   expect marked(dike_with_bend(56), dike_with([], 420)) == "sure 300, detour 232, sure 480"
 }
 
-// See the open question in NOTES.md.
-test "a stray point with no riding around it has no stretch to mark" {
-  expect marked(canal(), dike_with([at(300, -120)], 300)) == "sure 900"
+test "a stray point with no riding around it marks the next stretch, or else the last" {
+  expect marked(canal(), dike_with([at(300, -120)], 300)) == "sure 300, stray_points 30, sure 570"
   ends_there = trace_through([(0, 0), (300, 0)]) + [at(300, -120), at(300, 0)]
-  expect marked(canal(), ends_there) == "sure 300"
+  expect marked(canal(), ends_there) == "sure 270, stray_points 30"
+}
+
+test "a far point is marked though the match stands still for it" {
+  expect marked(canal(), dike_with([at(305, -40)], 310)) == "sure 300, far_off 10, sure 590"
 }
 
 // A crossing at (0, 0) to generate. The ride is on its east side, and there may be a road toward
