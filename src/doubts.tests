@@ -58,6 +58,30 @@ test "a far point is marked though the match stands still for it" {
   expect marked(canal(), dike_with([at(305, -40)], 310)) == "sure 300, far_off 10, sure 590"
 }
 
+type Step = Int where 1 <= it <= 100
+type Aside = Int where 26 <= it <= 250
+type Tenths = Int where 0 <= it <= 10
+type Advance = Int where 0 <= it <= 30
+
+test "a point that's over 25 m from the ride is always in a gap, or marked where it is" (
+  step: Step,
+  aside: Aside,
+  tenths: Tenths,
+  advance: Advance,
+) {
+  (east, resumes) = (30 * tenths + advance, 30 * tenths + 2 * advance)
+  trace = trace_through([(0, 0), (30 * tenths, 0)], step)
+    + [at(east, -aside)]
+    + trace_through([(resumes, 0), (max(resumes, 300), 0)], step)
+  expect ride_of(canal(), trace).sections.any(section => match section {
+    :gap(gap) => gap.trace.has(at(east, -aside))
+    :run(run) => run.stretches.any(stretch => {
+      stretch.doubt is not none
+        and stretch.from - 25 * meter <= east * meter <= stretch.to + 25 * meter
+    })
+  })
+}
+
 // A crossing at (0, 0) to generate. The ride is on its east side, and there may be a road toward
 // each of the other seven points of the compass. `ride_index` is the ride's place among the map's
 // lines, which decides ties.
