@@ -9,17 +9,29 @@ import ./viterbi { Choice }
 
 const far_off = 25 * meter
 
-// The doubt about the ride from one fix to the next, if there is one.
+// The doubt that the sample with index `at` raises by being away from its fix.
+pub fn of_sample(samples: [Sample], at: Size, fix: Fix) -> Doubt? {
+  offset = fix.offset_of(samples[at]) else return :stray_points
+
+  // A point that slips along the path, while the fix is held, is no reason for doubt.
+  distance = if fix.found_at == at { fix.error(samples) } else { offset }
+  if distance > far_off { :far_off } else { none }
+}
+
+// The doubt that two samples raise together.
+pub fn of_both(first: Doubt?, second: Doubt?) -> Doubt? {
+  if first == :stray_points { first } else { second else first }
+}
+
+// The doubt about the ride from one fix to the next, given the one that its samples have raised.
 pub fn between(
   network: Network,
   samples: [Sample],
   choices: [Choice<State>],
   from: Fix,
   to: Fix,
+  raised: Doubt?,
 ) -> Doubt? {
-  held = choices[from.found_at..to.found_at]
-  if held.any(choice => choice.state is :on_path(fix) and fix.strays > 0) { return :stray_points }
-  if [from, to].any(fix => has_rival(network, samples, choices, fix)) { return :rival }
-  is_far_off = [from, to].any(fix => fix.error(samples) > far_off)
-  if is_far_off { :far_off } else { none }
+  if raised == :stray_points { return raised }
+  if [from, to].any(fix => has_rival(network, samples, choices, fix)) { :rival } else { raised }
 }

@@ -30,6 +30,13 @@ pub fn Fix.error(self, samples: [Sample]) -> Centimeters {
   @point.distance_to(samples[@found_at].point)
 }
 
+// How far a sample that has this fix is from its path. Returns none if it's a stray.
+pub fn Fix.offset_of(self, sample: Sample) -> Centimeters? {
+  if @strays > 0 { return none }
+  spots = sample.spots.filter(spot => spot.path == @position.lane.path)
+  spots.map(spot => spot.point.distance_to(sample.point)).min()
+}
+
 pub type State = not_started | off_map | on_path(Fix)
 
 // Each sample is off the map, at one of its own spots, or near enough to the fix before it.

@@ -174,6 +174,9 @@ fn run_from(network: Network, samples: [Sample], choices: [Choice<State>], start
   }
 
   var run = Run(start.position.place()), fix = start, last = start.found_at, at: Size = last + 1
+
+  // A doubt waits here until there's a stretch to put it on.
+  var raised = doubts.of_sample(samples, last, start)
   while at < choices.size {
     invariant start.found_at <= last < at <= choices.size
     invariant fix_at(choices, at - 1) is some(held) and fix == Fix { ..held, strays: 0 }
@@ -186,11 +189,15 @@ fn run_from(network: Network, samples: [Sample], choices: [Choice<State>], start
     }
 
     :on_path(next) = choices[at].state else break
+    own = doubts.of_sample(samples, at, next)
+    raised = doubts.of_both(raised, own)
     if next.found_at == at {
       hop = fix.hop_to(at, network, samples)
       if hop.cost_to(next.position) is none { break }
-      doubt = doubts.between(network, samples, choices, fix, next)
+      doubt = doubts.between(network, samples, choices, fix, next, raised)
+      ridden = run.stretches.size
       hop.follow(next.position, doubt, edit run)
+      if run.stretches.size > ridden { raised = own }
       fix = next
     }
 
@@ -198,5 +205,7 @@ fn run_from(network: Network, samples: [Sample], choices: [Choice<State>], start
     at += 1
   }
 
+  // Any other run ends at a gap, which says more than a doubt does.
+  if last == samples.size - 1 { run.doubt_end(raised) }
   Progress { run, last, next: at }
 }

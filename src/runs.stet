@@ -59,3 +59,17 @@ pub fn Run.ride(edit self, stretch: Stretch) {
   if stretch.length() > 0 { @stretches.push(stretch) }
   @end = stretch.end()
 }
+
+// Puts the doubt on the last stretch, unless that has one already.
+pub fn Run.doubt_end(edit self, doubt: Doubt?) {
+  claim @end == old @end
+  claim every network: Network {
+    if (old self).is_on(network) { @is_on(network) }
+  }
+
+  claim every place: Place {
+    if (old self).has_been_at(place) { @has_been_at(place) }
+  }
+
+  if edit @stretches.last() is some(last) { last.doubt = last.doubt else doubt }
+}

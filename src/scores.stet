@@ -1,6 +1,6 @@
 // Measures the old match and the new one in the same way.
 import ./geo { Centimeters }
-import ./matcher { Method, State }
+import ./matcher { Method }
 import ./network { Network }
 import ./rides { Ride }
 import ./samples { Sample }
@@ -25,7 +25,8 @@ pub fn Match.new(method: Method, network: Network, samples: [Sample]) -> Match {
   ride = Ride(network, samples, choices)
   var offsets = List<Centimeters>()
   for at, sample in samples {
-    offsets.push(offset(sample, choices[at].state) else continue)
+    :on_path(fix) = choices[at].state else continue
+    offsets.push(fix.offset_of(sample) else continue)
   }
 
   stretches =
@@ -40,12 +41,4 @@ pub fn Match.new(method: Method, network: Network, samples: [Sample]) -> Match {
   }
 
   Match { ride, score }
-}
-
-// How far the sample is from the path that it was matched to, if it was.
-fn offset(sample: Sample, state: State) -> Centimeters? {
-  :on_path(fix) = state else return none
-  if fix.strays > 0 { return none }
-  spots = sample.spots.filter(spot => spot.path == fix.position.lane.path)
-  spots.map(spot => spot.point.distance_to(sample.point)).min()
 }
