@@ -292,3 +292,20 @@ test "a point just inside a fork isn't doubtful, but one where its arms rejoin i
   trace = [-90, 10, 100, 200, 300, 400, 500].map(east => at(east, 0))
   expect marked(network, trace) == "sure 99, rival 396, sure 100"
 }
+
+// A road that's broken by a block, with a way round it on either side.
+fn block(width: Int, height: Int) -> Network {
+  network_of([
+    two_way("", [(-300, 0), (0, 0)]),
+    two_way("Om", [(0, 0), (0, height), (width, height)]),
+    two_way("Om", [(0, 0), (width, 0), (width, height)]),
+    two_way("", [(width, height), (600, height)]),
+  ])
+}
+
+test "two ways round a block are marked, unless a point tells them apart" {
+  before = [-150, -50].map(east => at(east, 0))
+  after = [130, 230].map(east => at(east, 80))
+  expect marked(block(80, 80), before + after) == "sure 100, rival 260, sure 100"
+  expect marked(block(80, 80), before + [at(80, 0)] + after) == "sure 460"
+}
