@@ -309,3 +309,19 @@ test "two ways round a block are marked, unless a point tells them apart" {
   expect marked(block(80, 80), before + after) == "sure 100, rival 260, sure 100"
   expect marked(block(80, 80), before + [at(80, 0)] + after) == "sure 460"
 }
+
+type Side = Int where 40 <= it <= 150
+
+test "a way round a block is always doubtful if no point was recorded on it" (
+  width: Side,
+  height: Side,
+  short_by: Beyond,
+  beyond: Beyond,
+) {
+  network = block(width, height)
+  trace = trace_through([(-300, 0), (-short_by, 0)])
+    + trace_through([(width + beyond, height), (600, height)])
+  around =
+    stretches_of(network, trace).filter(stretch => network.name_of(stretch.lane.path) == "Om")
+  expect around.size > 0 and around.all(stretch => stretch.doubt is not none)
+}
