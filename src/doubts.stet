@@ -33,5 +33,7 @@ pub fn between(
   raised: Doubt?,
 ) -> Doubt? {
   if raised == :stray_points { return raised }
-  if [from, to].any(fix => has_rival(network, samples, choices, fix)) { :rival } else { raised }
+  if [from, to].any(fix => has_rival(network, samples, choices, fix)) { return :rival }
+  hop = from.hop_to(to.found_at, network, samples)
+  if hop.has_second_route(network, to.position) { :rival } else { raised }
 }

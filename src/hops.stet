@@ -1,18 +1,21 @@
 // The ways to get from where the guide was at one point to where they may be at a later one.
 import ./costs
 import ./geo { Centimeters, meter }
-import ./lanes { Place, Position }
+import ./lanes { Lane, Place, Position }
 import ./network { Network }
 import ./routes { Routes }
-import ./runs { Doubt, Run }
+import ./runs { Doubt, Run, Stretch }
 import ./samples { search_radius }
-import ./viterbi { Cost }
+import ./viterbi { Cost, close_call }
 
 // A route between points that are further apart than this would only be a guess.
 const longest_silence = 1000 * meter
 
 // Beyond this, the route between two points is doubtful.
 const long_silence = 200 * meter
+
+// Beyond this, there's room between two points for another route that neither of them is near.
+const short_silence = 50 * meter
 
 // A route may set off straight ahead, or turn back first, and `cost` is the charge for that.
 data Departure { routes: Routes, cost: Cost }
@@ -24,16 +27,26 @@ pub spec fn Hop.is_on(self, network: Network) -> Bool {
   every departure in @departures { departure.routes.is_on(network) }
 }
 
-// `straight` is the distance between the two recorded points.
-pub fn Hop.new(network: Network, start: Position, straight: Centimeters) -> Hop {
+// `straight` is the distance between the two recorded points. No route enters `closed`.
+pub fn Hop.new(
+  network: Network,
+  start: Position,
+  straight: Centimeters,
+  closed: Lane? = none,
+) -> Hop {
   claim result.start == start
   claim if network.has(start.lane.path) { result.is_on(network) }
 
   if straight > longest_silence { return Hop { start, straight, departures: [] } }
   limit = 2 * straight + 2 * search_radius
-  var departures: List<Departure> = [Departure { routes: Routes(network, start, limit), cost: 0 }]
+  var departures: List<Departure> = [
+    Departure { routes: Routes(network, start, limit, closed), cost: 0 },
+  ]
   if start.turned_around() is some(turned) {
-    departures.push(Departure { routes: Routes(network, turned, limit), cost: costs.turning_back })
+    departures.push(Departure {
+      routes: Routes(network, turned, limit, closed),
+      cost: costs.turning_back,
+    })
   }
 
   Hop { start, straight, departures }
@@ -71,4 +84,22 @@ pub fn Hop.follow(self, target: Position, doubt: Doubt?, edit run: Run) {
 fn Hop.doubt_about(self, length: Centimeters) -> Doubt? {
   if @straight > long_silence { return :no_signal }
   if length > @straight * 3 / 2 + search_radius { :detour } else { none }
+}
+
+// Whether a second route is almost as likely as the cheapest. The search has no runner-up for it,
+// since both join the same two positions. A long silence is doubtful anyway.
+pub fn Hop.has_second_route(self, network: Network, target: Position) -> Bool {
+  if not (short_silence < @straight <= long_silence) { return false }
+  cost = @cost_to(target) else panic("the caller found a route")
+  @stretches_to(target).any(stretch => {
+    stretch.lane.path != @start.lane.path
+      and Hop(network, @start, @straight, closed: stretch.lane).cost_to(target) is some(other)
+      and other < cost + close_call
+  })
+}
+
+pub fn Hop.stretches_to(self, target: Position) -> List<Stretch> {
+  var run = Run(@start.place())
+  @follow(target, none, edit run)
+  run.stretches
 }

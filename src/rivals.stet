@@ -4,7 +4,7 @@ import ./hops { Hop }
 import ./lanes { Lane, Place }
 import ./matcher { Fix, State }
 import ./network { Network }
-import ./runs { Run, Stretch }
+import ./runs { Stretch }
 import ./samples { Sample, search_radius }
 import ./viterbi { Choice, RunnerUp }
 
@@ -53,9 +53,7 @@ data Move { from: Size, to: Size, stretches: List<Stretch> }
 fn Move.between(network: Network, samples: [Sample], from: Fix, to: Fix) -> Move? {
   hop = from.hop_to(to.found_at, network, samples)
   if hop.cost_to(to.position) is none { return none }
-  var run = Run(from.position.place())
-  hop.follow(to.position, none, edit run)
-  Move { from: from.found_at, to: to.found_at, stretches: run.stretches }
+  Move { from: from.found_at, to: to.found_at, stretches: hop.stretches_to(to.position) }
 }
 
 // The part of a ride around one fix.

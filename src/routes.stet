@@ -15,8 +15,13 @@ pub spec fn Routes.is_on(self, network: Network) -> Bool {
 }
 
 // Searches as far as `limit`, by Dijkstra's algorithm. A route never turns straight back onto the
-// path that it came by, since the matcher charges for that separately.
-pub fn Routes.new(network: Network, start: Position, limit: Centimeters) -> Routes {
+// path that it came by, since the matcher charges for that separately. Nor does it enter `closed`.
+pub fn Routes.new(
+  network: Network,
+  start: Position,
+  limit: Centimeters,
+  closed: Lane? = none,
+) -> Routes {
   claim result.start == start
   claim if network.has(start.lane.path) { result.is_on(network) }
 
@@ -26,7 +31,7 @@ pub fn Routes.new(network: Network, start: Position, limit: Centimeters) -> Rout
     lane = previous else start.lane
     if distance <= limit {
       for next in network.lanes_from(lane.end()) {
-        if next.turns_back_from(lane) or entries.has(next) { continue }
+        if next == closed or next.turns_back_from(lane) or entries.has(next) { continue }
 
         // Lanes are left in order of distance, so the first way into a lane is the shortest.
         entries[next] = Entry { lane: next, distance, previous }

@@ -5,7 +5,7 @@
 pub type Cost = Int
 
 // A series that costs less than this more than the best is a runner-up. The odds are about 1 to 50.
-const close_call: Cost = 4000
+pub const close_call: Cost = 4000
 
 // A way into a state, from the one with index `from` in the layer before.
 pub data Link { from: Size, cost: Cost }
