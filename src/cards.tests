@@ -1,5 +1,5 @@
 import ./geo { Point }
-import ./sketch { canal, network_of, ride_of, trace_through, two_way }
+import ./sketch { at, canal, network_of, ride_of, trace_through, two_way }
 
 fn summary(network: Network, trace: [Point]) -> List<Text> {
   card = Card(network, ride_of(network, trace))
@@ -32,4 +32,12 @@ test "a ride that turns back at a junction gets there" {
   dike = network_of([two_way("Dijk", [(0, 0), (320, 0)])], [("1", 0, 0), ("2", 320, 0)])
   expect summary(dike, trace_through([(0, 0), (320, 0), (0, 0)], meters: 10))
     == ["1 to 2 0.32", "2 to 1 0.32", "total 0.64"]
+}
+
+test "a short bridge beside a junction doesn't take its number off the card" {
+  lines = [two_way("Brug", [(0, 0), (0, 6)]), two_way("Dijk", [(0, 6), (600, 6)])]
+  network = network_of(lines, [("1", 0, 0), ("2", 600, 6)])
+  trace = [at(0, 0)] + trace_through([(100, 6), (600, 6)], meters: 100)
+  expect summary(network, trace) == ["1 to 2 0.60", "total 0.60"]
+  expect summary(network, trace.reversed()) == ["2 to 1 0.60", "total 0.60"]
 }
