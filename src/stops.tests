@@ -1,10 +1,12 @@
 import ./sketch { network_of, ride_of, trace_through, two_way }
 
 // The stops of a ride along a dike, which has two corners of junction 2 and a second junction 1.
-fn stops_through(turns: List<Int>) -> Text {
+// The map draws it in pieces that end at the junctions and at `cuts`.
+fn stops_through(turns: List<Int>, cuts: [Int] = []) -> Text {
   junctions: List<(Str, Int, Int)> = [("1", 300, 0), ("2", 900, 0), ("2", 960, 0), ("1", 1500, 0)]
-  corners = [0, 300, 900, 960, 1500, 1800].map(east => (east, 0))
-  dike = network_of([two_way("Dijk", corners)], junctions)
+  corners = (cuts + [0, 300, 900, 960, 1500, 1800]).sorted().map(east => (east, 0))
+  pieces = List.filled_by(corners.size - 1, first => two_way("Dijk", corners[first..first + 2]))
+  dike = network_of(pieces, junctions)
   [:run(run)] = ride_of(dike, trace_through(turns.map(east => (east, 0)))).sections
     else panic("the ride has no gap")
   stops = along(dike, run.stretches, :start, :finish)
@@ -25,4 +27,19 @@ test stops_through {
 
   [300, 700, 300] => "1 at 0, turn back at 400, 1 at 800"
   [300, 880, 300] => "1 at 0, 2 at 580, 1 at 1160"
+}
+
+type Shift = Int where -40 <= it <= 40
+
+// Steps of 4 m keep clear of the limit of 30, where a centimeter's rounding would decide.
+type Steps = Int where -10 <= it <= 10
+
+test "the stops don't depend on where the map cuts a road into lines" (
+  cuts: [Shift; 3],
+  start: Steps,
+  turn: Steps,
+  end: Steps,
+) {
+  turns: List<Int> = [300 + 4 * start, 1500 + 4 * turn, 300 + 4 * end]
+  expect stops_through(turns, cuts.flat_map(cut => [300 + cut, 1500 + cut])) == stops_through(turns)
 }
