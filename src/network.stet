@@ -1,6 +1,9 @@
 // The cycle network: which paths there are, where they meet, and which points have numbers.
-import ./geo { Centimeters, Point }
+import ./geo { Centimeters, Point, meter }
 import ./lanes { Lane, Path }
+
+// A ride that starts, ends or turns back this close to a junction does so at the junction.
+pub const junction_reach = 30 * meter
 
 // A line as the map draws it. If it's one-way, it's ridden in the order of its points.
 pub data Line { name: Text?, points: List<Point>, is_one_way: Bool = false }
@@ -10,10 +13,14 @@ pub data Shape { path: Path, name: Text?, points: List<Point>, offsets: List<Cen
 
 pub data StrayJunction { number: Text, point: Point }
 
+// A junction, and how far away it is along the paths, in either direction.
+pub data NearJunction { number: Text, distance: Centimeters }
+
 pub type Network {
   pub readonly shapes: List<Shape> = [],  // These are indexed by their paths' ids.
   exits: Map<Point, List<Lane>> = Map(),
   junctions: Map<Point, Text>,
+  near_junctions: Map<Point, NearJunction> = Map(),  // for the ends of paths that are within reach
 }
   claim every point, lanes in @exits {
     every lane in lanes {
@@ -28,6 +35,26 @@ pub type Network {
   claim every shape in @shapes {
     every at in 1..shape.points.size - 1 { not @junctions.has(shape.points[at]) }
   }
+
+  // A junction is only near a point if paths join them, and not if it's just across a canal.
+  claim every point, near in @near_junctions { leads_to(@shapes, @junctions, point, near) }
+
+// The junction is just that far away, along paths that are joined end to end.
+spec fn leads_to(
+  shapes: [Shape],
+  junctions: Map<Point, Text>,
+  from: Point,
+  to: NearJunction,
+) -> Bool {
+  decreases to.distance
+
+  if to.distance <= 0 { return to.distance == 0 and junctions.get(from) == to.number }
+  any shape in shapes {
+    rest = NearJunction { ..to, distance: to.distance - shape.path.length }
+    (from == shape.path.first and leads_to(shapes, junctions, shape.path.last, rest))
+      or (from == shape.path.last and leads_to(shapes, junctions, shape.path.first, rest))
+  }
+}
 
 pub spec fn Network.has(self, path: Path) -> Bool { @shapes.get(path.id)?.path == path }
 
@@ -90,7 +117,32 @@ pub fn Network.new(lines: [Line], take junctions: Map<Point, Text>) -> Network {
     if not ends.has(point) { fail StrayJunction { number, point } }
   }
 
+  network.near_junctions = near_junctions(network.shapes, network.junctions)
   network
+}
+
+// Spreads each junction's number along the paths, until no end of one gets a nearer junction.
+fn near_junctions(shapes: [Shape], junctions: Map<Point, Text>) -> Map<Point, NearJunction> {
+  claim every point, near in result { leads_to(shapes, junctions, point, near) }
+
+  var nearest = Map<Point, NearJunction>(), is_settled = false
+  for point, number in junctions { nearest[point] = NearJunction { number, distance: 0 } }
+  while not is_settled {
+    is_settled = true
+    for shape in shapes {
+      Path { first, last, length, .. } = shape.path
+      for (from, to) in [(first, last), (last, first)] {
+        known = nearest.get(from) else continue
+        distance = known.distance + length
+        if distance > junction_reach { continue }
+        if nearest.get(to) is some(other) and other.distance <= distance { continue }
+        nearest[to] = NearJunction { ..known, distance }
+        is_settled = false
+      }
+    }
+  }
+
+  nearest
 }
 
 fn without_repeats(take points: List<Point>) -> List<Point> {
@@ -101,13 +153,13 @@ fn without_repeats(take points: List<Point>) -> List<Point> {
 }
 
 fn Network.add_path(edit self, line: Line, points: [Point]) {
-  proved require points.size >= 2
+  proved require points.size >= 2 and @near_junctions.is_empty()
   proved require every at in 1..points.size { has_segment(line.points, points[at - 1], points[at]) }
   proved require every at in 1..points.size - 1 { not @junctions.has(points[at]) }
   claim @shapes.last() is some(added)
     and added.is_part_of(line)
     and @shapes == old @shapes + [added]
-  claim identical(@junctions, old @junctions)
+  claim identical(@junctions, old @junctions) and @near_junctions.is_empty()
 
   var offsets: List<Centimeters> = [0], length = 0
   for at in 1..points.size {
@@ -137,5 +189,13 @@ pub fn Network.lanes_from(self, point: Point) -> [Lane] {
 }
 
 pub fn Network.junction_at(self, point: Point) -> Str? { try @junctions.get(point) }
+
+// The nearest junction to the end of a path, if one is within reach.
+pub fn Network.junction_near(self, point: Point) -> NearJunction? {
+  claim if result is some(near) { leads_to(@shapes, @junctions, point, near) }
+
+  if @junctions.get(point) is some(number) { return NearJunction { number, distance: 0 } }
+  try @near_junctions.get(point)
+}
 
 pub fn Network.name_of(self, path: Path) -> Str? { try @shapes[path.id].name }

@@ -1,13 +1,10 @@
 // Where on a run one leg of the card ends and the next begins.
 part proofs/stops
 
-import ./geo { Centimeters, meter }
+import ./geo { Centimeters, Point, meter }
 import ./lanes { Lane, Place }
-import ./network { Network }
+import ./network { Network, junction_reach }
 import ./runs { Stretch, is_connected, length_of }
-
-// A ride that starts, ends or turns back this close to a junction does so at the junction.
-const junction_reach = 30 * meter
 
 // A large crossing has the same number on several corners. Within this distance they're one stop.
 const junction_width = 250 * meter
@@ -40,8 +37,14 @@ spec fn Landmark.names(self, network: Network, lane: Lane, offset: Int) -> Bool 
   if offset == 0 and behind is some(junction) { return self == junction }
   if left == 0 and ahead is some(junction) { return self == junction }
   self is not :junction(_)
-    or (behind == self and offset <= 30 * meter)
-    or (ahead == self and left <= 30 * meter)
+    or @is_within(30 * meter - offset, lane.start(), network)
+    or @is_within(30 * meter - left, lane.end(), network)
+}
+
+spec fn Landmark.is_within(self, reach: Int, point: Point, network: Network) -> Bool {
+  network.junction_near(point) is some(near)
+    and self == :junction(near.number)
+    and near.distance <= reach
 }
 
 spec fn junction_on(network: Network, place: Place) -> Landmark? {
@@ -128,19 +131,21 @@ fn landmark_between(network: Network, before: Stretch, after: Stretch) -> Landma
   :junction(try network.junction_at(point))
 }
 
-// The junction at the nearer end of the lane that has one, if that's within reach.
+// The nearest junction by way of either end of the lane, if that's within reach.
 fn junction_near(network: Network, lane: Lane, offset: Centimeters) -> Landmark? {
   proved require 0 <= offset <= lane.path.length
   claim (result else :turn_back).names(network, lane, offset)
 
   ends = [(offset, lane.start()), (lane.path.length - offset, lane.end())]
-  for (distance, point) in ends.sorted_by(end => end.0) {
-    if distance <= junction_reach and network.junction_at(point) is some(number) {
-      return :junction(number)
+  var nearest: Landmark? = none, limit = junction_reach
+  for (to_end, point) in ends {
+    if network.junction_near(point) is some(near) and to_end + near.distance <= limit {
+      nearest = :junction(near.number)
+      limit = to_end + near.distance - 1
     }
   }
 
-  none
+  nearest
 }
 
 pub fn Landmark.text(self) -> Text {

@@ -43,3 +43,11 @@ test "the stops don't depend on where the map cuts a road into lines" (
   turns: List<Int> = [300 + 4 * start, 1500 + 4 * turn, 300 + 4 * end]
   expect stops_through(turns, cuts.flat_map(cut => [300 + cut, 1500 + cut])) == stops_through(turns)
 }
+
+test "a junction across a canal is no stop" {
+  banks = [two_way("Zuid", [(0, 0), (300, 0)]), two_way("Noord", [(0, 20), (300, 20)])]
+  network = network_of(banks, [("1", 0, 20)])
+  [:run(run)] =
+    ride_of(network, trace_through([(0, 0), (300, 0)])).sections else panic("the ride has no gap")
+  expect along(network, run.stretches, :start, :finish)[0].landmark == :start
+}
