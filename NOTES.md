@@ -2,11 +2,14 @@
 
 ## Open questions
 - Should rule 5 hold even if the noisy points are just what a real ride on the far bank would record? Here they're believed in two cases. One is where bridges let the ride reach them with little detour, as with three points between bridges 90 m apart, and more often if points are sparse. The other is two or three points on a bank that's about 40 m away or more, near the start or the end of the trace or at one bridge. The card then has a gap next to them. Overruling either would also hide real short rides there.
-- Should odd points be marked where the guide seems to stand still? Here a stray isn't if nothing is ridden around it, since a mark needs a stretch. Nor is a point 25 to 50 m from where they stand, since nearly every stop has one.
+- Should a short side trip to a junction, or a short way that's ridden back and then again, be on the card? Here one of up to about 70 m, or 100 m ridden back, is taken for noise, against rule 8. Most get a `?` line. Believing them would also believe the noise of a stop.
+- Should a full lap of a roundabout be left off the card? Here it isn't, so on about one noisy stop in a thousand there, a few points that go round it add a lap.
+- Should a line that's in the map twice be merged or refused? Here it's two paths. The ride may then be marked as doubtful all along it, a turn there may have no `turn back`, and if only one of the two is one-way, the other can be ridden against it.
+- Should `junction=circular` be one-way, as a roundabout is? Here it's two-way unless it has a `oneway`.
 - SPEC.md names no file formats. The map is GeoJSON with OpenStreetMap's property names, and the trace is GPX.
 - Should a gap count toward the total? Here it doesn't, since nobody knows how long the real way across it is. The card says so.
 - The organizer's own Python module wasn't given, so legacy/nearest_path.py is written from SPEC.md's description of it.
-- Should two paths be marked as doubtful where they part and rejoin with no recorded point between, or where a ride ends within 25 m of a fork of two-way paths? Here they're often not, since a mark needs a point that could be on either.
+- Should a ride that ends within 25 m of a narrow fork of two-way paths be marked as doubtful? Here it often isn't, so the last name in `Via` may be the wrong arm's. Marking it risks false marks at crossings.
 
 ## Rules that must always hold
 1. Each path on my card begins where the one before it ends, unless the card shows a gap between them.
@@ -19,15 +22,17 @@
 8. Every numbered junction that I ride through is on my card, and every number on it is a junction on my ride.
 
 ## Other rules
-- A point's candidates are the paths within 50 m. The first point, the last, and each that's at least 25 m from the one kept before it are matched. Times, and breaks between GPX segments, are ignored.
+- A point's candidates are the paths within 50 m. The first point, the last, and each that's at least 25 m from the one kept before it are matched. Where those double back once, by over 120 degrees, the tip of the turn is matched. Times, and breaks between GPX segments, are ignored.
+- A stop is matched as one point at its center, so its noise gets no mark. It's a stop if the kept points double back at least twice within 60 m, and the recorded ones at least five times.
 - Up to two points in a row may be left out as strays, if they're within 200 m of the last matched place. More, or further, is a gap.
 - Points over 200 m apart are joined by the shortest legal route and marked as doubtful. Over 1 km apart, there's a gap. So there is if the route would be more than 100 m over twice the straight line. These are measured past any strays, and from the first point of a stop.
-- A long part of the trace that stays more than about 35 m from any path is a gap, even if it's a stop. Riding against a one-way path is a gap too, unless a legal path runs beside it.
-- A point that's over 25 m from its matched place is doubtful. A stretch shows only one reason for doubt.
+- A long part of the trace that stays more than about 35 m from any path is a gap. A stop there is a gap or doubtful. Riding against a one-way path is a gap too, unless a legal path runs beside it.
+- A point that's over 25 m from its matched path is doubtful. If nothing is ridden around it or a stray, the next stretch is marked, or the last at the finish, and none if a gap comes first. A stretch shows only one reason for doubt.
+- The route between two points that are 50 to 200 m apart is doubtful if a second is almost as likely.
 - Paths that only meet the ride at the crossing where it starts, ends, breaks off, resumes or turns back are no reason for doubt. Up to 15 m into a path counts as at the crossing. Beyond that, a path is a reason only if it gets less than a meter further from the trace than the ride does for every two that it goes, so one that turns away by about 30 degrees or more isn't. A path that leaves the ride and rejoins it runs beside it, however short it is.
 - A point that could be at the crossing on either side of a short gap is no reason for doubt.
 - A guide may turn back on a two-way path, and the card has a `turn back` there. A side trip of a few tens of meters is taken for noise.
-- A ride that starts, ends or turns back on a path within 30 m of the junction at its end is said to do so at that junction.
+- A ride that starts, ends or turns back within 30 m of a junction is said to do so at the nearest one. That's measured along the paths, in either direction.
 - Meeting the same junction number again within 250 m, with no other stop between, doesn't start a new leg.
 - `Via` leaves out a bit of under 15 m where the ride starts, ends or turns back inside a path, unless the leg has nothing else. It still counts in the distance.
 - A trace that never moves along a path, such as a single point, is one gap.
