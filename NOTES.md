@@ -2,7 +2,7 @@
 
 ## Open questions
 - Should rule 5 hold even if the noisy points are just what a real ride on the far bank would record? Here they're believed in two cases. One is where bridges let the ride reach them with little detour, as with three points between bridges 90 m apart, and more often if points are sparse. The other is two or three points on a bank that's about 40 m away or more, near the start or the end of the trace or at one bridge. The card then has a gap next to them. Overruling either would also hide real short rides there.
-- Should a short side trip to a junction, or a short way that's ridden back and then again, be on the card? Here one of up to about 70 m, or 100 m ridden back, is taken for noise, against rule 8. Most get a `?` line. Believing them would also believe the noise of a stop.
+- Should a short side trip to a junction, or a short way that's ridden back and then again, be on the card? Here one of up to about 70 m, or 100 m ridden back, is taken for noise, against rule 8. It only gets a `?` line if that leaves a stray, or a point over 25 m from the path. Believing them would also believe the noise of a stop.
 - Should a full lap of a roundabout be left off the card? Here it isn't, so on about one noisy stop in a thousand there, a few points that go round it add a lap.
 - Should a line that's in the map twice be merged or refused? Here it's two paths. The ride may then be marked as doubtful all along it, a turn there may have no `turn back`, and if only one of the two is one-way, the other can be ridden against it.
 - Should `junction=circular` be one-way, as a roundabout is? Here it's two-way unless it has a `oneway`.
