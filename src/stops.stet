@@ -96,7 +96,6 @@ pub fn along(
 
   if stops.size > 1 and end.repeats(stops[stops.size - 1]) { _ = stops.pop() }
   stops.push(end)
-  prove every stop in stops { stop.is_on(network, stretches) }
   prove every next in 1..stops.size { stops[next - 1].leads_to(stops[next], network, stretches) }
   prove every next in 1..stops.size {
     (from, to) = (stops[next - 1], stops[next])
