@@ -5,7 +5,7 @@ import ./geo { Point }
 import ./guest { expect_to_follow }
 import ./network { Line }
 import ./old_matcher { OldMatcher }
-import ./sketch { at, junction_feature, line_feature, moved_by, one_way, two_way }
+import ./sketch { at, junction_feature, line_feature, moved_by, one_way, trace_through, two_way }
 import ./town { Tour, Town, trace_of }
 
 const map: [u8] = embed "../examples/polder.geojson"
@@ -271,4 +271,58 @@ test "a trace between two quays that leave from its first crossroads is doubtful
     most likely           11 of 11        4.0 m     0  1.01   3.5
     """
   expect_output(lines, dike_ends, points, output)
+}
+
+// Two banks of 900 m, which have a point at each of `joints`.
+fn banks(width: Int, joints: [Int]) -> List<Line> {
+  corners = [0] + joints + [900]
+  [
+    two_way("Zuid", corners.map(east => (east, 0))),
+    two_way("Noord", corners.map(east => (east, width))),
+  ]
+}
+
+fn bank_ends(width: Int) -> List<(Str, Int, Int)> {
+  [("01", 0, 0), ("02", 900, 0), ("51", 0, width), ("52", 900, width)]
+}
+
+// A point every 30 m along the south bank, of which those in `thrown` land on the north bank.
+fn along_zuid(width: Int, thrown: [Int]) -> List<Point> {
+  List.filled_by(31, step => at(30 * step, if thrown.has(step) { width } else { 0 }))
+}
+
+test "three first points across a canal are part of the gap" with scenarios {
+  output = """
+    Junctions: GAP - 02
+
+    From   To    km  Via
+    GAP              no match for about 0.13 km, from 52.00054,5.00000 to 52.00000,5.00131
+    gap    02  0.81  Zuid
+    Total      0.81  not counting gaps
+
+    Match         Points on a path  Mean offset  Gaps    km  Cost
+    nearest path          31 of 31        0.0 m     1  0.81  25.0
+    most likely           31 of 31        0.0 m     1  0.81  25.0
+    """
+  expect_output(banks(60, []), bank_ends(60), along_zuid(60, [0, 1, 2]), output)
+}
+
+test "four first points across a canal are believed, and two last ones aren't" with scenarios {
+  output = """
+    Junctions: 51 - GAP - 03 - GAP
+
+    From   To     km  Via
+    51     gap  0.09  Noord
+    GAP               no match for about 0.07 km, from 52.00054,5.00131 to 52.00000,5.00175
+    gap    03   0.33  Zuid
+    03     gap  0.39  Zuid
+    GAP               no match for about 0.10 km, from 52.00000,5.01227 to 52.00054,5.01315
+    Total       0.81  not counting gaps
+
+    Match         Points on a path  Mean offset  Gaps    km  Cost
+    nearest path          31 of 31        0.0 m     2  0.81  50.0
+    most likely           31 of 31        0.0 m     2  0.81  50.0
+    """
+  points = along_zuid(60, [0, 1, 2, 3, 29, 30])
+  expect_output(banks(60, [450]), bank_ends(60) + [("03", 450, 0)], points, output)
 }
