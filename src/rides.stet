@@ -1,10 +1,10 @@
 // Joins a match's positions up into runs, with gaps between them.
 import ./doubts
-import ./geo { Centimeters, Point }
+import ./geo { Centimeters, Point, meter }
 import ./lanes { Place }
 import ./matcher { Fix, State, is_match }
 import ./network { Network }
-import ./runs { Run }
+import ./runs { Run, length_of }
 import ./samples { Sample }
 import ./viterbi { Choice, Cost }
 
@@ -50,6 +50,11 @@ pub fn Ride.new(network: Network, samples: [Sample], choices: [Choice<State>]) -
   // Nothing is given up: no gap has a step in which the match rides from one place to another.
   claim every section in result.sections {
     if section is :gap(gap) { gap.is_unridden(network, samples, choices) }
+  }
+
+  // A few points beside a gap never make a short run.
+  claim every section in result.sections {
+    if section is :run(run) { result.sections.size == 1 or is_credible(run, choices) }
   }
 
   var sections = List<Section>(), at: Size = 0, last_matched: Size = 0
@@ -124,6 +129,20 @@ spec fn is_move(network: Network, samples: [Sample], choices: [Choice<State>], a
 
 spec fn passes(run: Run, place: Place?) -> Bool {
   any stretch in run.stretches { place == stretch.start() or place == stretch.end() }
+}
+
+spec fn points_on_paths(choices: [Choice<State>]) -> Int {
+  choices.count(choice => choice.state is :on_path(fix) and fix.strays == 0)
+}
+
+// The limits are those of NOTES.md, written out so that a change to the constants is noticed.
+spec fn is_credible(run: Run, choices: [Choice<State>]) -> Bool {
+  length_of(run.stretches) >= 100 * meter or any first in 0..choices.size {
+    any next in first..=choices.size {
+      points_on_paths(choices[first..next]) > 3
+        and every at in first..next { passes(run, place_at(choices, at)) }
+    }
+  }
 }
 
 spec fn Section.covers(
