@@ -27,6 +27,7 @@
 - Up to two points in a row may be left out as strays, if they're within 200 m of the last matched place. More, or further, is a gap.
 - Points over 200 m apart are joined by the shortest legal route and marked as doubtful. Over 1 km apart, there's a gap. So there is if the route would be more than 100 m over twice the straight line. These are measured past any strays, and from the first point of a stop.
 - A long part of the trace that stays more than about 35 m from any path is a gap. A stop there is a gap or doubtful. Riding against a one-way path is a gap too, unless a legal path runs beside it.
+- An unbroken piece of the ride that's under 100 m, rests on at most three thinned points and has a gap beside it becomes part of that gap. Strays don't count as its points. Gaps that then touch are one. In both scores, only `Gaps` and `km` follow this.
 - A point that's over 25 m from its matched path is doubtful. If nothing is ridden around it or a stray, the next stretch is marked, or the last at the finish, and none if a gap comes first. A stretch shows only one reason for doubt.
 - The route between two points that are 50 to 200 m apart is doubtful if a second is almost as likely.
 - Paths that only meet the ride at the crossing where it starts, ends, breaks off, resumes or turns back are no reason for doubt. Up to 15 m into a path counts as at the crossing. Beyond that, a path is a reason only if it gets less than a meter further from the trace than the ride does for every two that it goes, so one that turns away by about 30 degrees or more isn't. A path that leaves the ride and rejoins it runs beside it, however short it is.

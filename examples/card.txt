@@ -12,5 +12,5 @@ gap    21   0.30  Overzijde
 Total       3.71  not counting gaps
 
 Match         Points on a path  Mean offset  Gaps    km   Cost
-nearest path          82 of 86        5.1 m     4  3.51  247.5
+nearest path          82 of 86        5.1 m     3  3.47  247.5
 most likely           80 of 86        4.5 m     1  3.71   82.9

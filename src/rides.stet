@@ -5,8 +5,11 @@ import ./lanes { Place }
 import ./matcher { Fix, State, is_match }
 import ./network { Network }
 import ./runs { Run, length_of }
-import ./samples { Sample }
+import ./samples { Sample, few_samples }
 import ./viterbi { Choice, Cost }
+
+// Beside a gap, a run that's shorter than this has to rest on more than a few points.
+const short_run = 100 * meter
 
 // A part of the trace that has no match, with the matched samples on either side of it. `first` is
 // the index of its first sample.
@@ -47,9 +50,9 @@ pub fn Ride.new(network: Network, samples: [Sample], choices: [Choice<State>]) -
     any section in result.sections { section.covers(network, samples, choices, at) }
   }
 
-  // Nothing is given up: no gap has a step in which the match rides from one place to another.
+  // Only short pieces are given up: in no other step of a gap does the match ride anywhere.
   claim every section in result.sections {
-    if section is :gap(gap) { gap.is_unridden(network, samples, choices) }
+    if section is :gap(gap) { gap.is_justified(network, samples, choices) }
   }
 
   // A few points beside a gap never make a short run.
@@ -75,18 +78,35 @@ pub fn Ride.new(network: Network, samples: [Sample], choices: [Choice<State>]) -
     }
 
     invariant every section in sections {
-      if section is :gap(gap) { gap.is_unridden(network, samples, choices) }
+      if section is :gap(gap) { gap.is_justified(network, samples, choices) }
     }
 
-    invariant every done in last_matched + 1..at { not is_move(network, samples, choices, done) }
+    invariant every section in sections {
+      if section is :run(run) {
+        is_credible(run, choices) or (sections.size == 1 and last_matched + 1 == samples.size == at)
+      }
+    }
+
+    invariant every done in last_matched + 1..at {
+      may_be_in_a_gap(network, samples, choices, done)
+    }
+
     invariant not is_joined(network, samples, choices, at)
 
     first = at
     at += 1
     :on_path(fix) = choices[first].state else continue
-    Progress { run, last, next } = run_from(network, samples, choices, fix)
+    Progress { run, points, last, next } = run_from(network, samples, choices, fix)
     at = next
     if run.stretches.is_empty() { continue }
+    is_beside_gap = first > 0 or last + 1 < samples.size
+    is_short = run.stretches.sum(stretch => stretch.length()) < short_run
+    if is_beside_gap and is_short and points <= few_samples {
+      prove is_short_piece(network, samples, choices, first, next)
+      continue
+    }
+
+    prove not is_beside_gap or is_credible(run, choices)
     if first > 0 { sections.push(:gap(gap_of(samples, last_matched, first))) }
     sections.push(:run(run))
     last_matched = last
@@ -131,17 +151,54 @@ spec fn passes(run: Run, place: Place?) -> Bool {
   any stretch in run.stretches { place == stretch.start() or place == stretch.end() }
 }
 
-spec fn points_on_paths(choices: [Choice<State>]) -> Int {
-  choices.count(choice => choice.state is :on_path(fix) and fix.strays == 0)
+// A run rests on all of its samples but the strays.
+spec fn is_rested_on(choice: Choice<State>) -> Bool {
+  choice.state is :on_path(fix) and fix.strays == 0
 }
 
-// The limits are those of NOTES.md, written out so that a change to the constants is noticed.
+spec fn points_on_paths(choices: [Choice<State>]) -> Int {
+  choices.count(choice => is_rested_on(choice))
+}
+
+// The limits here and below are written out, so that a change to the constants is noticed.
 spec fn is_credible(run: Run, choices: [Choice<State>]) -> Bool {
   length_of(run.stretches) >= 100 * meter or any first in 0..choices.size {
     any next in first..=choices.size {
       points_on_paths(choices[first..next]) > 3
         and every at in first..next { passes(run, place_at(choices, at)) }
     }
+  }
+}
+
+// The samples from `first` up to `next` are joined to no others, and have a gap beside them. At
+// most three are on a path, and a legal ride of under 100 m passes them all.
+spec fn is_short_piece(
+  network: Network,
+  samples: [Sample],
+  choices: [Choice<State>],
+  first: Int,
+  next: Int,
+) -> Bool {
+  0 <= first < next <= choices.size
+    and not is_joined(network, samples, choices, first)
+    and not is_joined(network, samples, choices, next)
+    and (first > 0 or next < choices.size or not is_rested_on(choices[next - 1]))
+    and points_on_paths(choices[first..next]) <= 3
+    and any run: Run {
+      run.is_on(network)
+        and length_of(run.stretches) < 100 * meter
+        and every at in first..next { passes(run, place_at(choices, at)) }
+    }
+}
+
+spec fn may_be_in_a_gap(
+  network: Network,
+  samples: [Sample],
+  choices: [Choice<State>],
+  at: Int,
+) -> Bool {
+  not is_move(network, samples, choices, at) or any first in 0..at {
+    any next in at + 1..=choices.size { is_short_piece(network, samples, choices, first, next) }
   }
 }
 
@@ -160,14 +217,16 @@ spec fn Section.covers(
   }
 }
 
-spec fn Gap.is_unridden(
+spec fn Gap.is_justified(
   self,
   network: Network,
   samples: [Sample],
   choices: [Choice<State>],
 ) -> Bool {
   (every at, point in @trace { samples.get(@first + at)?.point == point })
-    and every at in @first + 1..@first + @trace.size { not is_move(network, samples, choices, at) }
+    and every at in @first + 1..@first + @trace.size {
+      may_be_in_a_gap(network, samples, choices, at)
+    }
 }
 
 fn gap_of(samples: [Sample], first: Size, last: Size) -> Gap {
@@ -176,8 +235,9 @@ fn gap_of(samples: [Sample], first: Size, last: Size) -> Gap {
   Gap { first, trace: samples[first..last + 1].map(sample => sample.point) }
 }
 
-// A run, with the index of the last sample that's on it. Any more before `next` are strays.
-data Progress { run: Run, last: Size, next: Size }
+// A run, how many samples it rests on, and the index of the last. Any more before `next` are
+// strays.
+data Progress { run: Run, points: Size, last: Size, next: Size }
 
 // Follows the match as far as it's connected.
 fn run_from(network: Network, samples: [Sample], choices: [Choice<State>], start: Fix) -> Progress {
@@ -187,18 +247,23 @@ fn run_from(network: Network, samples: [Sample], choices: [Choice<State>], start
   claim start.found_at <= result.last < result.next <= choices.size
   claim every at in start.found_at + 1..result.next { is_joined(network, samples, choices, at) }
   claim not is_joined(network, samples, choices, result.next)
+  claim result.points == points_on_paths(choices[start.found_at..result.next])
+  claim every at in result.last + 1..result.next { not is_rested_on(choices[at]) }
   claim every at in result.last..result.next { place_at(choices, at) == result.run.end }
   claim every at in start.found_at..result.next {
     place_at(choices, at) is some(place) and result.run.has_been_at(place)
   }
 
   var run = Run(start.position.place()), fix = start, last = start.found_at, at: Size = last + 1
+  var points: Size = 1
 
   // A doubt waits here until there's a stretch to put it on.
   var raised = doubts.of_sample(samples, last, start)
   while at < choices.size {
     invariant start.found_at <= last < at <= choices.size
     invariant fix_at(choices, at - 1) is some(held) and fix == Fix { ..held, strays: 0 }
+    invariant points == points_on_paths(choices[start.found_at..at])
+    invariant every done in last + 1..at { not is_rested_on(choices[done]) }
     invariant run.end == fix.position.place()
     invariant run.is_on(network) and network.has(fix.position.lane.path)
     invariant every done in last..at { place_at(choices, done) == run.end }
@@ -220,11 +285,15 @@ fn run_from(network: Network, samples: [Sample], choices: [Choice<State>], start
       fix = next
     }
 
-    if next.strays == 0 { last = at }
+    if next.strays == 0 {
+      points += 1
+      last = at
+    }
+
     at += 1
   }
 
   // Any other run ends at a gap, which says more than a doubt does.
   if last == samples.size - 1 { run.doubt_end(raised) }
-  Progress { run, last, next: at }
+  Progress { run, points, last, next: at }
 }

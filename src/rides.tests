@@ -276,12 +276,20 @@ test "a few points on the far bank don't draw a ride over a bridge that's near t
   expect outline(ride.network([bridge - 125, bridge + 75]), trace) == "Zuid"
 }
 
-// These traces could be true records of a ride on the far bank. See the open question in NOTES.md.
-test "a few points on the far bank are believed between close bridges, or if a ride starts there" {
+// These traces could be true records of a ride on the far bank.
+test "a few points on the far bank are believed between close bridges, but not at the start" {
   ride = CanalRide { width: 30, thrown: 3, is_westbound: false, seed: 1 }
   expect outline(ride.network([345, 435]), ride.trace(30, 12, 30))
     == "Zuid, Brug, Noord, Brug, Zuid"
 
   wide = CanalRide { ..ride, width: 60, thrown: 2 }
-  expect outline(wide.network([]), wide.trace(30, 0, 60)) == "Noord, gap, Zuid"
+  expect outline(wide.network([]), wide.trace(30, 0, 60)) == "gap, Zuid"
+}
+
+test "the ride to a ferry joins its gap if it's under 100 m, and a stray doesn't count as a point" {
+  banks = network_of([two_way("A", [(0, 0), (300, 0)]), two_way("B", [(0, 400), (300, 400)])])
+  beyond = trace_through([(100, 400), (300, 400)])
+  expect story(banks, [at(0, 0), at(50, 0), at(99, 0)] + beyond) == "gap 499, B 200"
+  expect story(banks, [at(0, 0), at(50, 0), at(101, 0)] + beyond) == "A 101, gap 400, B 200"
+  expect outline(banks, [at(0, 0), at(10, -55), at(60, 0), at(90, 0)] + beyond) == "gap, B"
 }

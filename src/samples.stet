@@ -8,6 +8,9 @@ import ./thinning { thinned }
 
 pub const search_radius = 50 * meter
 
+// Noise may put this many samples in a row on another path, just as a real ride there would.
+pub const few_samples = 3
+
 // A place on a path where the guide may have been.
 pub data Spot { path: Path, along: Centimeters, point: Point } where 0 <= along <= path.length
 
