@@ -326,3 +326,25 @@ test "four first points across a canal are believed, and two last ones aren't" w
   points = along_zuid(60, [0, 1, 2, 3, 29, 30])
   expect_output(banks(60, [450]), bank_ends(60) + [("03", 450, 0)], points, output)
 }
+
+test "three points across a canal between two bridges are marked" with scenarios {
+  bridges = [345, 435].map(east => two_way("Brug", [(east, 0), (east, 30)]))
+  output = """
+    Junctions: 01 - 02
+
+    From   To    km  Via
+    01     02  0.96  Zuid, Brug, Noord, Brug, Zuid
+                     ? km 0.33 to 0.51: another path fits almost as well
+    Total      0.96
+
+    Match         Points on a path  Mean offset  Gaps    km  Cost
+    nearest path          31 of 31        0.0 m     0  0.96   3.8
+    most likely           31 of 31        0.0 m     0  0.96   3.8
+    """
+  expect_output(
+    banks(30, [345, 435]) + bridges,
+    bank_ends(30),
+    along_zuid(30, [12, 13, 14]),
+    output,
+  )
+}
