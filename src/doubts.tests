@@ -325,3 +325,34 @@ test "a way round a block is always doubtful if no point was recorded on it" (
     stretches_of(network, trace).filter(stretch => network.name_of(stretch.lane.path) == "Om")
   expect around.size > 0 and around.all(stretch => stretch.doubt is not none)
 }
+
+type CanalWidth = Int where 11 <= it <= 149
+type PointSpacing = Int where 30 <= it <= 150
+type ThrownCount = Int where 1 <= it <= 3
+
+test "a few points never take a ride over two bridges without a mark" (
+  width: CanalWidth,
+  spacing: PointSpacing,
+  thrown: ThrownCount,
+  tenths: Tenths,
+) {
+  inset = spacing * tenths / 11
+  bridges = [inset, (thrown + 1) * spacing - inset]
+  corners = [-900, bridges[0], bridges[1], 1500]
+  banks = [
+    two_way("Zuid", corners.map(east => (east, 0))),
+    two_way("Noord", corners.map(east => (east, Int(width)))),
+  ]
+
+  network = network_of(banks + bridges.map(east => two_way("Brug", [(east, 0), (east, width)])))
+  eastbound = List.filled_by(15, step => {
+    at((step - 5) * spacing, if 5 < step <= 5 + thrown { width } else { 0 })
+  })
+
+  for trace in [eastbound, eastbound.reversed()] {
+    [:run(run)] = ride_of(network, trace).sections else continue
+    expect run.stretches.all(stretch => {
+      stretch.doubt is not none or network.name_of(stretch.lane.path) == "Zuid"
+    })
+  }
+}
