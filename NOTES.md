@@ -30,6 +30,7 @@
 - An unbroken piece of the ride that's under 100 m, rests on at most three thinned points and has a gap beside it becomes part of that gap. Strays don't count as its points. Gaps that then touch are one. In both scores, only `Gaps` and `km` follow this.
 - A point that's over 25 m from its matched path is doubtful. If nothing is ridden around it or a stray, the next stretch is marked, or the last at the finish, and none if a gap comes first. A stretch shows only one reason for doubt.
 - The route between two points that are 50 to 200 m apart is doubtful if a second is almost as likely.
+- A detour leaves a legal way and rejoins it further on, without turning back, and is at least 20 m longer. If it has one to three thinned points, all within 150 m of that way, it's marked from the point before them to the point after, wherever there's no other mark. Its points are those that are matched between its two crossings, apart from strays. The 150 m is from the recorded point to any of the way between the point before and the point after. A lap, which comes back to where it left, is no detour.
 - Paths that only meet the ride at the crossing where it starts, ends, breaks off, resumes or turns back are no reason for doubt. Up to 15 m into a path counts as at the crossing. Beyond that, a path is a reason only if it gets less than a meter further from the trace than the ride does for every two that it goes, so one that turns away by about 30 degrees or more isn't. A path that leaves the ride and rejoins it runs beside it, however short it is.
 - A point that could be at the crossing on either side of a short gap is no reason for doubt.
 - A guide may turn back on a two-way path, and the card has a `turn back` there. A side trip of a few tens of meters is taken for noise.

@@ -356,3 +356,56 @@ test "a few points never take a ride over two bridges without a mark" (
     })
   }
 }
+
+// A way round a block that's 100 m wide, from a dike that may only be open against the ride.
+fn loop_road(depth: Int, is_against: Bool = false) -> Network {
+  network_of([
+    two_way("", [(0, 0), (400, 0)]),
+    Line { ..two_way("", [(500, 0), (400, 0)]), is_one_way: is_against },
+    two_way("", [(400, 0), (400, depth), (500, depth), (500, 0)]),
+    two_way("", [(500, 0), (900, 0)]),
+  ])
+}
+
+// A ride along that dike, with points at each of `easts` that are so far north of it.
+fn round_by(easts: [Int], north: Int) -> List<Point> {
+  trace_through([(0, 0), (400, 0)])
+    + easts.map(east => at(east, north))
+    + trace_through([(500, 0), (900, 0)])
+}
+
+test "a detour is marked if it has at most three points, all within 150 m of a legal way" {
+  three = [400, 450, 500]
+  expect marked(loop_road(60), round_by([450], 60)) == "sure 400, rival 220, sure 400"
+  expect marked(loop_road(60), round_by(three, 60)) == "sure 400, rival 220, sure 400"
+  expect marked(loop_road(60), round_by([400, 433, 467, 500], 60)) == "sure 1020"
+  expect marked(loop_road(149), round_by(three, 149)) == "sure 400, rival 398, sure 400"
+  expect marked(loop_road(149), round_by(three, 151)) == "sure 1198"
+  expect marked(loop_road(60, is_against: true), round_by(three, 60)) == "sure 1020"
+}
+
+test "a detour is at least 20 m longer" {
+  expect marked(loop_road(11), round_by([420, 450, 480], 32)) == "sure 400, rival 122, sure 400"
+  expect marked(loop_road(9), round_by([420, 450, 480], 32)) == "sure 918"
+}
+
+test "a detour keeps the marks that it has, and a stray isn't one of its points" {
+  var trace = round_by([400, 450, 500], 60)
+  trace.insert(15, at(425, 140))
+  expect marked(loop_road(60), trace) == "sure 400, rival 60, stray_points 50, rival 110, sure 400"
+}
+
+test "a lap, or a ride that turns back, is no detour" {
+  lap = [at(400, 60), at(500, 60)] + trace_through([(500, 0), (0, 0)], 100)
+  expect marked(loop_road(60), trace_through([(0, 0), (400, 0)]) + lap) == "sure 1120"
+
+  spur = network_of([
+    two_way("", [(0, 0), (400, 0), (500, 0), (900, 0)]),
+    two_way("", [(400, 0), (450, 60), (500, 0)]),
+    two_way("", [(450, 60), (450, 300)]),
+  ])
+
+  var trace = round_by([450, 450, 450], 110)
+  trace[15] = at(450, 145)
+  expect marked(spur, trace) == "sure 1126"
+}

@@ -44,6 +44,17 @@ pub fn Point.toward(self, other: Point, fraction: F64) -> Point {
   Point.of(latitude, longitude) else panic("a point between two others is on the earth")
 }
 
+// What fraction of the way from `from` to `to` this lies beside. It's below 0 or over 1 if it lies
+// beyond them. The earth is taken to be flat around this point.
+pub fn Point.fraction_along(self, from: Point, to: Point) -> F64 {
+  require from != to
+
+  shrink = F64(@latitude).to_radians().cos()
+  (east, north) = (F64(to.longitude - from.longitude) * shrink, F64(to.latitude - from.latitude))
+  along = F64(@longitude - from.longitude) * shrink * east + F64(@latitude - from.latitude) * north
+  along / (east * east + north * north)
+}
+
 // To about a meter, in the form that map sites take.
 pub fn Point.text(self) -> Text { "{F64(@latitude).to_fixed(5)},{F64(@longitude).to_fixed(5)}" }
 

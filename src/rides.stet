@@ -1,4 +1,5 @@
 // Joins a match's positions up into runs, with gaps between them.
+import ./detours { Anchor }
 import ./doubts
 import ./geo { Centimeters, Point, meter }
 import ./lanes { Place }
@@ -255,14 +256,14 @@ fn run_from(network: Network, samples: [Sample], choices: [Choice<State>], start
   }
 
   var run = Run(start.position.place()), fix = start, last = start.found_at, at: Size = last + 1
-  var points: Size = 1
+  var anchors: List<Anchor> = [Anchor { point: samples[last].point, at: 0 }]
 
   // A doubt waits here until there's a stretch to put it on.
   var raised = doubts.of_sample(samples, last, start)
   while at < choices.size {
     invariant start.found_at <= last < at <= choices.size
     invariant fix_at(choices, at - 1) is some(held) and fix == Fix { ..held, strays: 0 }
-    invariant points == points_on_paths(choices[start.found_at..at])
+    invariant anchors.size == points_on_paths(choices[start.found_at..at])
     invariant every done in last + 1..at { not is_rested_on(choices[done]) }
     invariant run.end == fix.position.place()
     invariant run.is_on(network) and network.has(fix.position.lane.path)
@@ -286,7 +287,7 @@ fn run_from(network: Network, samples: [Sample], choices: [Choice<State>], start
     }
 
     if next.strays == 0 {
-      points += 1
+      anchors.push(Anchor { point: samples[at].point, at: run.stretches.size })
       last = at
     }
 
@@ -294,6 +295,14 @@ fn run_from(network: Network, samples: [Sample], choices: [Choice<State>], start
   }
 
   // Any other run ends at a gap, which says more than a doubt does.
-  if last == samples.size - 1 { run.doubt_end(raised) }
-  Progress { run, points, last, next: at }
+  if last == samples.size - 1 and run.stretches.size > 0 {
+    run.mark(run.stretches.size - 1, raised)
+  }
+
+  // These marks come last, so that they replace no other.
+  for (from, to) in detours.along(network, run.stretches, anchors) {
+    for index in from..to { run.mark(index, :rival) }
+  }
+
+  Progress { run, points: anchors.size, last, next: at }
 }

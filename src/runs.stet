@@ -60,8 +60,8 @@ pub fn Run.ride(edit self, stretch: Stretch) {
   @end = stretch.end()
 }
 
-// Puts the doubt on the last stretch, unless that has one already.
-pub fn Run.doubt_end(edit self, doubt: Doubt?) {
+// Puts the doubt on the stretch with index `at`, unless that has one already.
+pub fn Run.mark(edit self, at: Size, doubt: Doubt?) {
   claim @end == old @end
   claim every network: Network {
     if (old self).is_on(network) { @is_on(network) }
@@ -71,5 +71,6 @@ pub fn Run.doubt_end(edit self, doubt: Doubt?) {
     if (old self).has_been_at(place) { @has_been_at(place) }
   }
 
-  if edit @stretches.last() is some(last) { last.doubt = last.doubt else doubt }
+  edit stretch = @stretches[at]
+  stretch.doubt = stretch.doubt else doubt
 }
