@@ -89,7 +89,7 @@ fn with_output(features: [Text], points: [Point], check: fn(Str)) {
 
 // Runs the command on a sketched map and trace.
 fn expect_output(lines: [Line], junctions: [(Str, Int, Int)], points: [Point], output: Str) {
-  paths = lines.map(line => line_feature(line.name else "", "{line.is_one_way}", line.points))
+  paths = lines.map(line => line_feature(line.name, "{line.is_one_way}", line.points))
   signs = junctions.map(((number, east, north)) => junction_feature(number, at(east, north)))
   with_output(paths + signs, points, printed => { expect printed == "{output}\n" })
 }
@@ -347,4 +347,53 @@ test "three points across a canal between two bridges are marked" with scenarios
     along_zuid(30, [12, 13, 14]),
     output,
   )
+}
+
+test "a line that's mapped twice is one path, with the first name that it's given" with scenarios {
+  output = """
+    Junctions: 01 - 02 - 03 - 04
+
+    From   To    km  Via
+    01     02  0.30  Dijk
+    02     03  0.30  Dijk
+    03     04  0.30  Dijk
+    Total      0.90
+
+    Match         Points on a path  Mean offset  Gaps    km  Cost
+    nearest path          31 of 31        0.0 m     0  0.90   0.0
+    most likely           31 of 31        0.0 m     0  0.90   0.0
+    """
+  lines = [
+    Line { ..two_way("", [(600, 0), (300, 0)]), name: none },
+    two_way("Dijk", [(0, 0), (300, 0), (600, 0), (900, 0)]),
+    two_way("Route", [(600, 0), (900, 0)]),
+  ]
+
+  junctions: List<(Str, Int, Int)> = [("01", 0, 0), ("02", 300, 0), ("03", 600, 0), ("04", 900, 0)]
+  expect_output(lines, junctions, trace_through([(0, 0), (900, 0)]), output)
+}
+
+test "a two-way copy doesn't open a one-way street" with scenarios {
+  output = """
+    Junctions: 01 - GAP - 02
+
+    From   To     km  Via
+    01     gap  0.29  Dijk
+    GAP               no match for about 0.32 km, from 52.00000,5.00424 to 52.00000,5.00891
+    gap    02   0.29  Kade
+    Total       0.58  not counting gaps
+
+    Match         Points on a path  Mean offset  Gaps    km  Cost
+    nearest path          10 of 10        0.0 m     1  0.58  75.0
+    most likely            8 of 10        0.0 m     1  0.58  37.0
+    """
+  lines = [
+    two_way("Dijk", [(0, 0), (300, 0)]),
+    one_way("Steeg", [(600, 0), (300, 0)]),
+    two_way("Kade", [(600, 0), (900, 0)]),
+    two_way("Steeg", [(300, 0), (600, 0)]),
+  ]
+
+  points = [0, 100, 200, 290, 400, 500, 610, 700, 800, 900].map(east => at(east, 0))
+  expect_output(lines, [("01", 0, 0), ("02", 900, 0)], points, output)
 }

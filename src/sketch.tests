@@ -86,8 +86,9 @@ fn feature(properties: Str, kind: Str, coordinates: Str) -> Text {
 fn position(point: Point) -> Text { "[{point.longitude},{point.latitude}]" }
 
 // A line in GeoJSON. `oneway` is that property's JSON.
-pub fn line_feature(name: Str, oneway: Str, points: [Point]) -> Text {
-  properties = "\"name\":\"{name}\",\"oneway\":{oneway}"
+pub fn line_feature(name: Str?, oneway: Str, points: [Point]) -> Text {
+  named = name.map(text => "\"name\":\"{text}\",") else ""
+  properties = "{named}\"oneway\":{oneway}"
   feature(properties, "LineString", "[{points.map(position).join(",")}]")
 }
 
