@@ -75,11 +75,15 @@ test "output that's lost is reported" with scenarios {
   })
 }
 
+fn write_map(features: [Text]) {
+  write_file("map", "\{\"type\":\"FeatureCollection\",\"features\":[{features.join(",")}]}")
+}
+
 // Runs the command on these GeoJSON features and this trace, and passes on what it prints.
 fn with_output(features: [Text], points: [Point], check: fn(Str)) {
   track = points.map(point => "<trkpt lat=\"{point.latitude}\" lon=\"{point.longitude}\"/>")
   with_tool(() => {
-    write_file("map", "\{\"type\":\"FeatureCollection\",\"features\":[{features.join(",")}]}")
+    write_map(features)
     write_file("trace", "<gpx><trk><trkseg>{track.join("")}</trkseg></trk></gpx>")
     outcome = run_command("map trace")
     expect outcome == CommandResult { stdout: outcome.stdout }
@@ -124,6 +128,20 @@ test "however noisy the trace, a guest can follow its card and obey every sign" 
   })
 
   with_output(town.features(), points, output => expect_to_follow(card_in(output), town))
+}
+
+type Street = Int where 0 <= it < 6
+
+test "repeating a street at the end of the map changes neither the card nor the scores" (
+  town: Town,
+  tour: Tour,
+  street: Street,
+) with scenarios {
+  (features, points) = (town.features(), trace_of(town.blocks_of(tour)))
+  with_output(features, points, output => {
+    write_map(features + [features[street]])
+    expect run_command("map trace").stdout == output
+  })
 }
 
 const dike_ends: List<(Str, Int, Int)> = [("01", 0, 0), ("02", 1000, 0)]

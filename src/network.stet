@@ -83,6 +83,20 @@ pub spec fn Shape.is_part_of(self, line: Line) -> Bool {
     and every at in 1..@points.size { has_segment(line.points, @points[at - 1], @points[at]) }
 }
 
+spec fn has_one_way(lines: [Line], from: Point, to: Point) -> Bool {
+  any line in lines { line.is_one_way and has_segment(line.points, from, to) }
+}
+
+// Wherever any of the lines is one-way, the path is too, in a direction that such a line has.
+pub spec fn Shape.obeys(self, lines: [Line]) -> Bool {
+  every at in 1..@points.size {
+    (from, to) = (@points[at - 1], @points[at])
+    if has_one_way(lines, from, to) or has_one_way(lines, to, from) {
+      @path.is_one_way and has_one_way(lines, from, to)
+    }
+  }
+}
+
 // Lines meet only where they share a point, so a bridge doesn't meet the towpath below it.
 pub fn Network.new(lines: [Line], take junctions: Map<Point, Text>) -> Network {
   // Each path is a part of one of the lines, in the same direction.
@@ -90,6 +104,10 @@ pub fn Network.new(lines: [Line], take junctions: Map<Point, Text>) -> Network {
     every shape in result.shapes {
       any line in lines { shape.is_part_of(line) }
     }
+  }
+
+  claim if succeeds {
+    every shape in result.shapes { shape.obeys(lines) }
   }
 
   claim if succeeds { result.junctions == old junctions }

@@ -38,8 +38,16 @@ test "a junction has to be on a path" {
 
 // Lines of several points each, which may repeat a point, cross themselves and overlap. The
 // corners are an array, since a list that's generated inside another has too few items for a bend.
-data Scribble { corners: [(GridIndex, GridIndex); 5], is_one_way: Bool }
+data Scribble { corners: [(GridIndex, GridIndex); 5], is_one_way: Bool, name: GridIndex? }
 type Scribbles = List<Scribble> where it.size <= 4
+
+fn Scribble.line(self) -> Line {
+  Line {
+    name: @name.map(number => "Weg {number}"),
+    points: @corners.map(((column, row)) => at(100 * column, 100 * row)),
+    is_one_way: @is_one_way,
+  }
+}
 
 fn segments(points: [Point]) -> List<(Point, Point)> {
   var pairs = List<(Point, Point)>()
@@ -53,12 +61,7 @@ fn segments(points: [Point]) -> List<(Point, Point)> {
 test "all of every line can be ridden, and lines meet wherever they share a point" (
   scribbles: Scribbles,
 ) {
-  lines = scribbles.map(scribble => Line {
-    name: none,
-    points: scribble.corners.map(((column, row)) => at(100 * column, 100 * row)),
-    is_one_way: scribble.is_one_way,
-  })
-
+  lines = scribbles.map(scribble => scribble.line())
   network = network_of(lines)
   expect network.shapes.flat_map(shape => segments(shape.points))
     == lines.flat_map(line => segments(line.points))
@@ -68,6 +71,51 @@ test "all of every line can be ridden, and lines meet wherever they share a poin
     expect shape.path.lanes().all(lane => network.lanes_from(lane.start()).has(lane))
     for bend in shape.points[1..shape.points.size - 1] {
       expect all_points.count(point => point == bend) == 1
+    }
+  }
+}
+
+// The lines that go straight from one point to the other, or may be ridden that way.
+fn open_between(lines: [Line], from: Point, to: Point) -> List<Line> {
+  lines.filter(line => {
+    drawn = segments(line.points)
+    drawn.has((from, to)) or (drawn.has((to, from)) and not line.is_one_way)
+  })
+}
+
+test "each piece is there once, with its first name, and is one-way if any copy is" (
+  scribbles: Scribbles,
+) {
+  lines = scribbles.map(scribble => scribble.line())
+  paths = network_of(lines).shapes.map(shape => {
+    Line { name: shape.name, points: shape.points, is_one_way: shape.path.is_one_way }
+  })
+
+  for (from, to) in lines.flat_map(
+    line => segments(line.points) + segments(line.points.reversed())
+  ) {
+    copies = open_between(lines, from, to)
+    is_one_way = copies.any(line => line.is_one_way)
+    is_closed = not is_one_way and open_between(lines, to, from).any(line => line.is_one_way)
+    name: Text? = copies.filter_map(line => line.name).first()
+    expect open_between(paths, from, to).map(path => (path.name, path.is_one_way))
+      == if is_closed { [] } else { [(name, is_one_way)] }
+  }
+}
+
+test "repeating a line or a part of one at the end of the map changes no path" (
+  scribbles: Scribbles,
+  first: GridIndex,
+) {
+  lines = scribbles.map(scribble => scribble.line())
+  for line in lines {
+    part = line.points[first..first + 3]
+    for points in [
+      line.points,
+      copy part,
+      if line.is_one_way { copy part } else { part.reversed() },
+    ] {
+      expect network_of(lines + [Line { ..line, points }]).shapes == network_of(lines).shapes
     }
   }
 }
