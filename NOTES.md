@@ -39,4 +39,5 @@
 - `Via` leaves out a bit of under 15 m where the ride starts, ends or turns back inside a path, unless the leg has nothing else. It still counts in the distance.
 - A trace that never moves along a path, such as a single point, is one gap.
 - A map is refused if it has a geometry other than LineString or Point, or a one-way value such as `reversible`, since skipping or guessing could mislead a guest. Access tags and turn restrictions aren't read.
+- A piece that's mapped twice stays in the first line that has it, also where a line goes back over itself. If it's one-way in both directions, each of the two paths takes the first name of a copy that's open in its direction.
 - The old match is scored at its best: each point stays on the path that it was snapped to, and the search picks only the directions and the routes between.

@@ -6,22 +6,18 @@ import ./network { Line, Network }
 type Traffic = both_ways | forward | backward
 
 pub fn read_map(source: [u8]) -> Network {
-  // Each path is a part of one of the file's lines.
+  // Each path follows the file's lines, and obeys all of those that are one-way.
   claim if succeeds {
     file = json.parse(source)
     drawn = file.at("features").items().list()
-    every shape in result.shapes {
-      any feature in drawn { line_in(feature) is some(line) and shape.is_part_of(line) }
-    }
+    every shape in result.shapes { shape.obeys(lines_in(drawn)) }
   }
 
   document = json.parse(source)
   features = document.at("features").items().list()
   var lines = List<Line>(), junctions = Map<Point, Text>()
-  for feature in features {
-    invariant every line in lines {
-      any earlier in features { line_in(earlier) == line }
-    }
+  for at, feature in features {
+    invariant lines == lines_in(features[..at])
 
     geometry = feature.at("geometry")
     properties = feature.at("properties")
@@ -42,7 +38,11 @@ pub fn read_map(source: [u8]) -> Network {
   Network(lines, junctions)
 }
 
+spec fn lines_in(features: [Node]) -> [Line] { features.filter_map(feature => line_in(feature)) }
+
 spec fn line_in(feature: Node) -> Line? {
+  kind = feature.at("geometry").at("type").text() catch _ { return none }
+  if kind != "LineString" { return none }
   read_line(feature.at("geometry").at("coordinates"), feature.at("properties")) catch _ { none }
 }
 

@@ -1,6 +1,7 @@
 // The cycle network: which paths there are, where they meet, and which points have numbers.
 import ./geo { Centimeters, Point, meter }
 import ./lanes { Lane, Path }
+import ./overlaps
 
 // A ride that starts, ends or turns back this close to a junction does so at the junction.
 pub const junction_reach = 30 * meter
@@ -72,58 +73,45 @@ spec fn length_through(points: [Point]) -> Int {
 }
 
 // The points go from `from` straight on to `to`, in that direction.
-spec fn has_segment(points: [Point], from: Point, to: Point) -> Bool {
+pub spec fn has_segment(points: [Point], from: Point, to: Point) -> Bool {
   any at in 1..points.size { points[at - 1] == from and points[at] == to }
 }
 
 // It has the line's name and restriction, and follows the line in the order of its points.
-pub spec fn Shape.is_part_of(self, line: Line) -> Bool {
+spec fn Shape.is_part_of(self, line: Line) -> Bool {
   @name == line.name
     and @path.is_one_way == line.is_one_way
     and every at in 1..@points.size { has_segment(line.points, @points[at - 1], @points[at]) }
 }
 
-spec fn has_one_way(lines: [Line], from: Point, to: Point) -> Bool {
-  any line in lines { line.is_one_way and has_segment(line.points, from, to) }
-}
-
-// Wherever any of the lines is one-way, the path is too, in a direction that such a line has.
+// It follows the lines, and obeys each one that's one-way, whatever other copies there are.
 pub spec fn Shape.obeys(self, lines: [Line]) -> Bool {
   every at in 1..@points.size {
-    (from, to) = (@points[at - 1], @points[at])
-    if has_one_way(lines, from, to) or has_one_way(lines, to, from) {
-      @path.is_one_way and has_one_way(lines, from, to)
-    }
+    overlaps.is_mapped(lines, @name, @path.is_one_way, @points[at - 1], @points[at])
   }
 }
 
 // Lines meet only where they share a point, so a bridge doesn't meet the towpath below it.
-pub fn Network.new(lines: [Line], take junctions: Map<Point, Text>) -> Network {
-  // Each path is a part of one of the lines, in the same direction.
+pub fn Network.new(drawn: [Line], take junctions: Map<Point, Text>) -> Network {
   claim if succeeds {
-    every shape in result.shapes {
-      any line in lines { shape.is_part_of(line) }
-    }
-  }
-
-  claim if succeeds {
-    every shape in result.shapes { shape.obeys(lines) }
+    every shape in result.shapes { shape.obeys(drawn) }
   }
 
   claim if succeeds { result.junctions == old junctions }
 
-  outlines = lines.map(line => without_repeats(line.points))
+  lines = overlaps.merged(drawn)
   var visits = Map<Point, Int>()
-  for points in outlines {
-    for point in points { visits.increment(point) }
+  for line in lines {
+    for point in line.points { visits.increment(point) }
   }
 
   var network = Network { junctions }
-  for index, points in outlines {
+  for line in lines {
+    points = line.points
     var first = 0
     for at in 1..points.size {
       if at == points.size - 1 or visits[points[at]] > 1 or network.junctions.has(points[at]) {
-        network.add_path(lines[index], points[first..at + 1])
+        network.add_path(line, points[first..at + 1])
         first = at
       }
     }
@@ -161,13 +149,6 @@ fn near_junctions(shapes: [Shape], junctions: Map<Point, Text>) -> Map<Point, Ne
   }
 
   nearest
-}
-
-fn without_repeats(take points: List<Point>) -> List<Point> {
-  claim every at in 1..result.size { has_segment(old points, result[at - 1], result[at]) }
-
-  points.dedup()
-  points
 }
 
 fn Network.add_path(edit self, line: Line, points: [Point]) {

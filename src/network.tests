@@ -58,14 +58,9 @@ fn segments(points: [Point]) -> List<(Point, Point)> {
   pairs
 }
 
-test "all of every line can be ridden, and lines meet wherever they share a point" (
-  scribbles: Scribbles,
-) {
+test "lines meet wherever they share a point" (scribbles: Scribbles) {
   lines = scribbles.map(scribble => scribble.line())
   network = network_of(lines)
-  expect network.shapes.flat_map(shape => segments(shape.points))
-    == lines.flat_map(line => segments(line.points))
-
   all_points = network.shapes.flat_map(shape => shape.points)
   for shape in network.shapes {
     expect shape.path.lanes().all(lane => network.lanes_from(lane.start()).has(lane))
