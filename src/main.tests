@@ -415,3 +415,28 @@ test "a two-way copy doesn't open a one-way street" with scenarios {
   points = [0, 100, 200, 290, 400, 500, 610, 700, 800, 900].map(east => at(east, 0))
   expect_output(lines, [("01", 0, 0), ("02", 900, 0)], points, output)
 }
+
+test "a circular junction is ridden the right way round" with scenarios {
+  ring = [(-20, 0), (0, -20), (20, 0), (0, 20), (-20, 0)].map(((east, north)) => at(east, north))
+  features: List<Text> = [
+    line_feature("Dijk", "null", [at(-320, 0), at(-20, 0)]),
+    line_feature("Plein", "null", ring).replace(`"oneway":null`, `"junction":"circular"`),
+    line_feature("Weg", "null", [at(0, 20), at(0, 320)]),
+    junction_feature("01", at(-320, 0)),
+    junction_feature("02", at(0, 320)),
+  ]
+
+  points = trace_through([(-320, 0), (-80, 0)], 80) + trace_through([(0, 80), (0, 320)], 80)
+  output = """
+    Junctions: 01 - 02
+
+    From   To    km  Via
+    01     02  0.68  Dijk, Plein, Weg
+    Total      0.68
+
+    Match         Points on a path  Mean offset  Gaps    km  Cost
+    nearest path            8 of 8        0.0 m     0  0.68   5.6
+    most likely             8 of 8        0.0 m     0  0.68   5.6
+    """
+  with_output(features, points, printed => { expect printed == "{output}\n" })
+}
