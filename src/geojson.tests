@@ -51,11 +51,18 @@ const spellings: List<(Text, (Bool, Bool)?)> = [
   (`0`, (true, true)),
 ]
 
+// Values of `junction`, and the same for a line that has no one-way value.
+const junction_kinds: List<(Text, (Bool, Bool))> = [
+  ("roundabout", (true, false)),
+  ("circular", (true, false)),
+  ("yes", (true, true)),
+]
+
 test "a line with bends is open just as its tags say, however they're combined" {
   bends = "[[5,52],[5.002,52.001],[5.007,51.999],[5.01,52]]"
   for (general, for_all) in spellings {
     for (bicycle, for_cyclists) in spellings {
-      for (kind, by_default) in [("roundabout", (true, false)), ("yes", (true, true))] {
+      for (kind, by_default) in junction_kinds {
         tags = "\{\"oneway\":{general},\"oneway:bicycle\":{bicycle},\"junction\":\"{kind}\"}"
         network = map_of([feature("LineString", bends, tags)])
         expect (network.lanes_from(west).size > 0, network.lanes_from(east).size > 0)
