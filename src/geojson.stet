@@ -79,7 +79,7 @@ fn read_number(node: Node) -> Text? {
 
 // Many Dutch one-way streets are open both ways to cyclists, so their own rule comes first.
 fn read_traffic(properties: Node) -> Traffic {
-  is_roundabout = properties.at("junction").opt_text() == "roundabout"
+  is_roundabout = properties.at("junction").opt_text() is some("roundabout" | "circular")
   read_one_way(properties.at("oneway:bicycle"))
     else read_one_way(properties.at("oneway"))
     else if is_roundabout { :forward } else { :both_ways }
