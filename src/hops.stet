@@ -58,6 +58,8 @@ fn Departure.cost_to(self, target: Position, straight: Centimeters) -> Cost? {
 
 // Returns none if there's no route, or if a gap is likelier than any.
 pub fn Hop.cost_to(self, target: Position) -> Cost? {
+  claim if result is some(least) { least <= costs.gap }
+
   cost = try @departures.filter_map(departure => departure.cost_to(target, @straight)).min()
   if cost <= costs.gap { cost } else { none }
 }

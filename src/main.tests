@@ -440,3 +440,27 @@ test "a circular junction is ridden the right way round" with scenarios {
     """
   with_output(features, points, printed => { expect printed == "{output}\n" })
 }
+
+test "a ferry that isn't on the map isn't papered over by turning back to a bridge" with scenarios {
+  lines = [
+    two_way("Zuid", [(0, 0), (400, 0), (1000, 0)]),
+    two_way("Noord", [(0, 120), (400, 120), (1000, 120)]),
+    two_way("Brug", [(400, 0), (400, 120)]),
+  ]
+
+  points = trace_through([(0, 0), (500, 0)], 50) + trace_through([(500, 120), (1000, 120)], 50)
+  output = """
+    Junctions: 01 - GAP - 02
+
+    From   To     km  Via
+    01     gap  0.50  Zuid
+    GAP               no match for about 0.12 km, from 52.00000,5.00730 to 52.00108,5.00730
+    gap    02   0.50  Noord
+    Total       1.00  not counting gaps
+
+    Match         Points on a path  Mean offset  Gaps    km  Cost
+    nearest path          22 of 22        0.0 m     1  1.00  25.0
+    most likely           22 of 22        0.0 m     1  1.00  25.0
+    """
+  expect_output(lines, [("01", 0, 0), ("02", 1000, 120)], points, output)
+}

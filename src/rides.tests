@@ -293,3 +293,22 @@ test "the ride to a ferry joins its gap if it's under 100 m, and a stray doesn't
   expect story(banks, [at(0, 0), at(50, 0), at(101, 0)] + beyond) == "A 101, gap 400, B 200"
   expect outline(banks, [at(0, 0), at(10, -55), at(60, 0), at(90, 0)] + beyond) == "gap, B"
 }
+
+type RiverWidth = Int where 110 <= it <= 400
+type Extra = Int where 30 <= it <= 60
+
+// The way round is 60 to 120 m over twice the ferry, so it's mostly short enough to be searched.
+test "a ferry is a gap if turning back to a bridge is less likely" (
+  width: RiverWidth,
+  extra: Extra,
+) {
+  bridge = 500 - width / 2 - extra
+  river = network_of([
+    two_way("Zuid", [(0, 0), (bridge, 0), (1000, 0)]),
+    two_way("Noord", [(0, width), (bridge, width), (1000, width)]),
+    two_way("Brug", [(bridge, 0), (bridge, width)]),
+  ])
+
+  trace = trace_through([(0, 0), (500, 0)]) + trace_through([(500, width), (1000, width)])
+  expect outline(river, trace) == "Zuid, gap, Noord"
+}
