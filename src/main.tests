@@ -464,3 +464,29 @@ test "a ferry that isn't on the map isn't papered over by turning back to a brid
     """
   expect_output(lines, [("01", 0, 0), ("02", 1000, 120)], points, output)
 }
+
+test "an exact side trip from a crossing isn't doubtful" with scenarios {
+  lines = [
+    two_way("Dijk", [(0, 0), (300, 0)]),
+    two_way("Weg", [(0, 0), (0, 300)]),
+    two_way("Laan", [(0, 0), (-212, 212)]),
+  ]
+
+  there = trace_through([(300, 0), (50, 0)], 50)
+  output = """
+    Junctions: 02 - 01 - turn back - 01 - 02
+
+    From       To           km  Via
+    02         01         0.30  Dijk
+    01         turn back  0.04  Weg
+    turn back  01         0.04  Weg
+    01         02         0.30  Dijk
+    Total                 0.68
+
+    Match         Points on a path  Mean offset  Gaps    km  Cost
+    nearest path          13 of 13        0.0 m     0  0.68  19.5
+    most likely           13 of 13        0.0 m     0  0.68  19.5
+    """
+  points = there + [at(0, 38)] + there.reversed()
+  expect_output(lines, [("01", 0, 0), ("02", 300, 0)], points, output)
+}
