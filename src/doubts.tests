@@ -184,6 +184,15 @@ test "a point that's a few meters beside a crossing is no reason for doubt" (
   }
 }
 
+test "an exact side trip that's matched short of its tip, where two lines join, isn't doubtful" {
+  roads: [Road; 7] = [:both_ways, :both_ways, :absent, :absent, :absent, :absent, :absent]
+  crossing = Crossing { roads, ride_index: 0, has_short_paths: true }
+  (length, beyond, spacing) = each((47, 19, 30), (27, 6, 100))
+  back = eastward(beyond, spacing)
+  trace = back.reversed() + [at(0, length)] + back
+  expect_no_doubt(crossing.network_with([two_way("", [(0, 0), (900, 0)])]), trace)
+}
+
 type GapWidth = Int where 10 <= it <= 100
 
 test "the road on the far side of a short gap is no rival" (
