@@ -193,6 +193,22 @@ test "an exact side trip that's matched short of its tip, where two lines join, 
   expect_no_doubt(crossing.network_with([two_way("", [(0, 0), (900, 0)])]), trace)
 }
 
+type TripLength = Int where 1 <= it <= 120
+
+test "an exact side trip has no rival, whatever roads meet it at its crossing" (
+  crossing: Crossing,
+  length: TripLength,
+  beyond: Beyond,
+  spacing: Spacing,
+) {
+  var with_side_road = crossing
+  with_side_road.roads[1] = :both_ways
+  network = with_side_road.network_with([two_way("", [(0, 0), (900, 0)])])
+  back = eastward(beyond, spacing)
+  trace = back.reversed() + [at(0, length)] + back
+  expect not stretches_of(network, trace).any(stretch => stretch.doubt == :rival)
+}
+
 type GapWidth = Int where 10 <= it <= 100
 
 test "the road on the far side of a short gap is no rival" (
