@@ -60,7 +60,8 @@ fn Move.between(network: Network, samples: [Sample], from: Fix, to: Fix) -> Move
 data Excerpt {
   fix: Fix,
   moves: List<Move>,
-  error: Centimeters,  // the furthest that any of its fixes is from its sample
+  error: Centimeters,   // the furthest that any of its fixes is from its sample
+  offset: Centimeters,  // the furthest that any of its samples is from its road
 }
 
 // Follows the runner-up, or else the chosen ride, both ways from the fix, but not across a gap.
@@ -71,7 +72,7 @@ fn Excerpt.new(
   fix: Fix,
   runner_up: RunnerUp<State>?,
 ) -> Excerpt {
-  var moves = List<Move>(), error = fix.error(samples)
+  var moves = List<Move>(), error = fix.error(samples), offset = offset_from_road(samples, fix)
   for is_onward in [false, true] {
     var at: Int = fix.found_at, last = fix, series = runner_up, hops = 0
     while hops < hops_compared {
@@ -86,13 +87,24 @@ fn Excerpt.new(
       (from, to) = if is_onward { (last, next) } else { (next, last) }
       moves.push(Move.between(network, samples, from, to) else break)
       error = max(error, next.error(samples))
+      offset = max(offset, offset_from_road(samples, next))
       last = next
       hops += 1
     }
   }
 
   moves.sort_by(move => move.from)
-  Excerpt { fix, moves, error }
+  Excerpt { fix, moves, error, offset }
+}
+
+// A match may stop short of a sample where a road is drawn as two lines. That's no sign that the
+// sample is off the road, so it's measured to the nearer of the two.
+fn offset_from_road(samples: [Sample], fix: Fix) -> Centimeters {
+  :node(joint) = fix.position.place() else return fix.error(samples)
+  sample = samples[fix.found_at]
+  spots = sample.spots.filter(spot => spot.path.first == joint or spot.path.last == joint)
+  [one, other] = spots else return fix.error(samples)
+  min(one.point.distance_to(sample.point), other.point.distance_to(sample.point))
 }
 
 fn Excerpt.takes_another_way(self, chosen: Excerpt) -> Bool {
@@ -108,7 +120,7 @@ fn Excerpt.takes_another_way(self, chosen: Excerpt) -> Bool {
 
   // They part at the crossing. A path that turns away, by about 30 degrees or more, gets a meter
   // further from the trace for every two that it goes. One that runs beside the ride doesn't.
-  apart > crossing_reach and apart > 2 * (@error - chosen.error)
+  apart > crossing_reach and apart > 2 * max(@error - chosen.error, @offset - chosen.offset)
 }
 
 fn Excerpt.stretches(self) -> List<Stretch> { @moves.flat_map(move => move.stretches) }
