@@ -1,39 +1,32 @@
 # Notes
 
 ## Open questions
-- Should rule 5 hold even if the noisy points are just what a real ride on the far bank would record? Here they're believed in two cases. One is where bridges let the ride reach them with little detour, as with three points between bridges 90 m apart, and more often if points are sparse. The other is two or three points on a bank that's about 40 m away or more, near the start or the end of the trace or at one bridge. The card then has a gap next to them. Overruling either would also hide real short rides there.
-- Should a short side trip to a junction, or a short way that's ridden back and then again, be on the card? Here one of up to about 70 m, or 100 m ridden back, is taken for noise, against rule 8. It only gets a `?` line if that leaves a stray, or a point over 25 m from the path. Believing them would also believe the noise of a stop.
-- Should a full lap of a roundabout be left off the card? Here it isn't, so on about one noisy stop in a thousand there, a few points that go round it add a lap.
-- Should a line that's in the map twice be merged or refused? Here it's two paths. The ride may then be marked as doubtful all along it, a turn there may have no `turn back`, and if only one of the two is one-way, the other can be ridden against it.
-- Should `junction=circular` be one-way, as a roundabout is? Here it's two-way unless it has a `oneway`.
-- SPEC.md names no file formats. The map is GeoJSON with OpenStreetMap's property names, and the trace is GPX.
-- Should a gap count toward the total? Here it doesn't, since nobody knows how long the real way across it is. The card says so.
-- The organizer's own Python module wasn't given, so legacy/nearest_path.py is written from SPEC.md's description of it.
-- Should a ride that ends within 25 m of a narrow fork of two-way paths be marked as doubtful? Here it often isn't, so the last name in `Via` may be the wrong arm's. Marking it risks false marks at crossings.
+None.
 
 ## Rules that must always hold
 1. Each path on my card begins where the one before it ends, unless the card shows a gap between them.
-2. My card never sends me against a one-way restriction.
+2. My card never sends me against a one-way restriction, even if the map also has a two-way copy of it.
 3. A part of the ride that can't be matched is shown as a gap, and never papered over.
 4. The legs' distances add up exactly to the printed total, and that total is the length of the paths on the card.
-5. A few noisy points don't move my ride to the other side of a canal.
+5. A short piece beside a gap, or a detour, that rests on one to three points is never on my card without a warning. The piece becomes part of the gap, and the detour is marked. Both are defined below.
 6. If my trace lies exactly on a legal ride, with no other path running beside it, I'm never told that another path fits almost as well.
-7. A stretch where my recorded points can't tell two paths apart is marked, also if they leave from the crossroads where I start.
-8. Every numbered junction that I ride through is on my card, and every number on it is a junction on my ride.
+7. A stretch where my recorded points can't tell two paths apart is marked, also if they leave from the crossroads where I start. The exception is just inside a fork: up to 15 m where I start or resume, and 25 m where I end, break off or turn back.
+8. Every numbered junction that the matched ride goes through is on my card, and every number on it is a junction within 30 m of that ride, along the paths. A junction that I only reach in a gap, or on a side trip that's taken for noise, isn't on the matched ride.
+9. Repeating any line at the end of the map changes neither my card nor the scores.
 
 ## Other rules
 - A point's candidates are the paths within 50 m. The first point, the last, and each that's at least 25 m from the one kept before it are matched. Where those double back once, by over 120 degrees, the tip of the turn is matched. Times, and breaks between GPX segments, are ignored.
-- A stop is matched as one point at its center, so its noise gets no mark. It's a stop if the kept points double back at least twice within 60 m, and the recorded ones at least five times.
+- A stop is matched as one point at its center, so its noise gets no mark. It's a stop if the kept points double back at least twice within 60 m, and the recorded ones at least five times. On about one noisy stop in a thousand at a roundabout, a few points that go round it add a lap.
 - Up to two points in a row may be left out as strays, if they're within 200 m of the last matched place. More, or further, is a gap.
-- Points over 200 m apart are joined by the shortest legal route and marked as doubtful. Over 1 km apart, there's a gap. So there is if the route would be more than 100 m over twice the straight line. These are measured past any strays, and from the first point of a stop.
+- Points over 200 m apart are joined by the shortest legal route and marked as doubtful. Over 1 km apart, there's a gap. So there is if the route would be more than 100 m over twice the straight line, or is less likely than a gap. These are measured past any strays, and from the first point of a stop.
 - A long part of the trace that stays more than about 35 m from any path is a gap. A stop there is a gap or doubtful. Riding against a one-way path is a gap too, unless a legal path runs beside it.
 - An unbroken piece of the ride that's under 100 m, rests on at most three thinned points and has a gap beside it becomes part of that gap. Strays don't count as its points. Gaps that then touch are one. In both scores, only `Gaps` and `km` follow this.
 - A point that's over 25 m from its matched path is doubtful. If nothing is ridden around it or a stray, the next stretch is marked, or the last at the finish, and none if a gap comes first. A stretch shows only one reason for doubt.
 - The route between two points that are 50 to 200 m apart is doubtful if a second is almost as likely.
 - A detour leaves a legal way and rejoins it further on, without turning back, and is at least 20 m longer. If it has one to three thinned points, all within 150 m of that way, it's marked from the point before them to the point after, wherever there's no other mark. Its points are those that are matched between its two crossings, apart from strays. The 150 m is from the recorded point to any of the way between the point before and the point after. A lap, which comes back to where it left, is no detour.
-- Paths that only meet the ride at the crossing where it starts, ends, breaks off, resumes or turns back are no reason for doubt. Up to 15 m into a path counts as at the crossing. Beyond that, a path is a reason only if it gets less than a meter further from the trace than the ride does for every two that it goes, so one that turns away by about 30 degrees or more isn't. A path that leaves the ride and rejoins it runs beside it, however short it is.
+- Paths that only meet the ride at the crossing where it starts, ends, breaks off, resumes or turns back are no reason for doubt. Up to 15 m into a path counts as at the crossing. Beyond that, a path is a reason only if it gets less than a meter further from the trace than the ride does for every two that it goes, so one that turns away by about 30 degrees or more isn't. A path that leaves the ride and rejoins it runs beside it, however short it is. A ride that ends or turns back within 25 m of a narrow fork of two-way paths often has no mark, so `Via` may name the wrong arm.
 - A point that could be at the crossing on either side of a short gap is no reason for doubt.
-- A guide may turn back on a two-way path, and the card has a `turn back` there. A side trip of a few tens of meters is taken for noise.
+- A guide may turn back on a two-way path, and the card has a `turn back` there. A side trip of up to about 70 m, or 100 m that's ridden back and then again, may be taken for noise, even if it reaches a junction. It then only gets a `?` line if that leaves a stray, or a point over 25 m from the path.
 - A ride that starts, ends or turns back within 30 m of a junction is said to do so at the nearest one. That's measured along the paths, in either direction.
 - Meeting the same junction number again within 250 m, with no other stop between, doesn't start a new leg.
 - `Via` leaves out a bit of under 15 m where the ride starts, ends or turns back inside a path, unless the leg has nothing else. It still counts in the distance.

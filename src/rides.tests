@@ -112,7 +112,7 @@ test "however long and noisy a stop is, it changes a ride by at most one lap or 
   expect (lengths[1] - lengths[0]).abs() < max(6 * radius, 100) * meter
 }
 
-// See the open question in NOTES.md.
+// NOTES.md allows this.
 test "a few noisy points of a stop may still be taken for a lap" {
   trace = past_roundabout(5, stop_at(0, 0, noise: 23, seed: 0, points: 180))
   expect story(roundabout(5), trace) == "A 300, R 14, R 14, R 14, B 290"
