@@ -1,18 +1,20 @@
 # Notes
 
 ## Open questions
-None.
+- Should a long side trip keep its very tip if I ride to and fro there? Say that I ride out to 1000 m, back to 880, out to 970 and then home. By the rules for `--trim`, the loop from 880 m to the tip and back may go, so guests turn at 970 m. I kept to those rules, and the loop has its row.
 
 ## Rules that must always hold
 1. Each path on my card begins where the one before it ends, unless the card shows a gap between them.
 2. My card never sends me against a one-way restriction, even if the map also has a two-way copy of it.
-3. A part of the ride that can't be matched is shown as a gap, and never papered over.
+3. A part of the ride that can't be matched is shown as a gap, and never papered over. A gap that `--trim` closes is shown by its row in the list.
 4. The legs' distances add up exactly to the printed total, and that total is the length of the paths on the card.
 5. A short piece beside a gap, or a detour, that rests on one to three points is never on my card without a warning. The piece becomes part of the gap, and the detour is marked. Both are defined below.
 6. If my trace lies exactly on a legal ride, with no other path running beside it, I'm never told that another path fits almost as well.
 7. A stretch where my recorded points can't tell two paths apart is marked, also if they leave from the crossroads where I start. The exception is just inside a fork: up to 15 m where I start or resume, and 25 m where I end, break off or turn back.
 8. Every numbered junction that the matched ride goes through is on my card, and every number on it is a junction within 30 m of that ride, along the paths. A junction that I only reach in a gap, or on a side trip that's taken for noise, isn't on the matched ride.
 9. Repeating any line at the end of the map changes neither my card nor the scores.
+10. With `--trim METERS`, the guests' ride is my ride, in order, from the same start to the same finish, with only the listed parts changed. No loop goes and no gap closes without its row, and none is longer than METERS.
+11. The guests' card connects, obeys every one-way and adds up exactly, as mine does. Rule 8 holds of it and the guests' ride, and it has all of my marks but those on a loop that went.
 
 ## Other rules
 - A point's candidates are the paths within 50 m. The first point, the last, and each that's at least 25 m from the one kept before it are matched. Where those double back once, by over 120 degrees, the tip of the turn is matched. Times, and breaks between GPX segments, are ignored.
@@ -34,3 +36,6 @@ None.
 - A map is refused if it has a geometry other than LineString or Point, or a one-way value such as `reversible`, since skipping or guessing could mislead a guest. Access tags and turn restrictions aren't read.
 - A piece that's mapped twice stays in the first line that has it, also where a line goes back over itself. If it's one-way in both directions, each of the two paths takes the first name of a copy that's open in its direction.
 - The old match is scored at its best: each point stays on the path that it was snapped to, and the search picks only the directions and the routes between.
+- For `--trim`, places are whole centimeters along a path. So a lap that begins just where I turn back, and would make guests turn there, goes from a centimeter further on.
+- Guests turn back if they leave by the two-way path that they came by, after the loops that have already gone. They never do at either end of a piece, or between two one-way paths that run side by side.
+- If the shortest ways across a gap tie, guests take one that sets off straight ahead, and then one that arrives facing the way that I went on.
