@@ -22,6 +22,22 @@ pub fn Stretch.end(self) -> Place { Position { lane: @lane, offset: @to }.place(
 
 pub fn Stretch.length(self) -> Centimeters { @to - @from }
 
+// The part between two distances from its start.
+pub fn Stretch.part(self, begins: Centimeters, ends: Centimeters) -> Stretch {
+  require 0 <= begins <= ends <= @length()
+
+  Stretch { ..self, from: @from + begins, to: @from + ends }
+}
+
+// How far from its start it passes the place. Returns none if it doesn't, or only ends there.
+pub fn Stretch.distance_to(self, place: Place) -> Centimeters? {
+  if place == @start() { return 0 }
+  :within(path, along) = place else return none
+  if path != @lane.path { return none }
+  offset = @lane.position_at(along).offset
+  if @from < offset < @to { offset - @from } else { none }
+}
+
 pub spec fn length_of(stretches: [Stretch]) -> Int { stretches.sum(stretch => stretch.length()) }
 
 // Each stretch begins exactly where the one before it ends.
@@ -48,6 +64,10 @@ pub fn Run.new(start: Place) -> Run {
 
   Run { stretches: [], end: start }
 }
+
+pub fn Run.start(self) -> Place { @stretches.first()?.start() else @end }
+
+pub fn Run.length(self) -> Centimeters { @stretches.sum(stretch => stretch.length()) }
 
 pub fn Run.ride(edit self, stretch: Stretch) {
   proved require stretch.start() == @end
