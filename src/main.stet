@@ -1,4 +1,4 @@
-// junctions MAP TRACE
+// junctions [--trim METERS] MAP TRACE
 //
 // Prints the junction card of a recorded ride, and how the new match compares with the old one.
 import cli
@@ -6,17 +6,25 @@ import io
 import json
 import system
 import ./cards { Card }
+import ./geo { meter }
 import ./geojson
 import ./gpx
 import ./network { Network, StrayJunction }
 import ./report
 import ./samples { Sample, WrongAnswer }
 import ./scores { Match }
+import ./trimming { Trimmed }
+
+type TrimMeters = Int where 1 <= it <= 10_000
 
 // Turns a ride's GPX trace into a card of the numbered junctions to follow, on a GeoJSON map.
-data Options { map: cli.File, trace: cli.File }
+data Options {
+  map: cli.File,
+  trace: cli.File,
+  trim: TrimMeters?,  // make a card for guests, without loops of up to METERS
+}
 
-Options is cli.Cli { map as "MAP", trace as "TRACE" }
+Options is cli.Cli { map as "MAP", trace as "TRACE", trim as "--trim METERS" }
 
 // The ways that a run can fail. Each one holds the message for the user.
 type Failure = old_module(Text) | bad_input(Text) | lost_output(Text)
@@ -52,7 +60,13 @@ fn run(options: Options) {
   trace = read_samples(options.trace, map)
   old_match = Match(:nearest_path, map, trace)
   new_match = Match(:most_likely, map, trace)
-  card = report.of_card(map, Card(map, new_match.ride))
+  card = if options.trim is some(meters) {
+    Trimmed { ride, left_out } = Trimmed(new_match.ride, meters * meter)
+    "{report.of_card(map, Card(map, ride))}\n{report.of_left_out(map, left_out)}"
+  } else {
+    report.of_card(map, Card(map, new_match.ride))
+  }
+
   scores = report.of_scores(old_match.score, new_match.score)
   io.write_stdout("{card}\n{scores}") catch e {
     fail Failure.lost_output("the output is incomplete: {e.text()}")

@@ -80,22 +80,28 @@ fn write_map(features: [Text]) {
 }
 
 // Runs the command on these GeoJSON features and this trace, and passes on what it prints.
-fn with_output(features: [Text], points: [Point], check: fn(Str)) {
+fn with_output(features: [Text], points: [Point], check: fn(Str), trim: Int? = none) {
   track = points.map(point => "<trkpt lat=\"{point.latitude}\" lon=\"{point.longitude}\"/>")
   with_tool(() => {
     write_map(features)
     write_file("trace", "<gpx><trk><trkseg>{track.join("")}</trkseg></trk></gpx>")
-    outcome = run_command("map trace")
+    outcome = run_command(trim.map(meters => "--trim {meters} map trace") else "map trace")
     expect outcome == CommandResult { stdout: outcome.stdout }
     check(outcome.stdout)
   })
 }
 
 // Runs the command on a sketched map and trace.
-fn expect_output(lines: [Line], junctions: [(Str, Int, Int)], points: [Point], output: Str) {
+fn expect_output(
+  lines: [Line],
+  junctions: [(Str, Int, Int)],
+  points: [Point],
+  output: Str,
+  trim: Int? = none,
+) {
   paths = lines.map(line => line_feature(line.name, "{line.is_one_way}", line.points))
   signs = junctions.map(((number, east, north)) => junction_feature(number, at(east, north)))
-  with_output(paths + signs, points, printed => { expect printed == "{output}\n" })
+  with_output(paths + signs, points, printed => { expect printed == "{output}\n" }, trim)
 }
 
 // The card's lines, with one space between words, and without its headings.
@@ -489,4 +495,135 @@ test "an exact side trip from a crossing isn't doubtful" with scenarios {
     """
   points = there + [at(0, 38)] + there.reversed()
   expect_output(lines, [("01", 0, 0), ("02", 300, 0)], points, output)
+}
+
+test "--trim takes a whole number from 1 to 10000" with scenarios {
+  with_tool(() => {
+    for value in ["0", "10001", "-5", "1.5", "1e3", "500m", "''", "99999999999999999999", ""] {
+      outcome = run_command("map trace --trim {value}")
+      expect outcome == CommandResult { exit_code: 2, stderr: outcome.stderr }
+      expect outcome.stderr.lines()[0].contains("--trim")
+    }
+
+    untrimmed = card.utf8_lossy().replace("\nMatch", "\nNothing was left out.\n\nMatch")
+    expect run_command("--trim 1 map trace") == CommandResult { stdout: untrimmed }
+    expect run_command("--trim 10000 map trace") == CommandResult { stdout: untrimmed }
+  })
+}
+
+test "guests skip the wrong turns that are short enough, and later marks move up" with scenarios {
+  lines = [
+    two_way("Dijk", [(0, 0), (300, 0), (600, 0), (900, 0)]),
+    two_way("Zijweg", [(300, 0), (300, 90), (300, 400)]),
+    two_way("Erf", [(300, 90), (150, 90)]),
+    two_way("Molenweg", [(600, 0), (600, -600)]),
+  ]
+
+  junctions: List<(Str, Int, Int)> = [("01", 0, 0), ("02", 600, 0), ("04", 600, -600)]
+  points = trace_through([(0, 0), (300, 0), (300, 180), (300, 0), (720, 0), (600, 0), (600, -150)])
+    + trace_through([(600, -450), (600, -600)])
+  without_both = """
+    Junctions: 01 - 02 - 04
+
+    From   To    km  Via
+    01     02  0.60  Dijk
+    02     04  0.60  Molenweg
+                     ? km 0.75 to 1.05: no points were recorded
+    Total      1.20
+
+    Left out  At km    km  Where
+    loop       0.30  0.36  Zijweg
+    loop       0.60  0.24  Dijk
+
+    Match         Points on a path  Mean offset  Gaps    km  Cost
+    nearest path          52 of 52        0.0 m     0  1.80  60.0
+    most likely           52 of 52        0.0 m     0  1.80  30.0
+    """
+  expect_output(lines, junctions, points, without_both, trim: 500)
+
+  without_one = """
+    Junctions: 01 - turn back - 02 - 04
+
+    From       To           km  Via
+    01         turn back  0.48  Dijk, Zijweg
+    turn back  02         0.48  Zijweg, Dijk
+    02         04         0.60  Molenweg
+                                ? km 1.11 to 1.41: no points were recorded
+    Total                 1.56
+
+    Left out  At km    km  Where
+    loop       0.96  0.24  Dijk
+
+    Match         Points on a path  Mean offset  Gaps    km  Cost
+    nearest path          52 of 52        0.0 m     0  1.80  60.0
+    most likely           52 of 52        0.0 m     0  1.80  30.0
+    """
+  expect_output(lines, junctions, points, without_one, trim: 300)
+}
+
+test "guests skip a lap of a roundabout, and the junction that only it reached" with scenarios {
+  lines = [
+    two_way("Westweg", [(0, 0), (300, 0)]),
+    one_way("Plein", [(300, 0), (300, -60), (390, -60), (390, 0), (390, 60), (300, 60), (300, 0)]),
+    two_way("Oostweg", [(390, 0), (690, 0)]),
+  ]
+
+  half = [(300, 0), (300, -60), (390, -60), (390, 0)]
+  points = trace_through([(0, 0)] + half[..] + [(390, 60), (300, 60)] + half + [(690, 0)])
+  output = """
+    Junctions: 01 - 02
+
+    From   To    km  Via
+    01     02  0.81  Westweg, Plein, Oostweg
+    Total      0.81
+
+    Left out  At km    km  Where
+    loop       0.30  0.42  Plein
+
+    Match         Points on a path  Mean offset  Gaps    km  Cost
+    nearest path          42 of 42        0.0 m     0  1.23  15.0
+    most likely           42 of 42        0.0 m     0  1.23   0.0
+    """
+  expect_output(lines, [("01", 0, 0), ("17", 300, 60), ("02", 690, 0)], points, output, trim: 500)
+}
+
+test "guests skip a false start, and a loop inside a path" with scenarios {
+  lines = [two_way("Dijk", [(-300, 0), (0, 0), (900, 0)])]
+  points = trace_through([(0, 0), (-120, 0), (600, 0), (420, 0), (900, 0)])
+  output = """
+    Junctions: 01 - 02
+
+    From   To    km  Via
+    01     02  0.90  Dijk
+    Total      0.90
+
+    Left out  At km    km  Where
+    loop       0.00  0.24  Dijk
+    loop       0.42  0.36  Dijk
+
+    Match         Points on a path  Mean offset  Gaps    km  Cost
+    nearest path          51 of 51        0.0 m     0  1.50  45.0
+    most likely           51 of 51        0.0 m     0  1.50  45.0
+    """
+  expect_output(lines, [("01", 0, 0), ("02", 900, 0)], points, output, trim: 500)
+}
+
+test "guests keep a loop if under 100 m would be left" with scenarios {
+  ring = [(0, 0), (120, 0), (120, 120), (0, 120), (0, 0)]
+  lines = [two_way("Oprit", [(-60, 0), (0, 0)]), two_way("Singel", ring)]
+  output = """
+    Junctions: start - 01 - 01
+
+    From   To    km  Via
+    start  01  0.06  Oprit
+    01     01  0.48  Singel
+    Total      0.54
+
+    Nothing was left out.
+
+    Match         Points on a path  Mean offset  Gaps    km  Cost
+    nearest path          19 of 19        0.0 m     0  0.54   0.0
+    most likely           19 of 19        0.0 m     0  0.54   0.0
+    """
+  expect_output(lines, [("01", 0, 0)], trace_through([(-60, 0)] + ring[..]), output, trim: 1000)
 }

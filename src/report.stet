@@ -7,6 +7,7 @@ import ./network { Network }
 import ./rides { Gap }
 import ./runs { Stretch }
 import ./scores { Score }
+import ./trimming { LeftOut }
 
 pub fn of_card(network: Network, card: Card) -> Text {
   // Any code can make up a Path, but only the map's own are ever printed.
@@ -17,7 +18,7 @@ pub fn of_card(network: Network, card: Card) -> Text {
   for row in card.rows {
     match row {
       :leg(leg) => {
-        rows.push([leg.from.text(), leg.to.text(), "{leg.distance}", via(network, leg)])
+        rows.push([leg.from.text(), leg.to.text(), "{leg.distance}", via(network, leg.stretches)])
         for doubt in describe_doubts(leg, ridden) { rows.push(["", "", "", doubt]) }
         ridden += length_of(leg.stretches)
       }
@@ -49,10 +50,10 @@ fn junction_list(card: Card) -> Text {
   words.join(" - ")
 }
 
-fn via(network: Network, leg: Leg) -> Text {
-  visits = leg.stretches.chunks_by(stretch => stretch.lane)
+fn via(network: Network, stretches: [Stretch]) -> Text {
+  visits = stretches.chunks_by(stretch => stretch.lane)
   var paths = visits.filter(visit => not is_sliver(visit)).map(visit => visit[0].lane.path)
-  if paths.is_empty() { paths.push(leg.stretches[leg.stretches.size - 1].lane.path) }
+  if paths.is_empty() { paths.push(stretches[stretches.size - 1].lane.path) }
 
   var names = paths.map(path => network.name_of(path) else "unnamed path")
   names.dedup()
@@ -86,6 +87,16 @@ fn length_of(stretches: [Stretch]) -> Centimeters { stretches.sum(stretch => str
 fn describe_gap(gap: Gap) -> Text {
   (from, to) = (gap.trace[0], gap.trace[gap.trace.size - 1])
   "no match for about {rounded(gap.length())} km, from {from.text()} to {to.text()}"
+}
+
+pub fn of_left_out(network: Network, left_out: [LeftOut]) -> Text {
+  if left_out.is_empty() { return "Nothing was left out.\n" }
+  var rows: List<List<Text>> = [["Left out", "At km", "km", "Where"]]
+  for LeftOut { at, stretches } in left_out {
+    rows.push(["loop", "{rounded(at)}", "{rounded(length_of(stretches))}", via(network, stretches)])
+  }
+
+  unicode.format_table(rows, [:left, :right, :right])
 }
 
 pub fn of_scores(nearest_path: Score, most_likely: Score) -> Text {

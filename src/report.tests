@@ -4,7 +4,7 @@ import ./sketch { at, network_of, ride_of, trace_through, two_way }
 
 fn vias(network: Network, trace: [Point]) -> List<Text> {
   Card(network, ride_of(network, trace)).rows.filter_map(row => {
-    if row is :leg(leg) { some(via(network, leg)) } else { none }
+    if row is :leg(leg) { some(via(network, leg.stretches)) } else { none }
   })
 }
 

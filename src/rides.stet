@@ -34,6 +34,14 @@ pub spec fn Ride.is_on(self, network: Network) -> Bool {
   }
 }
 
+pub fn Ride.of(take sections: List<Section>) -> Ride {
+  proved require every at in 1..sections.size {
+    sections[at - 1] is :gap(_) or sections[at] is :gap(_)
+  }
+
+  Ride { sections }
+}
+
 // Samples that don't end up in a run, for whatever reason, end up in a gap.
 //
 // In the claims, step `at` is the way from sample `at - 1` to sample `at`.
