@@ -10,6 +10,7 @@ pub table Doubt | reason: Str {
   detour        | "the route is much longer than the trace"
   rival         | "another path fits almost as well"
   far_off       | "the trace is far from the path"
+  left_the_path | "the trace left the path here"
 }
 
 // A part of a lane, ridden in the lane's direction.
@@ -78,6 +79,13 @@ pub fn Run.ride(edit self, stretch: Stretch) {
 
   if stretch.length() > 0 { @stretches.push(stretch) }
   @end = stretch.end()
+}
+
+pub fn Run.extend(edit self, next: Run) {
+  proved require next.start() == @end
+
+  @stretches.extend(next.stretches)
+  @end = next.end
 }
 
 // Puts the doubt on the stretch with index `at`, unless that has one already.
