@@ -21,7 +21,7 @@ type TrimMeters = Int where 1 <= it <= 10_000
 data Options {
   map: cli.File,
   trace: cli.File,
-  trim: TrimMeters?,  // make a card for guests, without loops of up to METERS
+  trim: TrimMeters?,  // make a card for guests, without loops and gaps of up to METERS
 }
 
 Options is cli.Cli { map as "MAP", trace as "TRACE", trim as "--trim METERS" }
@@ -61,7 +61,7 @@ fn run(options: Options) {
   old_match = Match(:nearest_path, map, trace)
   new_match = Match(:most_likely, map, trace)
   card = if options.trim is some(meters) {
-    Trimmed { ride, left_out } = Trimmed(new_match.ride, meters * meter)
+    Trimmed { ride, left_out } = Trimmed(map, new_match.ride, meters * meter)
     "{report.of_card(map, Card(map, ride))}\n{report.of_left_out(map, left_out)}"
   } else {
     report.of_card(map, Card(map, new_match.ride))

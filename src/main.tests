@@ -627,3 +627,62 @@ test "guests keep a loop if under 100 m would be left" with scenarios {
     """
   expect_output(lines, [("01", 0, 0)], trace_through([(-60, 0)] + ring[..]), output, trim: 1000)
 }
+
+test "guests ride past my walks off the path, with a mark where I didn't ride" with scenarios {
+  lines = [two_way("Dijk", [(0, 0), (600, 0), (1200, 0)])]
+  points = trace_through([(0, 0), (300, 0)])
+    + [at(300, 60), at(300, 120), at(300, 60)]
+    + trace_through([(300, 0), (870, 0)])
+    + [at(870, 60), at(870, 120), at(930, 120), at(930, 60)]
+    + trace_through([(930, 0), (1200, 0)])
+  output = """
+    Junctions: 01 - 02 - 03
+
+    From   To    km  Via
+    01     02  0.60  Dijk
+    02     03  0.60  Dijk
+                     ? km 0.87 to 0.93: the trace left the path here
+    Total      1.20
+
+    Left out  At km    km  Where
+    GAP        0.30  0.24  from 52.00000,5.00438 to 52.00000,5.00438
+    GAP        0.87  0.30  from 52.00000,5.01271 to 52.00000,5.01358
+
+    Match         Points on a path  Mean offset  Gaps    km  Cost
+    nearest path          41 of 48        0.0 m     2  1.14  92.0
+    most likely           41 of 48        0.0 m     2  1.14  92.0
+    """
+  expect_output(lines, [("01", 0, 0), ("02", 600, 0), ("03", 1200, 0)], points, output, trim: 500)
+}
+
+test "guests skip the lane to a café once its gap is closed, but a ferry stays" with scenarios {
+  lines = [
+    two_way("Dijk", [(0, 0), (300, 0), (600, 0)]),
+    two_way("Laantje", [(300, 0), (300, 150)]),
+    two_way("Overzijde", [(840, 0), (1140, 0)]),
+  ]
+
+  points = trace_through([(0, 0), (300, 0), (300, 150)])
+    + [at(300, 210), at(300, 270), at(300, 210)]
+    + trace_through([(300, 150), (300, 0), (600, 0)])
+    + [at(660, 0), at(720, 0), at(780, 0)]
+    + trace_through([(840, 0), (1140, 0)])
+  output = """
+    Junctions: 01 - GAP - 21
+
+    From   To     km  Via
+    01     gap  0.60  Dijk
+    GAP               no match for about 0.24 km, from 52.00000,5.00876 to 52.00000,5.01227
+    gap    21   0.30  Overzijde
+    Total       0.90  not counting gaps
+
+    Left out  At km    km  Where
+    loop       0.30  0.30  Laantje
+    GAP        0.30  0.24  from 52.00135,5.00438 to 52.00135,5.00438
+
+    Match         Points on a path  Mean offset  Gaps    km   Cost
+    nearest path          43 of 49        0.0 m     2  1.20  101.0
+    most likely           43 of 49        0.0 m     2  1.20   86.0
+    """
+  expect_output(lines, [("01", 0, 0), ("21", 1140, 0)], points, output, trim: 400)
+}

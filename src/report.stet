@@ -85,15 +85,23 @@ fn describe_doubts(leg: Leg, ridden_before: Centimeters) -> List<Text> {
 fn length_of(stretches: [Stretch]) -> Centimeters { stretches.sum(stretch => stretch.length()) }
 
 fn describe_gap(gap: Gap) -> Text {
-  (from, to) = (gap.trace[0], gap.trace[gap.trace.size - 1])
-  "no match for about {rounded(gap.length())} km, from {from.text()} to {to.text()}"
+  "no match for about {rounded(gap.length())} km, {ends_of(gap)}"
+}
+
+fn ends_of(gap: Gap) -> Text {
+  "from {gap.trace[0].text()} to {gap.trace[gap.trace.size - 1].text()}"
 }
 
 pub fn of_left_out(network: Network, left_out: [LeftOut]) -> Text {
   if left_out.is_empty() { return "Nothing was left out.\n" }
   var rows: List<List<Text>> = [["Left out", "At km", "km", "Where"]]
-  for LeftOut { at, stretches } in left_out {
-    rows.push(["loop", "{rounded(at)}", "{rounded(length_of(stretches))}", via(network, stretches)])
+  for LeftOut { at, part } in left_out {
+    (kind, place) = match part {
+      :loop(stretches) => ("loop", via(network, stretches))
+      :gap(gap) => ("GAP", ends_of(gap))
+    }
+
+    rows.push([kind, "{rounded(at)}", "{rounded(part.length())}", place])
   }
 
   unicode.format_table(rows, [:left, :right, :right])
