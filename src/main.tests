@@ -6,7 +6,7 @@ import ./guest { expect_to_follow }
 import ./network { Line }
 import ./old_matcher { OldMatcher }
 import ./sketch { at, junction_feature, line_feature, moved_by, one_way, trace_through, two_way }
-import ./town { Tour, Town, trace_of }
+import ./town { Tour, Town, trace_of, trimmed }
 
 const map: [u8] = embed "../examples/polder.geojson"
 const trace: [u8] = embed "../examples/ride.gpx"
@@ -106,7 +106,8 @@ fn expect_output(
 
 // The card's lines, with one space between words, and without its headings.
 fn card_in(output: Str) -> List<Text> {
-  [junctions, legs, _] = output.split_text("\n\n").list() else panic("the output has three parts")
+  [junctions, legs, .., _] =
+    output.split_text("\n\n").list() else panic("the scores follow the card")
   ([junctions] + legs.lines()[1..]).map(line => line.words().list().join(" "))
 }
 
@@ -122,17 +123,18 @@ test "an exact trace through any town gives the card that its guide would write"
 
 type Noise = Int where 0 <= it <= 80
 
+fn noisy(points: [Point], noise: Noise, seed: u32) -> List<Point> {
+  var rng = random.new(seed)
+  points.map(point => moved_by(point, rng.between(-noise, noise), rng.between(-noise, noise)))
+}
+
 test "however noisy the trace, a guest can follow its card and obey every sign" (
   town: Town,
   tour: Tour,
   noise: Noise,
   seed: u32,
 ) with scenarios {
-  var rng = random.new(seed)
-  points = trace_of(town.blocks_of(tour)).map(point => {
-    moved_by(point, rng.between(-noise, noise), rng.between(-noise, noise))
-  })
-
+  points = noisy(trace_of(town.blocks_of(tour)), noise, seed)
   with_output(town.features(), points, output => expect_to_follow(card_in(output), town))
 }
 
@@ -685,4 +687,48 @@ test "guests skip the lane to a café once its gap is closed, but a ferry stays"
     most likely           43 of 49        0.0 m     2  1.20   86.0
     """
   expect_output(lines, [("01", 0, 0), ("21", 1140, 0)], points, output, trim: 400)
+}
+
+// The rows of what was left out, with one space between words.
+fn list_in(output: Str) -> List<Text> {
+  [_, _, list, _] = output.split_text("\n\n").list() else panic("the output has four parts")
+  list.lines()[1..].map(line => line.words().list().join(" "))
+}
+
+// A town's lengths are all near multiples of 40 m, and this is halfway between two.
+fn town_limit(choice: u8) -> Int { 3020 - 40 * (Int(choice) % 76) }
+
+test "an exact trace through any town gives the guests' card that its guide would write" (
+  town: Town,
+  tour: Tour,
+  choice: u8,
+) with scenarios {
+  blocks = town.blocks_of(Tour { ..tour, start_inset: :at_crossing, end_inset: :at_crossing })
+  (kept, loops) = trimmed(blocks, town_limit(choice))
+  with_output(town.features(), trace_of(blocks), trim: town_limit(choice), output => {
+    expect card_in(output) == town.card_of(kept)
+    expect list_in(output).filter(row => row.starts_with("loop")) == loops
+  })
+}
+
+test "however noisy the trace, the guests' card can be followed, and no gap goes unshown" (
+  town: Town,
+  tour: Tour,
+  noise: Noise,
+  seed: u32,
+  choice: u8,
+) with scenarios {
+  with_output(town.features(), noisy(trace_of(town.blocks_of(tour)), noise, seed), mine => {
+    theirs = run_command("--trim {town_limit(choice)} map trace").stdout
+    expect_to_follow(card_in(theirs), town)
+    expect theirs.cut_text("\nMatch").1 == mine.cut_text("\nMatch").1
+    if list_in(theirs).is_empty() { expect card_in(theirs) == card_in(mine) }
+
+    gaps = [card_in(mine), card_in(theirs) + list_in(theirs)].map(rows => {
+      shown = rows.filter(row => row.starts_with("GAP"))
+      shown.map(row => Text(row.cut_text(" from ").1 else panic("a gap has ends"))).sorted()
+    })
+
+    expect gaps[0] == gaps[1]
+  })
 }

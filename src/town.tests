@@ -226,14 +226,17 @@ fn Town.stops(self, blocks: [Block], start: Str, end: Str) -> List<(Text, Int)> 
   stops
 }
 
+fn via(blocks: [Block]) -> Text {
+  blocks.chunks_by(block => block.street).map(same => same[0].street).join(", ")
+}
+
 fn Notebook.add_run(edit self, town: Town, blocks: [Block], start: Str, end: Str) {
   stops = town.stops(blocks, start, end)
   @junctions += stops.map(((name, _)) => name)
   for next in 1..stops.size {
     ((from, first), (to, last)) = (stops[next - 1], stops[next])
     leg = blocks[first..last]
-    via = leg.chunks_by(block => block.street).map(same => same[0].street).join(", ")
-    @lines.push("{from} {to} {km(leg.sum(block => block.ridden()))} {via}")
+    @lines.push("{from} {to} {km(leg.sum(block => block.ridden()))} {via(leg)}")
     for block in leg {
       if block.loses_signal {
         origin = @odometer - block.begins
@@ -244,4 +247,45 @@ fn Notebook.add_run(edit self, town: Town, blocks: [Block], start: Str, end: Str
       @odometer += block.ridden()
     }
   }
+}
+
+fn is_round_trip(blocks: [Block], limit: Int) -> Bool {
+  blocks[0].from == blocks[blocks.size - 1].to and blocks.sum(block => block.ridden()) <= limit
+}
+
+// The guests' blocks and the rows for the loops, for a tour that starts and ends at crossings.
+// Every block is over 100 m, so a gap only closes if it ends where it began, and any block is
+// enough to be left.
+pub fn trimmed(blocks: [Block], limit: Int) -> (List<Block>, List<Text>) {
+  var joined = List<Block>(), kept = List<Block>(), rows = List<Text>()
+  parts = blocks.chunks_by(block => block.is_legal)
+  for index, part in parts {
+    closes = not part[0].is_legal and 0 < index < parts.size - 1 and is_round_trip(part, limit)
+    if not closes { joined.extend(part) }
+  }
+
+  for piece in joined.chunks_by(block => block.is_legal) {
+    var first = 0, came_from: Crossing? = none
+    while first < piece.size {
+      var end: Int? = none
+      for next in first + 1..=piece.size {
+        // This also rules out the whole of a piece.
+        goes_on = came_from != piece.get(next)?.to
+        if piece[0].is_legal and goes_on and is_round_trip(piece[first..next], limit) { end = next }
+      }
+
+      if end is some(next) {
+        odometer = kept.filter(block => block.is_legal).sum(block => block.ridden())
+        gone = piece[first..next]
+        rows.push("loop {km(odometer)} {km(gone.sum(block => block.ridden()))} {via(gone)}")
+        first = next
+      } else {
+        kept.push(piece[first])
+        came_from = piece[first].from
+        first += 1
+      }
+    }
+  }
+
+  (kept, rows)
 }
