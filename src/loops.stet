@@ -1,10 +1,16 @@
 // Leaves out the parts of a run that end at the very place where they began.
 import ./geo { Centimeters }
-import ./lanes { Lane, Place }
-import ./runs { Run, Stretch }
+import ./lanes { Lane, Place, Position }
+import ./network { Network }
+import ./runs { Run, Stretch, length_of }
 
 // `begins` is how far along the whole run it began.
 pub data Loop { begins: Centimeters, stretches: List<Stretch> } where stretches.size > 0
+
+// It ends where it began, and is no longer than `limit`.
+pub spec fn Loop.is_within(self, limit: Int) -> Bool {
+  @stretches[0].start() == @stretches[@stretches.size - 1].end() and length_of(@stretches) <= limit
+}
 
 // What's left of a run, and the loops that went, in order.
 pub data Shortened { run: Run, loops: List<Loop> }
@@ -12,10 +18,28 @@ pub data Shortened { run: Run, loops: List<Loop> }
 // Goes along the run once. No loop that goes is longer than `limit`, makes the rider turn back, or
 // leaves less than `least_left` of the run.
 pub fn leave_out(run: Run, limit: Centimeters, least_left: Centimeters) -> Shortened {
+  claim result.run.start() == run.start() and result.run.end == run.end
+  claim every network: Network {
+    if run.is_on(network) { result.run.is_on(network) }
+  }
+
+  claim every gone in result.loops { gone.is_within(limit) }
+  claim result.loops.is_empty() or length_of(result.run.stretches) >= least_left
+
   course = Course(run)
   var kept = Run(run.start()), loops = List<Loop>()
   var here = Cut { at: 0, into: 0 }, spare = run.length() - least_left
   while here.at < run.stretches.size {
+    invariant here.is_in(run) and kept.start() == run.start() and kept.end == here.place(run)
+    invariant every network: Network {
+      if run.is_on(network) { kept.is_on(network) }
+    }
+
+    invariant every gone in loops { gone.is_within(limit) }
+    invariant spare + least_left
+      == length_of(kept.stretches) + length_of(run.stretches) - here.distance(run)
+    invariant loops.is_empty() or spare >= 0
+
     stretch = run.stretches[here.at]
     if course.first_to_go(here, kept.stretches.last()?.lane, min(limit, spare)) is some(span) {
       kept.ride(stretch.part(here.into, span.from.into))
@@ -35,9 +59,41 @@ pub fn leave_out(run: Run, limit: Centimeters, least_left: Centimeters) -> Short
 // of the next, so the run's own end has the index after the last.
 data Cut { at: Size, into: Centimeters }
 
+spec fn Cut.is_in(self, run: Run) -> Bool {
+  @at <= run.stretches.size and 0 <= @into <= (run.stretches.get(@at)?.length() else 0)
+}
+
+spec fn Cut.place(self, run: Run) -> Place {
+  require @is_in(run)
+
+  stretch = run.stretches.get(@at) else return run.end
+  Position { lane: stretch.lane, offset: stretch.from + @into }.place()
+}
+
+spec fn Cut.distance(self, run: Run) -> Int {
+  require @is_in(run)
+
+  length_of(run.stretches[..@at]) + @into
+}
+
 data Span { from: Cut, to: Cut }
 
+// It begins in the rest of the stretch that `here` is on, and ends at the same place on a later
+// one.
+spec fn Span.is_loop_from(self, here: Cut, run: Run) -> Bool {
+  @from.is_in(run)
+    and @to.is_in(run)
+    and here.at == @from.at
+    and here.into <= @from.into
+    and @from.at < @to.at
+    and @from.place(run) == @to.place(run)
+}
+
 fn Span.stretches_of(self, run: Run) -> List<Stretch> {
+  proved require @from.is_in(run) and @to.is_in(run) and @from.at < @to.at
+  claim result.first()?.start() == @from.place(run) and result.last()?.end() == @to.place(run)
+  claim length_of(result) == @to.distance(run) - @from.distance(run)
+
   first = run.stretches[@from.at]
   var stretches: List<Stretch> = [first.part(@from.into, first.length())]
   stretches.extend(run.stretches[@from.at + 1..@to.at])
@@ -53,11 +109,23 @@ type Course {
   by_start: Map<Place, List<Size>>,
   by_path: Map<Size, List<Size>>,
 }
+  claim @distances.size == @run.stretches.size + 1
+  claim every at, distance in @distances { distance == length_of(@run.stretches[..at]) }
+  claim every _, indexes in @by_start { indexes.is_sorted() }
+  claim every _, indexes in @by_path { indexes.is_sorted() }
 
 fn Course.new(run: Run) -> Course {
+  claim result.run == run
+
   var distances: List<Centimeters> = [0]
   var by_start = Map<Place, List<Size>>(), by_path = Map<Size, List<Size>>()
   for at, stretch in run.stretches {
+    invariant every _, indexes in by_start {
+      indexes.is_sorted() and indexes.all(done => done < at)
+    }
+
+    invariant every _, indexes in by_path { indexes.is_sorted() and indexes.all(done => done < at) }
+
     distances.push(distances[at] + stretch.length())
     by_start.get_or_insert(stretch.start(), []).push(at)
     by_path.get_or_insert(stretch.lane.path.id, []).push(at)
@@ -75,6 +143,11 @@ fn Course.length_of(self, span: Span) -> Centimeters {
 // The longest loop at the first place where one may go, from `here` to the end of its stretch.
 // `came_by` is the lane by which the rider gets here, now that earlier loops have gone.
 fn Course.first_to_go(self, here: Cut, came_by: Lane?, limit: Centimeters) -> Span? {
+  proved require here.is_in(@run)
+  claim if result is some(span) {
+    span.is_loop_from(here, @run) and span.to.distance(@run) - span.from.distance(@run) <= limit
+  }
+
   var spans = @loops_from(here, limit)
   spans.retain(span => {
     before = if span.from == here { came_by } else { @run.stretches[here.at].lane }
@@ -91,6 +164,9 @@ fn turns_back(before: Lane?, after: Lane?) -> Bool {
 // The loops that could be the first to go, of those that begin in the rest of this stretch. Past
 // `here`, a rider who doesn't turn back has to go on along the same lane, or else have finished.
 fn Course.loops_from(self, here: Cut, limit: Centimeters) -> List<Span> {
+  proved require here.is_in(@run)
+  claim every span in result { span.is_loop_from(here, @run) }
+
   stretch = @run.stretches[here.at]
   rest = stretch.part(here.into, stretch.length())
   var spans = List<Span>()
@@ -119,6 +195,8 @@ fn Course.loops_from(self, here: Cut, limit: Centimeters) -> List<Span> {
 // The later stretches that have the same start or the same path as the one with index `at`, and
 // begin within `limit` of its end.
 fn Course.returns_to(self, at: Size, limit: Centimeters) -> List<Size> {
+  claim every later in result { later > at }
+
   stretch = @run.stretches[at]
   var found = List<Size>()
   for alike in [@by_start[stretch.start()][..], @by_path[stretch.lane.path.id][..]] {

@@ -70,7 +70,7 @@ pub fn Routes.distance_to(self, target: Position) -> Centimeters? {
 pub fn Routes.follow(self, target: Position, doubt: Doubt?, edit run: Run) {
   require @distance_to(target) is not none
   proved require run.end == @start.place()
-  claim run.end == target.place()
+  claim run.start() == (old run).start() and run.end == target.place()
   claim every network: Network {
     if @is_on(network) and (old run).is_on(network) { run.is_on(network) }
   }

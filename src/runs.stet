@@ -32,6 +32,10 @@ pub fn Stretch.part(self, begins: Centimeters, ends: Centimeters) -> Stretch {
 
 // How far from its start it passes the place. Returns none if it doesn't, or only ends there.
 pub fn Stretch.distance_to(self, place: Place) -> Centimeters? {
+  claim if result is some(distance) {
+    0 <= distance <= @length() and @part(distance, @length()).start() == place
+  }
+
   if place == @start() { return 0 }
   :within(path, along) = place else return none
   if path != @lane.path { return none }
@@ -72,7 +76,7 @@ pub fn Run.length(self) -> Centimeters { @stretches.sum(stretch => stretch.lengt
 
 pub fn Run.ride(edit self, stretch: Stretch) {
   proved require stretch.start() == @end
-  claim @end == stretch.end()
+  claim @start() == (old self).start() and @end == stretch.end()
   claim every place: Place {
     if (old self).has_been_at(place) { @has_been_at(place) }
   }
@@ -83,6 +87,8 @@ pub fn Run.ride(edit self, stretch: Stretch) {
 
 pub fn Run.extend(edit self, next: Run) {
   proved require next.start() == @end
+  claim @stretches == old @stretches + next.stretches
+  claim @start() == (old self).start() and @end == next.end
 
   @stretches.extend(next.stretches)
   @end = next.end

@@ -15,6 +15,8 @@ pub data Joined { ride: Ride, closed: List<ClosedGap> }
 
 // Closes each gap of at most `limit` that has ride on both sides, and a short way across.
 pub fn close_gaps(network: Network, ride: Ride, limit: Centimeters) -> Joined {
+  claim if ride.is_on(network) { result.ride.is_on(network) }
+
   var sections = List<Section>(), closed = List<ClosedGap>(), ridden = 0
   for section in ride.sections {
     :run(after) = section else {
@@ -44,6 +46,9 @@ pub fn close_gaps(network: Network, ride: Ride, limit: Centimeters) -> Joined {
 // The shortest legal way from the end of one run to the start of the other, if it's short enough.
 // Such a way could only turn back at its ends, so it's enough to try both directions there.
 fn way_between(network: Network, before: Run, after: Run) -> Run? {
+  claim if result is some(way) { way.start() == before.end and way.end == after.start() }
+  claim if result is some(way) and before.is_on(network) { way.is_on(network) }
+
   (last, first) = (try before.stretches.last(), try after.stretches.first())
   var shortest: Run? = none, limit = longest_way
   for start in facing_either_way(Position { lane: last.lane, offset: last.to }) {
@@ -62,5 +67,9 @@ fn way_between(network: Network, before: Run, after: Run) -> Run? {
 }
 
 fn facing_either_way(position: Position) -> List<Position> {
+  claim every facing in result {
+    facing.place() == position.place() and facing.lane.path == position.lane.path
+  }
+
   if position.turned_around() is some(turned) { [position, turned] } else { [position] }
 }

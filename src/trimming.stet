@@ -25,6 +25,8 @@ pub data LeftOut { at: Centimeters, part: Part }
 pub data Trimmed { ride: Ride, left_out: List<LeftOut> }
 
 pub fn Trimmed.new(network: Network, ride: Ride, limit: Centimeters) -> Trimmed {
+  claim if ride.is_on(network) { result.ride.is_on(network) }
+
   joined = shortcuts.close_gaps(network, ride, limit)
   (shortened, gone) = without_loops(joined.ride, limit)
   Trimmed { ride: shortened, left_out: listed(joined.closed, gone) }
@@ -32,6 +34,10 @@ pub fn Trimmed.new(network: Network, ride: Ride, limit: Centimeters) -> Trimmed 
 
 // Also returns the loops that went, with where each began along the whole of `ride`.
 fn without_loops(ride: Ride, limit: Centimeters) -> (Ride, List<Loop>) {
+  claim every network: Network {
+    if ride.is_on(network) { result.0.is_on(network) }
+  }
+
   var sections = List<Section>(), gone = List<Loop>(), ridden = 0
   for section in ride.sections {
     :run(run) = section else {
