@@ -2,7 +2,7 @@
 import ./geo { Centimeters }
 import ./lanes { Place }
 import ./network { Network }
-import ./rides { Gap, Ride, Section }
+import ./rides { Gap, Ride, gaps_in, stretches_in }
 import ./runs { Run, Stretch, is_connected, length_of }
 import ./stops { Landmark }
 
@@ -77,14 +77,6 @@ pub spec fn Card.has_its_junctions(self, network: Network) -> Bool {
 
 spec fn Card.gaps(self) -> [Gap] {
   @rows.flat_map(row => if row is :gap(gap) { [gap] } else { [] })
-}
-
-spec fn stretches_in(sections: [Section]) -> [Stretch] {
-  sections.flat_map(section => if section is :run(run) { run.stretches } else { [] })
-}
-
-spec fn gaps_in(sections: [Section]) -> [Gap] {
-  sections.flat_map(section => if section is :gap(gap) { [gap] } else { [] })
 }
 
 pub fn Card.new(network: Network, ride: Ride) -> Card {

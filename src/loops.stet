@@ -1,15 +1,27 @@
 // Leaves out the parts of a run that end at the very place where they began.
+part proofs/loops
+
 import ./geo { Centimeters }
 import ./lanes { Lane, Place, Position }
 import ./network { Network }
-import ./runs { Run, Stretch, length_of }
+import ./runs { Run, Step, Stretch, length_of, steps_join, steps_of }
 
 // `begins` is how far along the whole run it began.
 pub data Loop { begins: Centimeters, stretches: List<Stretch> } where stretches.size > 0
 
-// It ends where it began, and is no longer than `limit`.
-pub spec fn Loop.is_within(self, limit: Int) -> Bool {
-  @stretches[0].start() == @stretches[@stretches.size - 1].end() and length_of(@stretches) <= limit
+// They end where they began, and are no longer than `limit`.
+pub spec fn is_loop_within(stretches: [Stretch], limit: Int) -> Bool {
+  stretches.first()?.start() == stretches.last()?.end() and length_of(stretches) <= limit
+}
+
+// `kept` is `whole` with just these loops cut out of it, each from where it says that it begins.
+pub spec fn is_left_of(kept: [Step], whole: [Step], loops: [Loop]) -> Bool {
+  last = loops.last() else return kept == whole
+  after = whole.size - last.begins - length_of(last.stretches)
+  0 <= last.begins <= whole.size
+    and 0 <= after <= kept.size
+    and whole[last.begins..] == steps_of(last.stretches) + kept[kept.size - after..]
+    and is_left_of(kept[..kept.size - after], whole[..last.begins], loops[..loops.size - 1])
 }
 
 // What's left of a run, and the loops that went, in order.
@@ -23,7 +35,8 @@ pub fn leave_out(run: Run, limit: Centimeters, least_left: Centimeters) -> Short
     if run.is_on(network) { result.run.is_on(network) }
   }
 
-  claim every gone in result.loops { gone.is_within(limit) }
+  claim is_left_of(steps_of(result.run.stretches), steps_of(run.stretches), result.loops)
+  claim every gone in result.loops { is_loop_within(gone.stretches, limit) }
   claim result.loops.is_empty() or length_of(result.run.stretches) >= least_left
 
   course = Course(run)
@@ -35,18 +48,24 @@ pub fn leave_out(run: Run, limit: Centimeters, least_left: Centimeters) -> Short
       if run.is_on(network) { kept.is_on(network) }
     }
 
-    invariant every gone in loops { gone.is_within(limit) }
+    invariant is_left_of(steps_of(kept.stretches), here.steps(run), loops)
+    invariant every gone in loops { is_loop_within(gone.stretches, limit) }
     invariant spare + least_left
       == length_of(kept.stretches) + length_of(run.stretches) - here.distance(run)
     invariant loops.is_empty() or spare >= 0
 
     stretch = run.stretches[here.at]
     if course.first_to_go(here, kept.stretches.last()?.lane, min(limit, spare)) is some(span) {
+      proof keeps_going(run, kept.stretches, loops, here, span.from.into)
       kept.ride(stretch.part(here.into, span.from.into))
-      loops.push(Loop { begins: course.distance_to(span.from), stretches: span.stretches_of(run) })
+      gone = Loop { begins: course.distance_to(span.from), stretches: span.stretches_of(run) }
+      proof skips(steps_of(kept.stretches), span.from.steps(run), loops, gone)
+      loops.push(gone)
       spare -= course.length_of(span)
       here = span.to
     } else {
+      proof keeps_going(run, kept.stretches, loops, here, stretch.length())
+      proof ends_stretch(run, here.at)
       kept.ride(stretch.part(here.into, stretch.length()))
       here = Cut { at: here.at + 1, into: 0 }
     }
@@ -59,45 +78,19 @@ pub fn leave_out(run: Run, limit: Centimeters, least_left: Centimeters) -> Short
 // of the next, so the run's own end has the index after the last.
 data Cut { at: Size, into: Centimeters }
 
-spec fn Cut.is_in(self, run: Run) -> Bool {
-  @at <= run.stretches.size and 0 <= @into <= (run.stretches.get(@at)?.length() else 0)
-}
-
-spec fn Cut.place(self, run: Run) -> Place {
-  require @is_in(run)
-
-  stretch = run.stretches.get(@at) else return run.end
-  Position { lane: stretch.lane, offset: stretch.from + @into }.place()
-}
-
-spec fn Cut.distance(self, run: Run) -> Int {
-  require @is_in(run)
-
-  length_of(run.stretches[..@at]) + @into
-}
-
 data Span { from: Cut, to: Cut }
-
-// It begins in the rest of the stretch that `here` is on, and ends at the same place on a later
-// one.
-spec fn Span.is_loop_from(self, here: Cut, run: Run) -> Bool {
-  @from.is_in(run)
-    and @to.is_in(run)
-    and here.at == @from.at
-    and here.into <= @from.into
-    and @from.at < @to.at
-    and @from.place(run) == @to.place(run)
-}
 
 fn Span.stretches_of(self, run: Run) -> List<Stretch> {
   proved require @from.is_in(run) and @to.is_in(run) and @from.at < @to.at
   claim result.first()?.start() == @from.place(run) and result.last()?.end() == @to.place(run)
+  claim @to.steps(run) == @from.steps(run) + steps_of(result)
   claim length_of(result) == @to.distance(run) - @from.distance(run)
 
   first = run.stretches[@from.at]
   var stretches: List<Stretch> = [first.part(@from.into, first.length())]
   stretches.extend(run.stretches[@from.at + 1..@to.at])
   if @to.into > 0 { stretches.push(run.stretches[@to.at].part(0, @to.into)) }
+  proof spans_steps(run, self, stretches)
   stretches
 }
 

@@ -5,7 +5,7 @@ import ./geo { Centimeters, Point, meter }
 import ./lanes { Place }
 import ./matcher { Fix, State, is_match }
 import ./network { Network }
-import ./runs { Run, length_of }
+import ./runs { Run, Stretch, length_of }
 import ./samples { Sample, few_samples }
 import ./viterbi { Choice, Cost }
 
@@ -24,6 +24,14 @@ pub fn Gap.length(self) -> Centimeters {
 
 pub type Section = run(Run) | gap(Gap)
 
+pub spec fn stretches_in(sections: [Section]) -> [Stretch] {
+  sections.flat_map(section => if section is :run(run) { run.stretches } else { [] })
+}
+
+pub spec fn gaps_in(sections: [Section]) -> [Gap] {
+  sections.flat_map(section => if section is :gap(gap) { [gap] } else { [] })
+}
+
 pub type Ride { pub readonly sections: List<Section> }
   // A ride never jumps from one run to the next without a gap.
   claim every at in 1..@sections.size { @sections[at - 1] is :gap(_) or @sections[at] is :gap(_) }
@@ -32,6 +40,13 @@ pub spec fn Ride.is_on(self, network: Network) -> Bool {
   every section in @sections {
     if section is :run(run) { run.is_on(network) }
   }
+}
+
+// Where it starts and finishes. Either is none if that's in a gap.
+pub spec fn ends_of(sections: [Section]) -> (Place?, Place?) {
+  start = if sections.first() is some(:run(run)) { some(run.start()) } else { none }
+  finish = if sections.last() is some(:run(run)) { some(run.end) } else { none }
+  (start, finish)
 }
 
 pub fn Ride.of(take sections: List<Section>) -> Ride {

@@ -45,6 +45,27 @@ pub fn Stretch.distance_to(self, place: Place) -> Centimeters? {
 
 pub spec fn length_of(stretches: [Stretch]) -> Int { stretches.sum(stretch => stretch.length()) }
 
+// One centimeter of a ride, with its mark. Rides with the same steps only differ in how they're cut
+// into stretches.
+pub spec data Step { lane: Lane, offset: Int, doubt: Doubt? }
+
+pub spec fn Stretch.steps(self) -> [Step] {
+  claim result.size == @length()
+
+  range_list(@from, @to).map(offset => Step { lane: @lane, offset, doubt: @doubt })
+}
+
+pub spec fn steps_of(stretches: [Stretch]) -> [Step] {
+  claim result.size == length_of(stretches)
+
+  last = stretches.last() else return []
+  steps_of(stretches[..stretches.size - 1]) + last.steps()
+}
+
+pub proof fn steps_join(before: [Stretch], after: [Stretch]) {
+  claim steps_of(before + after) == steps_of(before) + steps_of(after)
+}
+
 // Each stretch begins exactly where the one before it ends.
 pub spec fn is_connected(stretches: [Stretch]) -> Bool {
   every at in 1..stretches.size { stretches[at - 1].end() == stretches[at].start() }
@@ -77,6 +98,7 @@ pub fn Run.length(self) -> Centimeters { @stretches.sum(stretch => stretch.lengt
 pub fn Run.ride(edit self, stretch: Stretch) {
   proved require stretch.start() == @end
   claim @start() == (old self).start() and @end == stretch.end()
+  claim steps_of(@stretches) == steps_of(old @stretches) + stretch.steps()
   claim every place: Place {
     if (old self).has_been_at(place) { @has_been_at(place) }
   }

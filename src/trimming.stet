@@ -2,9 +2,9 @@
 import ./geo { Centimeters, meter }
 import ./loops { Loop }
 import ./network { Network }
-import ./rides { Gap, Ride, Section }
-import ./runs { Stretch }
-import ./shortcuts { ClosedGap }
+import ./rides { Gap, Ride, Section, ends_of, gaps_in, stretches_in }
+import ./runs { Stretch, length_of, steps_of }
+import ./shortcuts { ClosedGap, Joined }
 
 // A loop stays if less than this would be left of its piece.
 const least_left = 100 * meter
@@ -27,9 +27,38 @@ pub data Trimmed { ride: Ride, left_out: List<LeftOut> }
 pub fn Trimmed.new(network: Network, ride: Ride, limit: Centimeters) -> Trimmed {
   claim if ride.is_on(network) { result.ride.is_on(network) }
 
+  // It's the guide's ride, in order and between the same ends, with only the listed parts changed.
+  claim ends_of(result.ride.sections) == ends_of(ride.sections)
+  claim any joined: Joined {
+    any gone: [Loop] {
+      joined.only_closes_gaps_of(ride)
+        and only_lacks(result.ride.sections, joined.ride.sections, gone)
+        and lists(result.left_out, joined.closed, gone)
+    }
+  }
+
+  // None of those is longer than the limit, and each loop ends where it began.
+  claim every row in result.left_out {
+    match row.part {
+      :loop(stretches) => loops.is_loop_within(stretches, limit)
+      :gap(gap) => gap.length() <= limit
+    }
+  }
+
   joined = shortcuts.close_gaps(network, ride, limit)
   (shortened, gone) = without_loops(joined.ride, limit)
   Trimmed { ride: shortened, left_out: listed(joined.closed, gone) }
+}
+
+spec fn only_lacks(kept: [Section], whole: [Section], gone: [Loop]) -> Bool {
+  gaps_in(kept) == gaps_in(whole)
+    and loops.is_left_of(steps_of(stretches_in(kept)), steps_of(stretches_in(whole)), gone)
+}
+
+// Each of the gaps and the loops has one row, and there are no others.
+spec fn lists(rows: [LeftOut], closed: [ClosedGap], gone: [Loop]) -> Bool {
+  parts = closed.map(found => Part.gap(found.gap)) + gone.map(found => Part.loop(found.stretches))
+  is_permutation(rows.map(row => row.part), parts)
 }
 
 // Also returns the loops that went, with where each began along the whole of `ride`.
@@ -38,16 +67,27 @@ fn without_loops(ride: Ride, limit: Centimeters) -> (Ride, List<Loop>) {
     if ride.is_on(network) { result.0.is_on(network) }
   }
 
+  claim ends_of(result.0.sections) == ends_of(ride.sections)
+  claim only_lacks(result.0.sections, ride.sections, result.1)
+  claim every found in result.1 { loops.is_loop_within(found.stretches, limit) }
+
   var sections = List<Section>(), gone = List<Loop>(), ridden = 0
-  for section in ride.sections {
+  for at, section in ride.sections {
+    invariant sections.size == at and ends_of(sections) == ends_of(ride.sections[..at])
+    invariant ridden == length_of(stretches_in(ride.sections[..at]))
+    invariant only_lacks(sections, ride.sections[..at], gone)
+
     :run(run) = section else {
       sections.push(section)
       continue
     }
 
     shortened = loops.leave_out(run, limit, least_left)
+    moved = shortened.loops.map(found => Loop { ..found, begins: ridden + found.begins })
+    spec whole = stretches_in(ride.sections[..at])
+    proof loops.joins(stretches_in(sections), whole, gone, run, shortened, moved)
     sections.push(:run(shortened.run))
-    gone += shortened.loops.map(found => Loop { ..found, begins: ridden + found.begins })
+    gone += moved
     ridden += run.length()
   }
 
@@ -55,14 +95,23 @@ fn without_loops(ride: Ride, limit: Centimeters) -> (Ride, List<Loop>) {
 }
 
 fn listed(closed: [ClosedGap], gone: [Loop]) -> List<LeftOut> {
+  claim lists(result, closed, gone)
+
   // The sort is stable, so a gap comes first if they tie.
   var rows = closed.map(found => LeftOut { at: found.begins, part: :gap(found.gap) })
     + gone.map(found => LeftOut { at: found.begins, part: :loop(found.stretches) })
+  spec unsorted = rows
   rows.sort_by_int(row => row.at)
+  spec sorted = rows
+  proof permutation_map(sorted, unsorted, row => row.part)
+  prove unsorted.map(row => row.part)
+    == closed.map(found => Part.gap(found.gap)) + gone.map(found => Part.loop(found.stretches))
 
   // So far the distances count the loops. Guests get to all of a loop where they get to its end.
   var skipped = 0, loop_end = 0
   for edit row in rows {
+    invariant rows.size == sorted.size and every at, was in sorted { rows[at].part == was.part }
+
     begins = row.at
     row.at = max(begins, loop_end) - skipped
     if row.part is :loop(_) {
@@ -71,5 +120,6 @@ fn listed(closed: [ClosedGap], gone: [Loop]) -> List<LeftOut> {
     }
   }
 
+  prove rows.map(row => row.part) == sorted.map(row => row.part)
   rows
 }
