@@ -103,15 +103,12 @@ fn listed(closed: [ClosedGap], gone: [Loop]) -> List<LeftOut> {
   spec unsorted = rows
   rows.sort_by_int(row => row.at)
   spec sorted = rows
-  proof permutation_map(sorted, unsorted, row => row.part)
   prove unsorted.map(row => row.part)
     == closed.map(found => Part.gap(found.gap)) + gone.map(found => Part.loop(found.stretches))
 
   // So far the distances count the loops. Guests get to all of a loop where they get to its end.
   var skipped = 0, loop_end = 0
   for edit row in rows {
-    invariant rows.size == sorted.size and every at, was in sorted { rows[at].part == was.part }
-
     begins = row.at
     row.at = max(begins, loop_end) - skipped
     if row.part is :loop(_) {

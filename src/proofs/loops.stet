@@ -44,21 +44,12 @@ proof fn keeps_going(run: Run, kept: [Stretch], loops: [Loop], here: Cut, into: 
 
   spec more = run.stretches[here.at].part(here.into, into).steps()
   claim is_left_of(steps_of(kept) + more, Cut { ..here, into }.steps(run), loops)
-
-  prove more == run.stretches[here.at].steps()[here.into..into]
-  prove Cut { ..here, into }.steps(run) == here.steps(run) + more
-  keeps(steps_of(kept), here.steps(run), loops, more)
 }
 
 proof fn ends_stretch(run: Run, at: Size) {
   require at < run.stretches.size
   claim Cut { at, into: run.stretches[at].length() }.steps(run)
     == Cut { at: at + 1, into: 0 }.steps(run)
-}
-
-proof fn keeps(kept: [Step], whole: [Step], loops: [Loop], more: [Step]) {
-  require is_left_of(kept, whole, loops)
-  claim is_left_of(kept + more, whole + more, loops)
 }
 
 proof fn skips(kept: [Step], whole: [Step], loops: [Loop], gone: Loop) {
@@ -106,7 +97,6 @@ pub proof fn joins(
   )
 
   steps_join(kept, shortened.run.stretches)
-  steps_join(whole, next.stretches)
   joins_steps(
     steps_of(kept),
     steps_of(whole),
@@ -149,7 +139,5 @@ proof fn joins_steps(
       later[..later.size - 1],
       moved[..later.size - 1],
     )
-  } else {
-    keeps(kept, whole, loops, next)
   }
 }
