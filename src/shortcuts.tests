@@ -39,6 +39,15 @@ test "a way back along a one-way street goes round the block, and is marked" {
   expect way.stretches.all(stretch => stretch.doubt == :left_the_path)
 }
 
+test "of two ways that tie, guests take the one that's straight ahead" {
+  ring = network_of([two_way("Ring", [(0, 0), (20, 20), (0, 40), (-20, 20), (0, 0)])])
+  lane = ring.shapes[0].path.lanes()[each(0, 1)]
+  opposite = 5_00 + lane.path.length / 2
+  way = way_between(ring, run_on(lane, 0, 5_00), run_on(lane, opposite, lane.path.length))
+    else panic("it's 57 m either way")
+  expect way.stretches == [Stretch { lane, from: 5_00, to: opposite, doubt: :left_the_path }]
+}
+
 test "a gap closes if it's at most the limit, and never at either end of the ride" {
   dike = network_of([two_way("Dijk", [(0, 0), (900, 0)])])
   corners = [(0, 300), (0, 0), (300, 0), (300, 120), (300, 0), (900, 0), (900, 300)]
