@@ -41,7 +41,7 @@ test to_and_fro {
   // A longer side trip keeps its tip.
   [0, 1000, 0], 500                 => []
 
-  // NOTES.md has a question about this one.
+  // It may lose its tip if the guide rides to and fro there.
   [0, 1000, 880, 970, 0], 500       => [(880, 240)]
 
   // Nobody turns back at the start or the finish.
@@ -63,6 +63,16 @@ test "a turning circle at the tip of a side trip only loses its extra laps" {
   (there, lap, back) = (between(lane, 0, 1000), between(circle, 0, 80), between(lane, 1000, 0))
   expect summary([there, lap, back], 500) == []
   expect summary([there, lap, lap, lap, back], 500) == [(1000, 160)]
+}
+
+test "a side trip that comes back by a separate path may lose its tip, where the two meet" {
+  paths = [(0, 1, 1000), (1, 2, 100), (2, 1, 100), (1, 0, 1000)]
+  trip = List.filled_by(paths.size, id => {
+    (first, last, length) = paths[id]
+    between(path(id, first, last, length, is_one_way: true), 0, length)
+  })
+
+  expect summary(trip, 500) == [(1000, 200)]
 }
 
 test "a lap that begins at a turn goes from a centimeter further on" {
