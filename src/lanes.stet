@@ -19,7 +19,8 @@ pub fn Path.lanes(self) -> List<Lane> {
   if forward.opposite() is some(backward) { [forward, backward] } else { [forward] }
 }
 
-fn Lane.opposite(self) -> Lane? {
+// Returns none on a one-way path.
+pub fn Lane.opposite(self) -> Lane? {
   if @path.is_one_way { none } else { Lane { path: @path, is_reversed: not @is_reversed } }
 }
 

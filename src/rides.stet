@@ -13,7 +13,7 @@ import ./viterbi { Choice, Cost }
 const short_run = 100 * meter
 
 // A part of the trace that has no match, with the matched samples on either side of it. `first` is
-// the index of its first sample.
+// the index of its earliest sample, which ends `trace` if the ride has been turned round.
 pub data Gap { first: Size, trace: List<Point> } where trace.size > 0
 
 pub fn Gap.length(self) -> Centimeters {

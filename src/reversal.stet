@@ -1,0 +1,47 @@
+// Turns a ride round, so that it goes from its finish to its start.
+import ./geo { Centimeters }
+import ./rides { Gap, Ride, Section }
+import ./runs { Run, Stretch }
+
+// An unbroken part of a ride that may only be ridden as it was. `begins` is how far along it began.
+pub data OneWayPart { begins: Centimeters, stretches: List<Stretch> } where stretches.size > 0
+
+pub data NoWayBack { parts: List<OneWayPart> }
+
+// Fails if that would go against a one-way restriction.
+pub fn of_ride(ride: Ride) -> Ride {
+  var sections = List<Section>()
+  for section in reverse ride.sections {
+    sections.push(match section {
+      :gap(gap) => :gap(Gap { ..gap, trace: gap.trace.reversed() })
+      :run(run) => :run(of_run(run) else fail NoWayBack { parts: one_way_parts(ride) })
+    })
+  }
+
+  Ride.of(sections)
+}
+
+fn of_run(run: Run) -> Run? {
+  var back = Run(run.end)
+  for stretch in reverse run.stretches { back.ride(try of_stretch(stretch)) }
+  back
+}
+
+fn of_stretch(stretch: Stretch) -> Stretch? {
+  Stretch { lane, from, to, doubt } = stretch
+  length = lane.path.length
+  Stretch { lane: try lane.opposite(), from: length - to, to: length - from, doubt }
+}
+
+fn one_way_parts(ride: Ride) -> List<OneWayPart> {
+  var parts = List<OneWayPart>(), ridden = 0
+  for section in ride.sections {
+    :run(run) = section else continue
+    for stretches in run.stretches.chunks_by(stretch => of_stretch(stretch) is none) {
+      if of_stretch(stretches[0]) is none { parts.push(OneWayPart { begins: ridden, stretches }) }
+      ridden += stretches.sum(stretch => stretch.length())
+    }
+  }
+
+  parts
+}

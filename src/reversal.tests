@@ -1,0 +1,58 @@
+import ./geo { Point, meter }
+import ./network { Line }
+import ./sketch { at, canal, network_of, one_way, ride_of, trace_through, two_way }
+
+// Each gap's ends, and the meters and the mark of each part of a run.
+fn summary(ride: Ride) -> List<Text> {
+  ride.sections.flat_map(section => match section {
+    :gap(gap) => ["{gap.trace[0].text()} to {gap.trace[gap.trace.size - 1].text()}"]
+    :run(run) => run.stretches.chunks_by(stretch => stretch.doubt).map(part => {
+      "{meters(part.sum(stretch => stretch.length()))} {part[0].doubt?.name else "sure"}"
+    })
+  })
+}
+
+fn meters(length: Centimeters) -> Int { (length + 50) / meter }
+
+test "the pieces come in the other order, with the same marks and the same gap between them" {
+  trace = trace_through([(0, 0), (60, 0)])
+    + trace_through([(300, 0), (420, 0), (420, -300), (600, -300), (600, 0), (900, 0)], 60)
+  ride = ride_of(canal(), trace)
+  (left, rejoined) = (at(420, 0).text(), at(600, 0).text())
+  expect summary(ride)
+    == ["60 sure", "240 no_signal", "120 sure", "{left} to {rejoined}", "300 sure"]
+  expect summary(of_ride(ride))
+    == ["300 sure", "{rejoined} to {left}", "120 sure", "240 no_signal", "60 sure"]
+  expect of_ride(of_ride(ride)).sections == ride.sections
+}
+
+test "a ride that's never on the map is still one gap" {
+  ride = ride_of(canal(), trace_through([(0, 900), (300, 900)]))
+  expect summary(of_ride(ride)) == ["{at(300, 900).text()} to {at(0, 900).text()}"]
+}
+
+// Where each part that has no way back begins, and how long it is.
+fn refused_parts(lines: [Line], trace: [Point]) -> List<(Int, Int)> {
+  _ = of_ride(ride_of(network_of(lines), trace)) catch NoWayBack { parts } {
+    return parts.map(part => {
+      (meters(part.begins), meters(part.stretches.sum(stretch => stretch.length())))
+    })
+  }
+
+  []
+}
+
+test "every one-way part of the ride is reported, and no other" {
+  lines = [
+    two_way("Dijk", [(0, 0), (300, 0)]),
+    one_way("Steeg", [(300, 0), (390, 0)]),
+    one_way("Straat", [(390, 0), (600, 0)]),
+    one_way("Kade", [(900, 0), (1200, 0)]),
+    two_way("Weg", [(1200, 0), (1500, 0)]),
+  ]
+
+  expect refused_parts(lines, trace_through([(0, 0), (1500, 0)], 60)) == [(300, 300), (600, 300)]
+  expect refused_parts(lines, trace_through([(0, 0), (305, 0)])) == [(300, 5)]
+  expect refused_parts(lines, trace_through([(0, 0), (300, 0)])) == []
+  expect refused_parts(lines, trace_through([(1200, 0), (1500, 0)])) == []
+}
