@@ -2,6 +2,7 @@
 import ./geo { Centimeters }
 import ./rides { Gap, Ride, Section }
 import ./runs { Run, Stretch }
+import ./trimming { LeftOut, Trimmed }
 
 // An unbroken part of a ride that may only be ridden as it was. `begins` is how far along it began.
 pub data OneWayPart { begins: Centimeters, stretches: List<Stretch> } where stretches.size > 0
@@ -19,6 +20,13 @@ pub fn of_ride(ride: Ride) -> Ride {
   }
 
   Ride.of(sections)
+}
+
+// The list stays as the guide rode it, but its places are counted from the new start.
+pub fn of_trimmed(trimmed: Trimmed) -> Trimmed {
+  total = trimmed.ride.sections.sum(section => if section is :run(run) { run.length() } else { 0 })
+  left_out = trimmed.left_out.map(row => LeftOut { ..row, at: total - row.at })
+  Trimmed { ride: of_ride(trimmed.ride), left_out }
 }
 
 fn of_run(run: Run) -> Run? {

@@ -56,3 +56,15 @@ test "every one-way part of the ride is reported, and no other" {
   expect refused_parts(lines, trace_through([(0, 0), (300, 0)])) == []
   expect refused_parts(lines, trace_through([(1200, 0), (1500, 0)])) == []
 }
+
+test "the list keeps its rows, and counts from the new start without the gaps" {
+  dike = network_of([two_way("Dijk", [(-300, 0), (1500, 0)])])
+  trace = trace_through([(0, 0), (-120, 0), (600, 0), (420, 0), (720, 0)])
+    + trace_through([(720, 60), (720, 300), (960, 300), (960, 60)], 60)
+    + trace_through([(960, 0), (1500, 0), (1380, 0)])
+  trimmed = Trimmed(dike, ride_of(dike, trace), 500 * meter)
+  rows = of_trimmed(trimmed).left_out
+  expect trimmed.left_out.map(row => meters(row.at)) == [0, 420, 1140]
+  expect rows.map(row => meters(row.at)) == [1140, 720, 0]
+  expect rows.map(row => row.part) == trimmed.left_out.map(row => row.part)
+}
