@@ -1,4 +1,4 @@
-// junctions [--trim METERS] MAP TRACE
+// junctions [--trim METERS] [--reverse] MAP TRACE
 //
 // Prints the junction card of a recorded ride, and how the new match compares with the old one.
 import cli
@@ -11,6 +11,8 @@ import ./geojson
 import ./gpx
 import ./network { Network, StrayJunction }
 import ./report
+import ./reversal { NoWayBack }
+import ./rides { Ride }
 import ./samples { Sample, WrongAnswer }
 import ./scores { Match }
 import ./trimming { Trimmed }
@@ -22,9 +24,12 @@ data Options {
   map: cli.File,
   trace: cli.File,
   trim: TrimMeters?,  // make a card for guests, without loops and gaps of up to METERS
+  is_reversed: Bool,  // make the card from the finish to the start
 }
 
-Options is cli.Cli { map as "MAP", trace as "TRACE", trim as "--trim METERS" }
+Options is cli.Cli {
+  map as "MAP", trace as "TRACE", trim as "--trim METERS", is_reversed as "--reverse"
+}
 
 // The ways that a run can fail. Each one holds the message for the user.
 type Failure = old_module(Text) | bad_input(Text) | lost_output(Text)
@@ -55,16 +60,32 @@ fn read_samples(file: cli.File, network: Network) -> List<Sample> {
   }
 }
 
+// The card as it's printed, with the list of what was left out if it's trimmed.
+fn card_for(options: Options, map: Network, matched: Ride) -> Text {
+  proved require matched.is_on(map)
+
+  if options.trim is some(meters) {
+    trimmed = Trimmed(map, matched, meters * meter)
+    Trimmed { ride, left_out } = if options.is_reversed {
+      reversal.of_trimmed(trimmed)
+    } else {
+      trimmed
+    }
+
+    "{report.of_card(map, Card(map, ride))}\n{report.of_left_out(map, left_out)}"
+  } else {
+    ride = if options.is_reversed { reversal.of_ride(matched) } else { matched }
+    report.of_card(map, Card(map, ride))
+  }
+}
+
 fn run(options: Options) {
   map = read_map(options.map)
   trace = read_samples(options.trace, map)
   old_match = Match(:nearest_path, map, trace)
   new_match = Match(:most_likely, map, trace)
-  card = if options.trim is some(meters) {
-    Trimmed { ride, left_out } = Trimmed(map, new_match.ride, meters * meter)
-    "{report.of_card(map, Card(map, ride))}\n{report.of_left_out(map, left_out)}"
-  } else {
-    report.of_card(map, Card(map, new_match.ride))
+  card = card_for(options, map, new_match.ride) catch NoWayBack { parts } {
+    fail Failure.bad_input(report.of_one_way_parts(map, parts))
   }
 
   scores = report.of_scores(old_match.score, new_match.score)

@@ -80,12 +80,12 @@ fn write_map(features: [Text]) {
 }
 
 // Runs the command on these GeoJSON features and this trace, and passes on what it prints.
-fn with_output(features: [Text], points: [Point], check: fn(Str), trim: Int? = none) {
+fn with_output(features: [Text], points: [Point], check: fn(Str), options: Str = "") {
   track = points.map(point => "<trkpt lat=\"{point.latitude}\" lon=\"{point.longitude}\"/>")
   with_tool(() => {
     write_map(features)
     write_file("trace", "<gpx><trk><trkseg>{track.join("")}</trkseg></trk></gpx>")
-    outcome = run_command(trim.map(meters => "--trim {meters} map trace") else "map trace")
+    outcome = run_command("{options} map trace")
     expect outcome == CommandResult { stdout: outcome.stdout }
     check(outcome.stdout)
   })
@@ -97,11 +97,11 @@ fn expect_output(
   junctions: [(Str, Int, Int)],
   points: [Point],
   output: Str,
-  trim: Int? = none,
+  options: Str = "",
 ) {
   paths = lines.map(line => line_feature(line.name, "{line.is_one_way}", line.points))
   signs = junctions.map(((number, east, north)) => junction_feature(number, at(east, north)))
-  with_output(paths + signs, points, printed => { expect printed == "{output}\n" }, trim)
+  with_output(paths + signs, points, printed => { expect printed == "{output}\n" }, options)
 }
 
 // The card's lines, with one space between words, and without its headings.
@@ -541,7 +541,7 @@ test "guests skip the wrong turns that are short enough, and later marks move up
     nearest path          52 of 52        0.0 m     0  1.80  60.0
     most likely           52 of 52        0.0 m     0  1.80  30.0
     """
-  expect_output(lines, junctions, points, without_both, trim: 500)
+  expect_output(lines, junctions, points, without_both, "--trim 500")
 
   without_one = """
     Junctions: 01 - turn back - 02 - 04
@@ -560,7 +560,7 @@ test "guests skip the wrong turns that are short enough, and later marks move up
     nearest path          52 of 52        0.0 m     0  1.80  60.0
     most likely           52 of 52        0.0 m     0  1.80  30.0
     """
-  expect_output(lines, junctions, points, without_one, trim: 300)
+  expect_output(lines, junctions, points, without_one, "--trim 300")
 }
 
 test "guests skip a lap of a roundabout, and the junction that only it reached" with scenarios {
@@ -586,7 +586,13 @@ test "guests skip a lap of a roundabout, and the junction that only it reached" 
     nearest path          42 of 42        0.0 m     0  1.23  15.0
     most likely           42 of 42        0.0 m     0  1.23   0.0
     """
-  expect_output(lines, [("01", 0, 0), ("17", 300, 60), ("02", 690, 0)], points, output, trim: 500)
+  expect_output(
+    lines,
+    [("01", 0, 0), ("17", 300, 60), ("02", 690, 0)],
+    points,
+    output,
+    "--trim 500",
+  )
 }
 
 test "guests skip a false start, and a loop inside a path" with scenarios {
@@ -607,7 +613,7 @@ test "guests skip a false start, and a loop inside a path" with scenarios {
     nearest path          51 of 51        0.0 m     0  1.50  45.0
     most likely           51 of 51        0.0 m     0  1.50  45.0
     """
-  expect_output(lines, [("01", 0, 0), ("02", 900, 0)], points, output, trim: 500)
+  expect_output(lines, [("01", 0, 0), ("02", 900, 0)], points, output, "--trim 500")
 }
 
 test "guests keep a loop if under 100 m would be left" with scenarios {
@@ -627,7 +633,7 @@ test "guests keep a loop if under 100 m would be left" with scenarios {
     nearest path          19 of 19        0.0 m     0  0.54   0.0
     most likely           19 of 19        0.0 m     0  0.54   0.0
     """
-  expect_output(lines, [("01", 0, 0)], trace_through([(-60, 0)] + ring[..]), output, trim: 1000)
+  expect_output(lines, [("01", 0, 0)], trace_through([(-60, 0)] + ring[..]), output, "--trim 1000")
 }
 
 test "guests ride past my walks off the path, with a mark where I didn't ride" with scenarios {
@@ -654,7 +660,13 @@ test "guests ride past my walks off the path, with a mark where I didn't ride" w
     nearest path          41 of 48        0.0 m     2  1.14  92.0
     most likely           41 of 48        0.0 m     2  1.14  92.0
     """
-  expect_output(lines, [("01", 0, 0), ("02", 600, 0), ("03", 1200, 0)], points, output, trim: 500)
+  expect_output(
+    lines,
+    [("01", 0, 0), ("02", 600, 0), ("03", 1200, 0)],
+    points,
+    output,
+    "--trim 500",
+  )
 }
 
 test "guests skip the lane to a café once its gap is closed, but a ferry stays" with scenarios {
@@ -686,7 +698,7 @@ test "guests skip the lane to a café once its gap is closed, but a ferry stays"
     nearest path          43 of 49        0.0 m     2  1.20  101.0
     most likely           43 of 49        0.0 m     2  1.20   86.0
     """
-  expect_output(lines, [("01", 0, 0), ("21", 1140, 0)], points, output, trim: 400)
+  expect_output(lines, [("01", 0, 0), ("21", 1140, 0)], points, output, "--trim 400")
 }
 
 // The rows of what was left out, with one space between words.
@@ -705,7 +717,7 @@ test "an exact trace through any town gives the guests' card that its guide woul
 ) with scenarios {
   blocks = town.blocks_of(Tour { ..tour, start_inset: :at_crossing, end_inset: :at_crossing })
   (kept, loops) = trimmed(blocks, town_limit(choice))
-  with_output(town.features(), trace_of(blocks), trim: town_limit(choice), output => {
+  with_output(town.features(), trace_of(blocks), options: "--trim {town_limit(choice)}", output => {
     expect card_in(output) == town.card_of(kept)
     expect list_in(output).filter(row => row.starts_with("loop")) == loops
   })
@@ -730,5 +742,235 @@ test "however noisy the trace, the guests' card can be followed, and no gap goes
     })
 
     expect gaps[0] == gaps[1]
+  })
+}
+
+test "--reverse takes no value" with scenarios {
+  with_tool(() => {
+    outcome = run_command("--reverse=yes map trace")
+    expect outcome == CommandResult { exit_code: 2, stderr: outcome.stderr }
+    expect outcome.stderr.lines()[0].contains("--reverse")
+  })
+}
+
+test "a reversed card has the names in the other order, and is rounded from its own start"
+    with scenarios {
+  lines = [
+    two_way("Dijk", [(0, 0), (304, 0)]),
+    two_way("Molenweg", [(304, 0), (304, 150)]),
+    two_way("Kerkpad", [(304, 150), (304, 303)]),
+    two_way("Polderweg", [(304, 303), (631, 303)]),
+  ]
+
+  junctions: List<(Str, Int, Int)> = [
+    ("45", 0, 0),
+    ("12", 304, 0),
+    ("07", 304, 303),
+    ("83", 631, 303),
+  ]
+  points = trace_through([(0, 0), (304, 0), (304, 303), (631, 303)])
+  output = """
+    Junctions: 83 - 07 - 12 - 45
+
+    From   To    km  Via
+    83     07  0.33  Polderweg
+    07     12  0.30  Kerkpad, Molenweg
+    12     45  0.30  Dijk
+    Total      0.93
+
+    Match         Points on a path  Mean offset  Gaps    km  Cost
+    nearest path          31 of 31        0.0 m     0  0.93   0.0
+    most likely           31 of 31        0.0 m     0  0.93   0.0
+    """
+  expect_output(lines, junctions, points, output, "--reverse")
+}
+
+test "a reversed card has the guests' own start and finish" with scenarios {
+  lines = [
+    two_way("Dijk", [(0, 0), (450, 0), (900, 0)]),
+    two_way("Molenpad", [(450, 0), (450, 600)]),
+  ]
+  points = trace_through([(120, 0), (450, 0), (450, 300), (450, 0), (690, 0)])
+  output = """
+    Junctions: start - 01 - turn back - 01 - finish
+
+    From       To           km  Via
+    start      01         0.24  Dijk
+    01         turn back  0.30  Molenpad
+    turn back  01         0.30  Molenpad
+    01         finish     0.33  Dijk
+    Total                 1.17
+
+    Match         Points on a path  Mean offset  Gaps    km  Cost
+    nearest path          40 of 40        0.0 m     0  1.17  30.0
+    most likely           40 of 40        0.0 m     0  1.17  15.0
+    """
+  expect_output(lines, [("01", 450, 0)], points, output, "--reverse")
+}
+
+test "a reversed round trip has its mark on the same stretch" with scenarios {
+  lines = [
+    two_way("Zuiddijk", [(0, 0), (600, 0), (900, 0)]),
+    two_way("Oostweg", [(900, 0), (900, 300)]),
+    two_way("Noorddijk", [(900, 300), (0, 300)]),
+    two_way("Westweg", [(0, 300), (0, 0)]),
+  ]
+
+  junctions: List<(Str, Int, Int)> = [("21", 0, 0), ("22", 600, 0), ("23", 900, 300)]
+  points = trace_through([(0, 0), (420, 0)], 60)
+    + trace_through([(720, 0), (900, 0), (900, 300), (0, 300), (0, 0)], 60)
+  output = """
+    Junctions: 21 - 23 - 22 - 21
+
+    From   To    km  Via
+    21     23  1.20  Westweg, Noorddijk
+    23     22  0.60  Oostweg, Zuiddijk
+                     ? km 1.68 to 1.80: no points were recorded
+    22     21  0.60  Zuiddijk
+                     ? km 1.80 to 1.98: no points were recorded
+    Total      2.40
+
+    Match         Points on a path  Mean offset  Gaps    km  Cost
+    nearest path          37 of 37        0.0 m     0  2.40   0.0
+    most likely           37 of 37        0.0 m     0  2.40   0.0
+    """
+  expect_output(lines, junctions, points, output, "--reverse")
+}
+
+test "a reversed gap is between the same pieces, and its ends change places" with scenarios {
+  lines = [
+    two_way("Veerweg", [(0, 0), (300, 0), (600, 0)]),
+    two_way("Overzijde", [(840, 0), (1500, 0)]),
+  ]
+  junctions: List<(Str, Int, Int)> = [("01", 0, 0), ("02", 300, 0), ("21", 1500, 0)]
+  points = trace_through([(0, 0), (1020, 0)], 60) + trace_through([(1260, 0), (1500, 0)], 60)
+  output = """
+    Junctions: 21 - GAP - 02 - 01
+
+    From   To     km  Via
+    21     gap  0.66  Overzijde
+                      ? km 0.24 to 0.48: no points were recorded
+    GAP               no match for about 0.24 km, from 52.00000,5.01227 to 52.00000,5.00876
+    gap    02   0.30  Veerweg
+    02     01   0.30  Veerweg
+    Total       1.26  not counting gaps
+
+    Match         Points on a path  Mean offset  Gaps    km  Cost
+    nearest path          20 of 23        0.0 m     1  1.26  43.0
+    most likely           20 of 23        0.0 m     1  1.26  43.0
+    """
+  expect_output(lines, junctions, points, output, "--reverse")
+}
+
+test "a ride that ends in a gap starts in it when it's reversed" with scenarios {
+  lines = [two_way("Dijk", [(0, 0), (300, 0), (540, 0)])]
+  points = trace_through([(0, 0), (780, 0)], 60)
+  output = """
+    Junctions: GAP - 02 - 01
+
+    From   To    km  Via
+    GAP              no match for about 0.24 km, from 52.00000,5.01139 to 52.00000,5.00789
+    gap    02  0.24  Dijk
+    02     01  0.30  Dijk
+    Total      0.54  not counting gaps
+
+    Match         Points on a path  Mean offset  Gaps    km  Cost
+    nearest path          10 of 14        0.0 m     1  0.54  49.0
+    most likely           10 of 14        0.0 m     1  0.54  49.0
+    """
+  expect_output(lines, [("01", 0, 0), ("02", 300, 0)], points, output, "--reverse")
+}
+
+test "a ride is trimmed before it's reversed, and only At km changes in the list" with scenarios {
+  lines = [
+    two_way("Dijk", [(0, 0), (210, 0), (600, 0), (1200, 0)]),
+    two_way("Laantje", [(210, 0), (210, 400)]),
+  ]
+  junctions: List<(Str, Int, Int)> = [("01", 0, 0), ("02", 600, 0), ("03", 1200, 0)]
+  points = trace_through([(0, 0), (210, 0), (210, 150), (210, 0), (870, 0)])
+    + [at(870, 60), at(870, 120), at(930, 120), at(930, 60)]
+    + trace_through([(930, 0), (1200, 0)])
+  output = """
+    Junctions: 03 - 02 - 01
+
+    From   To    km  Via
+    03     02  0.60  Dijk
+                     ? km 0.27 to 0.33: the trace left the path here
+    02     01  0.60  Dijk
+    Total      1.20
+
+    Left out  At km    km  Where
+    loop       0.99  0.30  Laantje
+    GAP        0.33  0.30  from 52.00000,5.01271 to 52.00000,5.01358
+
+    Match         Points on a path  Mean offset  Gaps    km  Cost
+    nearest path          50 of 54        0.0 m     1  1.44  79.0
+    most likely           50 of 54        0.0 m     1  1.44  64.0
+    """
+  for options in ["--trim 500 --reverse", "--reverse --trim 500"] {
+    expect_output(lines, junctions, points, output, options)
+  }
+}
+
+test "a long side trip stays on the reversed card for guests" with scenarios {
+  lines = [
+    two_way("Dijk", [(0, 0), (450, 0), (900, 0)]),
+    two_way("Molenpad", [(450, 0), (450, 600)]),
+    two_way("Uitweg", [(900, 0), (1100, 0)]),
+  ]
+
+  points = trace_through([(0, 0), (450, 0), (450, 300), (450, 0), (1020, 0)])
+  output = """
+    Junctions: start - 02 - turn back - 01
+
+    From       To           km  Via
+    start      02         0.12  Uitweg
+    02         turn back  0.75  Dijk, Molenpad
+    turn back  01         0.75  Molenpad, Dijk
+    Total                 1.62
+
+    Nothing was left out.
+
+    Match         Points on a path  Mean offset  Gaps    km  Cost
+    nearest path          55 of 55        0.0 m     0  1.62  30.0
+    most likely           55 of 55        0.0 m     0  1.62  15.0
+    """
+  expect_output(lines, [("01", 0, 0), ("02", 900, 0)], points, output, "--reverse --trim 500")
+}
+
+fn no_way_back(places: Str) -> CommandResult {
+  reason = "--reverse would send guests against one-way paths"
+  refusal(2, "{reason}. On the card without it, they're at {places}")
+}
+
+test "there's no reversed card against a one-way path, unless that's trimmed away" with scenarios {
+  ring = [(300, 0), (360, 60), (300, 120), (240, 60), (300, 0)]
+  features: List<Text> = [
+    line_feature("Dijk", "false", [at(0, 0), at(300, 0), at(600, 0)]),
+    line_feature("Plein", "true", ring.map(((east, north)) => at(east, north))),
+  ]
+
+  points = trace_through([(0, 0)] + ring[..] + [(600, 0)])
+  with_output(features, points, options: "--trim 500 --reverse", output => {
+    expect card_in(output) == ["Junctions: start - finish", "start finish 0.60 Dijk", "Total 0.60"]
+    expect list_in(output) == ["loop 0.30 0.34 Plein"]
+    expect run_command("--reverse map trace") == no_way_back("km 0.30 to 0.64 (Plein)")
+    expect run_command("--reverse --trim 300 map trace") == no_way_back("km 0.30 to 0.64 (Plein)")
+  })
+}
+
+test "the way across a closed gap isn't reversed against its one-way restriction" with scenarios {
+  features: List<Text> = [
+    line_feature("Dijk", "false", [at(0, 0), at(300, 0)]),
+    line_feature("Sluis", "true", [at(300, 0), at(360, 0)]),
+    line_feature("Weg", "false", [at(360, 0), at(660, 0)]),
+  ]
+
+  points = trace_through([(0, 0), (300, 0)])
+    + [at(300, 60), at(300, 120), at(360, 120), at(360, 60)]
+    + trace_through([(360, 0), (660, 0)])
+  with_output(features, points, options: "--reverse", output => {
+    expect card_in(output)[0] == "Junctions: start - GAP - finish"
+    expect run_command("--reverse --trim 500 map trace") == no_way_back("km 0.30 to 0.36 (Sluis)")
   })
 }

@@ -4,6 +4,7 @@ import ./cards { Card, Leg, rounded }
 import ./costs
 import ./geo { Centimeters, meter }
 import ./network { Network }
+import ./reversal { OneWayPart }
 import ./rides { Gap }
 import ./runs { Stretch }
 import ./scores { Score }
@@ -105,6 +106,16 @@ pub fn of_left_out(network: Network, left_out: [LeftOut]) -> Text {
   }
 
   unicode.format_table(rows, [:left, :right, :right])
+}
+
+// Says why there's no reversed card, in the kilometers of the card that can be printed.
+pub fn of_one_way_parts(network: Network, parts: [OneWayPart]) -> Text {
+  places = parts.map(part => {
+    ends = part.begins + length_of(part.stretches)
+    "km {rounded(part.begins)} to {rounded(ends)} ({via(network, part.stretches)})"
+  })
+
+  "--reverse would send guests against one-way paths. On the card without it, they're at {places.join(", ")}"
 }
 
 pub fn of_scores(nearest_path: Score, most_likely: Score) -> Text {
