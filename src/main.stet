@@ -67,14 +67,14 @@ fn card_for(options: Options, map: Network, matched: Ride) -> Text {
   if options.trim is some(meters) {
     trimmed = Trimmed(map, matched, meters * meter)
     Trimmed { ride, left_out } = if options.is_reversed {
-      reversal.of_trimmed(trimmed)
+      reversal.of_trimmed(map, trimmed)
     } else {
       trimmed
     }
 
     "{report.of_card(map, Card(map, ride))}\n{report.of_left_out(map, left_out)}"
   } else {
-    ride = if options.is_reversed { reversal.of_ride(matched) } else { matched }
+    ride = if options.is_reversed { reversal.of_ride(map, matched) } else { matched }
     report.of_card(map, Card(map, ride))
   }
 }

@@ -974,3 +974,20 @@ test "the way across a closed gap isn't reversed against its one-way restriction
     expect run_command("--reverse --trim 500 map trace") == no_way_back("km 0.30 to 0.36 (Sluis)")
   })
 }
+
+test "a street that's mapped as one-way in both directions can be reversed" with scenarios {
+  street = [at(0, 0), at(300, 0), at(600, 0)]
+  features: List<Text> = [
+    line_feature("Heen", "true", street),
+    line_feature("Terug", "true", street.reversed()),
+  ]
+  points = trace_through([(60, 0), (120, 0)]) + trace_through([(360, 0), (480, 0)])
+  with_output(features, points, options: "--reverse", output => {
+    expect card_in(output) == [
+      "Junctions: start - finish",
+      "start finish 0.42 Terug",
+      "? km 0.12 to 0.36: no points were recorded",
+      "Total 0.42",
+    ]
+  })
+}

@@ -187,6 +187,18 @@ pub fn Network.lanes_from(self, point: Point) -> [Lane] {
   @exits.get(point) else []
 }
 
+// The lane over the same ground in the other direction, if there is one. A one-way path only has
+// one if it's also mapped as one-way in that direction.
+pub fn Network.way_back(self, lane: Lane) -> Lane? {
+  if lane.opposite() is some(opposite) { return opposite }
+  points = @shapes[lane.path.id].points.reversed()
+  try @lanes_from(lane.end()).first_where(back => {
+    back.path.is_one_way
+      and back.path.length == lane.path.length
+      and @shapes[back.path.id].points == points
+  })
+}
+
 pub fn Network.junction_at(self, point: Point) -> Str? { try @junctions.get(point) }
 
 // The nearest junction to the end of a path, if one is within reach.

@@ -98,6 +98,32 @@ test "each piece is there once, with its first name, and is one-way if any copy 
   }
 }
 
+fn Network.points_along(self, lane: Lane) -> List<Point> {
+  points = @shapes[lane.path.id].points
+  if lane.is_reversed { points.reversed() } else { points }
+}
+
+test "a lane has a way back just if the map lets its pieces be ridden that way" (
+  scribbles: Scribbles,
+) {
+  lines = scribbles.map(scribble => scribble.line())
+  one_ways = lines.filter(line => line.is_one_way).flat_map(line => segments(line.points))
+  network = network_of(lines)
+  for lane in network.shapes.flat_map(shape => shape.path.lanes()) {
+    points = network.points_along(lane).reversed()
+    way: List<Point>? = if network.way_back(lane) is some(back) {
+      network.points_along(back)
+    } else {
+      none
+    }
+
+    for (from, to) in segments(points) {
+      is_open = one_ways.has((from, to)) or not one_ways.has((to, from))
+      expect way == if is_open { some(points) } else { none }
+    }
+  }
+}
+
 test "repeating a line or a part of one at the end of the map changes no path" (
   scribbles: Scribbles,
   first: GridIndex,

@@ -21,19 +21,20 @@ test "the pieces come in the other order, with the same marks and the same gap b
   (left, rejoined) = (at(420, 0).text(), at(600, 0).text())
   expect summary(ride)
     == ["60 sure", "240 no_signal", "120 sure", "{left} to {rejoined}", "300 sure"]
-  expect summary(of_ride(ride))
+  expect summary(of_ride(canal(), ride))
     == ["300 sure", "{rejoined} to {left}", "120 sure", "240 no_signal", "60 sure"]
-  expect of_ride(of_ride(ride)).sections == ride.sections
+  expect of_ride(canal(), of_ride(canal(), ride)).sections == ride.sections
 }
 
 test "a ride that's never on the map is still one gap" {
   ride = ride_of(canal(), trace_through([(0, 900), (300, 900)]))
-  expect summary(of_ride(ride)) == ["{at(300, 900).text()} to {at(0, 900).text()}"]
+  expect summary(of_ride(canal(), ride)) == ["{at(300, 900).text()} to {at(0, 900).text()}"]
 }
 
 // Where each part that has no way back begins, and how long it is.
 fn refused_parts(lines: [Line], trace: [Point]) -> List<(Int, Int)> {
-  _ = of_ride(ride_of(network_of(lines), trace)) catch NoWayBack { parts } {
+  map = network_of(lines)
+  _ = of_ride(map, ride_of(map, trace)) catch NoWayBack { parts } {
     return parts.map(part => {
       (meters(part.begins), meters(part.stretches.sum(stretch => stretch.length())))
     })
@@ -57,13 +58,21 @@ test "every one-way part of the ride is reported, and no other" {
   expect refused_parts(lines, trace_through([(1200, 0), (1500, 0)])) == []
 }
 
+test "a one-way path that only runs beside mine is no way back" {
+  lines = [
+    one_way("Heen", [(0, 0), (150, -3), (300, 0)]),
+    one_way("Terug", [(300, 0), (150, 3), (0, 0)]),
+  ]
+  expect refused_parts(lines, trace_through([(0, 0), (150, -3), (300, 0)])) == [(0, 300)]
+}
+
 test "the list keeps its rows, and counts from the new start without the gaps" {
   dike = network_of([two_way("Dijk", [(-300, 0), (1500, 0)])])
   trace = trace_through([(0, 0), (-120, 0), (600, 0), (420, 0), (720, 0)])
     + trace_through([(720, 60), (720, 300), (960, 300), (960, 60)], 60)
     + trace_through([(960, 0), (1500, 0), (1380, 0)])
   trimmed = Trimmed(dike, ride_of(dike, trace), 500 * meter)
-  rows = of_trimmed(trimmed).left_out
+  rows = of_trimmed(dike, trimmed).left_out
   expect trimmed.left_out.map(row => meters(row.at)) == [0, 420, 1140]
   expect rows.map(row => meters(row.at)) == [1140, 720, 0]
   expect rows.map(row => row.part) == trimmed.left_out.map(row => row.part)
