@@ -3,7 +3,7 @@
 import ./town { Block, Heading, Town, crossings }
 
 // Tens of meters, from text such as "1.20" or "1.20:".
-fn distance_in(word: Str) -> Int {
+pub fn distance_in(word: Str) -> Int {
   word.trim_suffix(":").replace(".", "").to_int() else panic("it's a distance")
 }
 

@@ -2,7 +2,7 @@
 import random
 import server/scenarios { CommandResult, run_command, start_command, write_file }
 import ./geo { Point }
-import ./guest { expect_to_follow }
+import ./guest { distance_in, expect_to_follow }
 import ./network { Line }
 import ./old_matcher { OldMatcher }
 import ./sketch { at, junction_feature, line_feature, moved_by, one_way, trace_through, two_way }
@@ -989,5 +989,87 @@ test "a street that's mapped as one-way in both directions can be reversed" with
       "? km 0.12 to 0.36: no points were recorded",
       "Total 0.42",
     ]
+  })
+}
+
+fn is_refused_for_one_ways(outcome: CommandResult) -> Bool {
+  outcome == CommandResult { exit_code: 2, stderr: outcome.stderr }
+    and outcome.stderr.contains("against one-way paths")
+}
+
+// `card_by_hand` is none if there mustn't be one.
+fn expect_reversed(options: Str, card_by_hand: List<Text>?) {
+  outcome = run_command("--reverse {options} map trace")
+  if card_by_hand is some(lines) {
+    expect card_in(outcome.stdout) == lines
+  } else {
+    expect is_refused_for_one_ways(outcome)
+  }
+}
+
+// Most tours use a one-way street, so these tests also try each town without any.
+test "an exact trace through any town gives the reversed card that its guide would write" (
+  drawn: Town,
+  tour: Tour,
+) with scenarios {
+  town = each(drawn, drawn.without_one_ways())
+  blocks = town.blocks_of(tour)
+  with_output(
+    town.features(),
+    trace_of(blocks),
+    _ => expect_reversed("", town.reversed_card_of(blocks)),
+  )
+}
+
+test "an exact trace through any town is trimmed first, and then reversed" (
+  drawn: Town,
+  tour: Tour,
+  choice: u8,
+) with scenarios {
+  town = each(drawn, drawn.without_one_ways())
+  blocks = town.blocks_of(Tour { ..tour, start_inset: :at_crossing, end_inset: :at_crossing })
+  (kept, _) = trimmed(blocks, town_limit(choice))
+  with_output(town.features(), trace_of(blocks), _ => {
+    expect_reversed("--trim {town_limit(choice)}", town.reversed_card_of(kept))
+  })
+}
+
+// The length and the two ends of each gap on a card.
+fn gaps_on(output: Str) -> List<(Text, Text, Text)> {
+  card_in(output).filter_map(row => {
+    ["GAP", .., length, "km,", "from", from, "to", to] = row.words().list() else return none
+    (Text(length), Text(from), Text(to))
+  })
+}
+
+test "however noisy the trace, a reversed card obeys every sign, and has the same gaps and list" (
+  drawn: Town,
+  tour: Tour,
+  noise: Noise,
+  seed: u32,
+  choice: u8,
+) with scenarios {
+  town = each(drawn, drawn.without_one_ways())
+  points = noisy(trace_of(drawn.blocks_of(tour)), noise, seed)
+  options = "--trim {town_limit(choice)}"
+  with_output(town.features(), points, options: options, usual => {
+    outcome = run_command("--reverse {options} map trace")
+    if town != town.without_one_ways() and is_refused_for_one_ways(outcome) { return }
+    reversed = outcome.stdout
+    expect_to_follow(card_in(reversed), town)
+    expect reversed.cut_text("\nMatch").1 == usual.cut_text("\nMatch").1
+    expect gaps_on(reversed) == gaps_on(usual).reversed().map(((km, from, to)) => (km, to, from))
+
+    [.., total] = card_in(usual) else panic("a card has a total")
+    expect card_in(reversed).last() == total
+    expect list_in(reversed).size == list_in(usual).size
+    for index, row in list_in(usual) {
+      (mine, theirs) = (row.words().list(), list_in(reversed)[index].words().list())
+      expect mine[0] == theirs[0] and mine[2..] == theirs[2..]
+
+      // Each of the three distances is rounded.
+      both_ways = distance_in(mine[1]) + distance_in(theirs[1])
+      expect (both_ways - distance_in(total.words().list()[1])).abs() <= 1
+    }
   })
 }

@@ -72,6 +72,7 @@ pub data Block {
   begins: Int = 0,
   ends: Int,
   loses_signal: Bool = false,
+  silence: (Int, Int) = (80, 320),  // where a loss of signal begins and ends
 }
 
 fn Town.meters_to(self, crossing: Crossing) -> (Int, Int) {
@@ -87,6 +88,8 @@ fn Town.point_at(self, crossing: Crossing) -> Point {
 pub fn Town.number_at(self, crossing: Crossing) -> Text? {
   "0{try @numbers[3 * crossing.row + crossing.column]}"
 }
+
+pub fn Town.without_one_ways(self) -> Town { Town { ..self, traffic: [:both_ways; 6] } }
 
 pub fn crossings() -> List<Crossing> {
   List.filled_by(9, index => Crossing { column: index % 3, row: index / 3 })
@@ -132,15 +135,12 @@ pub fn Town.blocks_of(self, tour: Tour) -> List<Block> {
   blocks
 }
 
-// Where on its block a loss of signal begins and ends.
-const silence = (80, 320)
-
 // A point every 40 m. Any closer, and the first one in a gap could count as a stop at its edge.
 pub fn trace_of(blocks: [Block]) -> List<Point> {
   var trace: List<Point> = [blocks[0].point_at(blocks[0].begins)]
   for block in blocks {
     for along in 40..block.ends by 40 {
-      is_lost = block.loses_signal and silence.0 < along < silence.1
+      is_lost = block.loses_signal and block.silence.0 < along < block.silence.1
       if along > block.begins and not is_lost { trace.push(block.point_at(along)) }
     }
 
@@ -173,8 +173,29 @@ fn with_last_stop(take blocks: List<Block>) -> List<Block> {
 }
 
 // The junction list and the table's rows, with one space between words.
-pub fn Town.card_of(self, recorded: [Block]) -> List<Text> {
-  blocks = with_last_stop(recorded)
+pub fn Town.card_of(self, recorded: [Block]) -> List<Text> { @card_along(with_last_stop(recorded)) }
+
+// Returns none if guests would meet a one-way street from the wrong end. What was a gap stays one.
+pub fn Town.reversed_card_of(self, recorded: [Block]) -> List<Text>? {
+  var blocks = List<Block>()
+  for block in reverse with_last_stop(recorded) {
+    Block { length, begins, ends, silence, is_legal, loses_signal, .. } = block
+    back = @block(block.to, Heading.all[(Int(block.heading) + 2) % 4]) else panic("it's in town")
+    if is_legal and not back.is_legal { return none }
+    blocks.push(Block {
+      ..back,
+      is_legal,
+      begins: length - ends,
+      ends: length - begins,
+      loses_signal,
+      silence: (length - silence.1, length - silence.0),
+    })
+  }
+
+  @card_along(blocks)
+}
+
+fn Town.card_along(self, blocks: [Block]) -> List<Text> {
   var notebook = Notebook {}
   parts = blocks.chunks_by(block => block.is_legal)
   for index, part in parts {
@@ -240,7 +261,7 @@ fn Notebook.add_run(edit self, town: Town, blocks: [Block], start: Str, end: Str
     for block in leg {
       if block.loses_signal {
         origin = @odometer - block.begins
-        (lost, found) = (km(origin + silence.0), km(origin + silence.1))
+        (lost, found) = (km(origin + block.silence.0), km(origin + block.silence.1))
         @lines.push("? km {lost} to {found}: no points were recorded")
       }
 
