@@ -1,5 +1,5 @@
 #!/usr/bin/env python3
-"""Trims three awkward rides of 200 km. The option has to add under a second, whatever METERS is."""
+"""Trims and reverses awkward rides of 200 km. Each option has to add under a second."""
 import json
 import os
 import subprocess
@@ -10,10 +10,10 @@ def degrees(east, north):
     return round(5 + east / 68_458, 7), round(52 + north / 111_195.08, 7)
 
 
-def write_ride(joints, places):
+def write_ride(joints, places, **properties):
     """The map is one road that runs north, with a line from each joint to the next."""
     features = [
-        {"type": "Feature", "properties": {}, "geometry": {"type": "LineString", "coordinates": [degrees(0, a), degrees(0, b)]}}
+        {"type": "Feature", "properties": properties, "geometry": {"type": "LineString", "coordinates": [degrees(0, a), degrees(0, b)]}}
         for a, b in zip(joints, joints[1:])
     ]
     with open("map.geojson", "w") as file:
@@ -34,19 +34,30 @@ def run(*options):
     return output, time.monotonic() - began
 
 
-def check(meters, total, rows):
+def with_and_without(added, *others):
     # Other scripts run beside this one and may hold up either run, so a slow pair is timed again.
     for _ in range(3):
-        (mine, plain), (theirs, trimmed) = run(), run("--trim", str(meters))
-        print(f"--trim {meters}: {trimmed:.2f} s, and {plain:.2f} s without it")
-        if trimmed - plain < 1:
+        (mine, plain), (theirs, longer) = run(*others), run(*added, *others)
+        print(f"{' '.join(added)}: {longer:.2f} s, and {plain:.2f} s without it")
+        if longer - plain < 1:
             break
-    assert trimmed - plain < 1
+    assert longer - plain < 1
+    return theirs, mine
 
+
+def check(meters, total, rows):
+    theirs, mine = with_and_without(["--trim", str(meters)])
     _, card, left_out, scores = theirs.split("\n\n")
     found = card.splitlines()[-1].split(), len(left_out.splitlines()) - 1
     assert found == (["Total", total], rows), found
     assert mine.endswith(scores)
+
+
+def check_reversed(*others):
+    """Every ride here has the same junction list from both ends."""
+    theirs, mine = [output.split("\n\n") for output in with_and_without(["--reverse"], *others)]
+    assert theirs[0] == mine[0] and theirs[-1] == mine[-1]
+    assert theirs[1].splitlines()[-1] == mine[1].splitlines()[-1]
 
 
 # One short path, ridden 833 times. At most 20 trips there and back fit in a loop.
@@ -54,11 +65,13 @@ write_ride([0, 240], to_and_fro([0, 240] * 417))
 check(479, "199.92", 0)
 check(480, "0.24", 416)
 check(10_000, "0.24", 21)
+check_reversed()
 
 # A road in lines of 10 m, on which every loop that's short enough would make guests turn back. It's
 # ridden 33 times, and comes to 2 m over 6 km since each line's length is rounded.
 write_ride(range(0, 6001, 10), to_and_fro([0, 6000] * 17))
 check(10_000, "198.06", 0)
+check_reversed()
 
 # A walk off the path every 300 m.
 walks = [
@@ -67,3 +80,10 @@ walks = [
 ]
 write_ride(range(0, 201_001, 1000), sum(walks, [])[:-3])
 check(10_000, "200.10", 666)
+check_reversed()
+check_reversed("--trim", "10000")
+
+# A road that's mapped as one-way in both directions, so that each way back has to be looked up.
+joints = list(range(0, 200_101, 50))
+write_ride(joints + joints[-2::-1], to_and_fro([0, 200_100]), oneway="yes")
+check_reversed()
