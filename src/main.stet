@@ -63,6 +63,7 @@ fn read_samples(file: cli.File, network: Network) -> List<Sample> {
 // The card as it's printed, with the list of what was left out if it's trimmed.
 fn card_for(options: Options, map: Network, matched: Ride) -> Text {
   proved require matched.is_on(map)
+  claim if not options.is_reversed { succeeds and reversal.of_ride never called }
 
   if options.trim is some(meters) {
     trimmed = Trimmed(map, matched, meters * meter)

@@ -187,9 +187,28 @@ pub fn Network.lanes_from(self, point: Point) -> [Lane] {
   @exits.get(point) else []
 }
 
+// `back` is a lane of the map that goes through the same points as `lane`, in the other order.
+pub spec fn Network.retraces(self, back: Lane, lane: Lane) -> Bool {
+  there = @shapes.get(lane.path.id) else return false
+  home = @shapes.get(back.path.id) else return false
+  @has(back.path)
+    and back.start() == lane.end()
+    and back.end() == lane.start()
+    and back.path.length == lane.path.length
+    and if lane.path.is_one_way {
+      back.path.is_one_way and home.points == there.points.reversed()
+    } else {
+      back.turns_back_from(lane)
+    }
+}
+
 // The lane over the same ground in the other direction, if there is one. A one-way path only has
 // one if it's also mapped as one-way in that direction.
 pub fn Network.way_back(self, lane: Lane) -> Lane? {
+  proved require @has(lane.path)
+  claim if result is some(back) { @retraces(back, lane) }
+  claim lane.path.is_one_way or result is not none
+
   if lane.opposite() is some(opposite) { return opposite }
   points = @shapes[lane.path.id].points.reversed()
   try @lanes_from(lane.end()).first_where(back => {

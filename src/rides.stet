@@ -49,6 +49,20 @@ pub spec fn ends_of(sections: [Section]) -> (Place?, Place?) {
   (start, finish)
 }
 
+// This doesn't count the gaps.
+pub fn Ride.length(self) -> Centimeters {
+  claim result == length_of(stretches_in(@sections))
+
+  var length = 0
+  for at, section in @sections {
+    invariant length == length_of(stretches_in(@sections[..at]))
+
+    if section is :run(run) { length += run.length() }
+  }
+
+  length
+}
+
 pub fn Ride.of(take sections: List<Section>) -> Ride {
   proved require every at in 1..sections.size {
     sections[at - 1] is :gap(_) or sections[at] is :gap(_)

@@ -74,6 +74,7 @@ pub spec fn is_connected(stretches: [Stretch]) -> Bool {
 // A ride with no gap in it. It has no stretches until the rider has moved.
 pub type Run { pub readonly stretches: List<Stretch>, pub readonly end: Place }
   claim is_connected(@stretches)
+  claim every stretch in @stretches { stretch.length() > 0 }
   claim if @stretches.last() is some(last) { last.end() == @end }
 
 // All of its paths are the map's own, with the map's ends and restrictions.
