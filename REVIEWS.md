@@ -47,3 +47,45 @@ Each rule was read against its claims, and these were corrected.
 - "No route between two points costs more than a gap" said too much. The claim only bounds the cost that's reported, so reporting a dear route at a gap's cost would meet it.
 - "A point's place is one of its own candidates" starts after Python's answer is converted. Of that step, it's only claimed that the path is the map's.
 - The claims allow any legal way across a closed gap, of any length and with no mark.
+
+## 2027-01-08, a second review, at 6fdc816
+Four more bugs were found, numbered on from those above. Places, lines and traces are given in the same way.
+
+### What was tried
+- 1,500 exact rides on winding roads, and 2,000 that start, end or turn back near a crossroads, a staggered crossing or an overpass, with points 1 to 45 m apart. All had the right junction list and no `?` line.
+- Stops near a turn, errors that drift slowly, thrown points, hairpin ramps, spirals, a ring in one line, ferries with a wait, islands, and 400 trimmed rides with a wrong turn and a walk to lunch.
+- Running it through a link, with no environment, with a misleading `PYTHONPATH`, without its Python half, on pipes, and into a full disk. Files with a byte order mark, in UTF-16, or with only a GPX route. Each worked, or failed with a message.
+- A line of 40,000 points, 500 laps, and a trace of 500,000 points, each in under 2 s. A map of 6 million points took under a minute.
+
+### Bugs
+**4. A stop near the junction where the guide turns back takes that junction off the card, with no mark.**
+- Map: Dijk (0,0) (500,0) (1000,0). Molenweg (500,0) (500,1000). Junction 01 is at (0,0), 02 at (1000,0) and 03 at (500,1000).
+- Trace: (0,0) to (500,0) to (500,1000), back to (500,945), a stop of 600 points, and on by (500,0) to (1000,0). The stop's points are `(500 + r.gauss(0, 6), 945 + r.gauss(0, 6))`, with Python's `r = random.Random(0)`.
+- Right: `01 - 03 - 02`, 3.00 km, which is the card without the stop. The trace runs exactly to 03 and back, and README.md says that thinning has to reach each turn. Rule 8 excuses a short side trip, but this one is 1 km each way.
+- Got: `01 - turn back - 02`, 2.91 km, with no `?` line, so guests have no number to follow up Molenweg. All of seeds 0 to 19 go wrong, and 19 of them with the stop 35 m from 03.
+
+**5. A long stretch between two paths gets no mark unless the trace averages almost exactly midway.**
+- Map: West (0,0) (200,0). Zuid (200,0) (250,-15) (2250,-15) (2300,0). Noord (200,0) (250,15) (1250,15) (2250,15) (2300,0). Oost (2300,0) (2500,0). Junction 51 is at (1250,15).
+- Trace: straight from (0,0.25) to (2500,0.25), which is 14.75 m from Noord and 15.25 m from Zuid.
+- Right: either bank, with `another path fits almost as well` for those 2 km, as when the trace is just midway. That's rule 7: no recorder can tell the banks apart by 25 cm.
+- Got: `start - 51 - finish`, with no `?` line. Half a meter further south, it's `start - finish`, also with none. Midway with 4 m of noise, 67 rides of 100 lack that mark.
+- So the wrong path can be printed as certain. With the two 8 m apart, a guide on Zuid, and an error of 5 m that drifts over about two minutes, 14 rides of 100 went by Noord and 51, and 12 of those had no `?` line.
+
+**6. Turning back before a small roundabout becomes a ride round it.**
+- Map: Zuid (0,-1000) (0,-8). Rotonde (0,-8) (8,0) (0,8) (-8,0) (0,-8), with `junction=roundabout`. Noord (0,8) (0,400). Junction 01 is at (0,-1000) and 09 at (0,8).
+- Trace: (0,-1000) to (0,-60) and back, with a point every 20 m. One is at the turn, and none is within 50 m of Rotonde.
+- Right: `01 - turn back - 01`, 1.88 km, with no `?` line, which is the card with a point every 5 or 10 m. Rule 6 says that an exact trace with no path beside it is never told that another fits.
+- Got: `01 - 09 - 01`, 2.03 km, by Rotonde, with `another path fits almost as well`. `--reverse` refuses it, though the guide used no one-way path.
+- A turn at (0,-40) goes round too, with points 5, 10, 20 or 30 m apart. Its mark is `the route is much longer than the trace`.
+
+**7. A piece of over 100 m with four points exactly on it is lost between two gaps, with its junction.**
+- Map: West (0,0) (1000,0). Eiland (1300,0) (1450,0) (1600,0). Oost (1900,0) (2900,0). Junction 01 is at (0,0), 02 at (1450,0) and 03 at (2900,0). The two ferries aren't mapped.
+- Trace: straight from (0,0) to (2900,0), with a point every 100 m.
+- Right: `01 - GAP - 02 - GAP - 03`, 2.30 km. README.md says "A piece of 100 m or more, or with four points, is believed", and this is both.
+- Got: `01 - GAP - 03`, 2.00 km, with one gap of 0.90 km. The old match's score has both gaps and 2.30 km. An island of 120 m is lost too, with a point every 20 m.
+
+### For the owner to decide
+- **One stale first point adds a false first leg, with no mark.** On the map of bug 4, a point at (500,180) before a ride from (500,0) to (1000,0) starts the card 180 m up Molenweg. If a junction is near that point, the card starts with its number. README.md only gives this limit for a far bank and a bridge.
+- **Two thrown points add a side trip, with no mark.** On that map, ride along Dijk, with the points at 500 and 505 m replaced by (500,150) and (500,120). The card is `01 - turn back - 02`, 1.30 km for 1.00. Rule 5 doesn't cover it, since a detour never turns back. Should it?
+- **A slow climb up a ramp with two hairpins gets a false mark.** On the one line (0,0) (500,0) (545,0) (500,12) (545,24) (1000,24), with a point every 2 m and 1 m of noise, all of 20 rides had `the route is much longer than the trace`. It meets NOTES.md's definition of a stop.
+- **A position that flips between two places during lunch is ridden each time.** An hour of flips every 10 s, 720 m apart, in a city with a crossing every 50 m, took two minutes and gave 361 km for a ride of 1 km. Times are ignored, so nothing rules that out.
