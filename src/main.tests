@@ -5,7 +5,9 @@ import ./geo { Point }
 import ./guest { distance_in, expect_to_follow }
 import ./network { Line }
 import ./old_matcher { OldMatcher }
-import ./sketch { at, junction_feature, line_feature, moved_by, one_way, trace_through, two_way }
+import ./sketch {
+  at, junction_feature, line_feature, moved_by, one_way, points_in, trace_through, two_way,
+}
 import ./town { Tour, Town, trace_of, trimmed }
 
 const map: [u8] = embed "../examples/polder.geojson"
@@ -1072,4 +1074,41 @@ test "however noisy the trace, a reversed card obeys every sign, and has the sam
       expect (both_ways - distance_in(total.words().list()[1])).abs() <= 1
     }
   })
+}
+
+test "a stop at a roundabout adds no lap if each position is written twice" with scenarios {
+  lines = [
+    two_way("Zuid", [(0, -405), (0, -15)]),
+    one_way("Rotonde", [(0, -15), (15, 0), (0, 15), (-15, 0), (0, -15)]),
+    two_way("Noord", [(0, 15), (0, 400)]),
+  ]
+
+  stop = """
+    0,16 10,4 22,-15 14,-2 8,5 15,9 13,12 28,1 26,-1 9,14 3,18 28,-12 13,0 25,4 19,-9 28,-2 25,8
+    23,-1 22,-13 15,18 19,10 15,-3 21,-7 6,-12 25,-1 14,-13 18,11 17,13 13,7 20,9 9,0 16,0 1,4
+    17,-18 11,-8 15,-4 14,7 17,5 6,14 13,-4 14,-8 22,0 6,-5 9,17 4,-15 26,3 12,5 19,10 11,-7 4,-4
+    1,-4 12,-3 19,6 7,-2 12,9 21,16 24,-5 10,2 -6,-1 10,2 -1,9 22,14 19,8 7,0 13,-5 2,-2 2,5 11,-1
+    10,-7 26,-7 16,7 19,6 7,4 21,8 7,3 3,12 21,-3 32,-7 13,3 21,0 10,4 -5,1 23,5 34,-3 -4,6 11,8
+    5,-19 -2,-2 15,14 11,10 26,-11 3,-5 7,-1 15,-11 9,10 14,5 15,10 2,-9 9,12 22,-8 20,-8 19,6
+    16,-8 17,-9 14,-15 7,-4 16,18 20,5 28,4 11,-6 26,7 16,-5 -7,3 23,1 19,8 17,-5 12,-16 17,2 8,3
+    10,1 14,-12 27,-8 15,3 17,4 0,-2 9,-7 16,-2 4,-5 8,-9 19,-11 3,2 7,-1 36,4 26,7 27,9 0,-4
+    14,20 22,2 14,-21 0,8 23,6
+    """
+  once =
+    trace_through([(0, -405), (0, -15)]) + points_in(stop) + trace_through([(0, 15), (0, 400)], 29)
+  output = """
+    Junctions: start - 09 - finish
+
+    From   To        km  Via
+    start  09      0.43  Zuid, Rotonde
+    09     finish  0.39  Noord
+    Total          0.82
+
+    Match         Points on a path  Mean offset  Gaps    km  Cost
+    nearest path          29 of 29        0.0 m     0  0.82   0.4
+    most likely           29 of 29        0.0 m     0  0.82   0.4
+    """
+  for points in [once, once.flat_map(point => [point, point])] {
+    expect_output(lines, [("09", 0, 15)], points, output)
+  }
 }

@@ -55,6 +55,15 @@ pub fn trace_through(corners: [(Int, Int)], meters: Int = 30) -> List<Point> {
   trace
 }
 
+// Points that are written out as "east,north", with spaces between them.
+pub fn points_in(text: Str) -> List<Point> {
+  text.words().map(word => {
+    [east, north] = word.split(',').map(number => number.to_int() else panic("it's a number"))
+      else panic("a point has two numbers")
+    at(east, north)
+  })
+}
+
 // Two banks, 30 m apart, with a bridge at each end.
 pub fn canal() -> Network {
   network_of(
