@@ -81,12 +81,16 @@ fn write_map(features: [Text]) {
   write_file("map", "\{\"type\":\"FeatureCollection\",\"features\":[{features.join(",")}]}")
 }
 
+fn write_trace(points: [Point]) {
+  track = points.map(point => "<trkpt lat=\"{point.latitude}\" lon=\"{point.longitude}\"/>")
+  write_file("trace", "<gpx><trk><trkseg>{track.join("")}</trkseg></trk></gpx>")
+}
+
 // Runs the command on these GeoJSON features and this trace, and passes on what it prints.
 fn with_output(features: [Text], points: [Point], check: fn(Str), options: Str = "") {
-  track = points.map(point => "<trkpt lat=\"{point.latitude}\" lon=\"{point.longitude}\"/>")
   with_tool(() => {
     write_map(features)
-    write_file("trace", "<gpx><trk><trkseg>{track.join("")}</trkseg></trk></gpx>")
+    write_trace(points)
     outcome = run_command("{options} map trace")
     expect outcome == CommandResult { stdout: outcome.stdout }
     check(outcome.stdout)
@@ -1111,4 +1115,24 @@ test "a stop at a roundabout adds no lap if each position is written twice" with
   for points in [once, once.flat_map(point => [point, point])] {
     expect_output(lines, [("09", 0, 15)], points, output)
   }
+}
+
+type Copies = Int where 1 <= it <= 3
+
+test "repeating any points in place changes neither the card nor the scores" (
+  town: Town,
+  tour: Tour,
+  noise: Noise,
+  seed: u32,
+  copies: [Copies; 7],
+) with scenarios {
+  exact = trace_of(town.blocks_of(tour))
+  stop = Int(seed) % exact.size
+  points = noisy(exact[..stop] + List.filled(30, exact[stop]) + exact[stop..], noise, seed)
+  with_output(town.features(), points, output => {
+    var repeated = List<Point>()
+    for index, point in points { repeated.grow_by(copies[index % copies.size], point) }
+    write_trace(repeated)
+    expect run_command("map trace").stdout == output
+  })
 }

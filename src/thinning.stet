@@ -31,6 +31,12 @@ pub fn thinned(trace: [Point]) -> List<Point> {
   chosen
 }
 
+// All that's matched and scored comes from `thinned`, so a repeated point changes none of it.
+pub proof fn ignores_a_repeat(trace: [Point], repeated: [Point], at: Size) {
+  require at < trace.size and repeated == trace[..at + 1] + trace[at..]
+  claim thinned(repeated) == thinned(trace)
+}
+
 // The indexes of the first point, the last, and each that's far enough from the one kept before it.
 fn spaced(trace: [Point]) -> List<Size> {
   var kept = List<Size>()
