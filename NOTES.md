@@ -16,6 +16,7 @@
 10. With `--trim METERS`, the guests' ride is my ride, in order, from the same start to the same finish, with only the listed parts changed. No loop goes and no gap closes without its row, and none is longer than METERS.
 11. The guests' card connects, obeys every one-way and adds up exactly, as mine does. Rule 8 holds of it and the guests' ride, and it has all of my marks but those on a loop that went.
 12. With `--reverse`, the card is my ride, or the trimmed one, from its finish to its start, with the same marks and gaps. It connects, obeys every one-way and adds up exactly, as mine does. If it can't do all that, there's no card.
+13. Repeating any track point in place changes neither my card nor the scores.
 
 ## Other rules
 - A point's candidates are the paths within 50 m. The first point, the last, and each that's at least 25 m from the one kept before it are matched. Where those double back once, by over 120 degrees, the tip of the turn is matched. Times, and breaks between GPX segments, are ignored.

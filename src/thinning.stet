@@ -11,7 +11,29 @@ const swing_reach = 60 * meter
 const max_hairpins = 4
 
 // Keeps about one point in 25 m. A turn keeps its tip, and a stop becomes one point at its center.
+// A point with the same position as the one before it counts for nothing.
 pub fn thinned(trace: [Point]) -> List<Point> {
+  var positions: List<Point> = trace
+  positions.dedup()
+  thinned_positions(positions)
+}
+
+// All that's matched and scored comes from `thinned`, so a repeated point changes none of it.
+pub proof fn ignores_a_repeat(trace: [Point], repeated: [Point], at: Size) {
+  require at < trace.size and repeated == trace[..at + 1] + trace[at..]
+  claim thinned(repeated) == thinned(trace)
+
+  dedup_drops_a_repeat(trace, at)
+}
+
+proof fn dedup_drops_a_repeat(trace: [Point], at: Size) {
+  require at < trace.size
+  claim (trace[..at + 1] + trace[at..]).deduped() == trace.deduped()
+
+  if at + 1 < trace.size { dedup_drops_a_repeat(trace[..trace.size - 1], at) }
+}
+
+fn thinned_positions(trace: [Point]) -> List<Point> {
   kept = spaced(trace)
   points = kept.map(index => trace[index])
   var chosen = List<Point>(), at: Size = 0
@@ -29,12 +51,6 @@ pub fn thinned(trace: [Point]) -> List<Point> {
   }
 
   chosen
-}
-
-// All that's matched and scored comes from `thinned`, so a repeated point changes none of it.
-pub proof fn ignores_a_repeat(trace: [Point], repeated: [Point], at: Size) {
-  require at < trace.size and repeated == trace[..at + 1] + trace[at..]
-  claim thinned(repeated) == thinned(trace)
 }
 
 // The indexes of the first point, the last, and each that's far enough from the one kept before it.
