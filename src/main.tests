@@ -1136,3 +1136,49 @@ test "repeating any points in place changes neither the card nor the scores" (
     expect run_command("map trace").stdout == output
   })
 }
+
+test "lunch 55 m after the junction where I turn back leaves it on the card" with scenarios {
+  features: List<Text> = [
+    line_feature("Dijk", "false", [at(0, 0), at(500, 0)]),
+    line_feature("Molenweg", "false", [at(500, 0), at(500, 1000)]),
+    line_feature("Straat", "true", [at(500, 0), at(1000, 0)]),
+    junction_feature("01", at(0, 0)),
+    junction_feature("02", at(1000, 0)),
+    junction_feature("03", at(500, 1000)),
+  ]
+
+  lunch = """
+    505.6,936.6 495.9,947.2 493.9,944.6 501.1,940 492.1,946.2 506,941.1 498,954.9 496.6,941.9
+    514.4,935.8 504.8,933 496.4,954 507.3,939.6 497.3,945.5 492.4,948.3 513.4,936.9 488.1,946.7
+    499.3,955.8 499,944.7 498.9,939.1 504,937.1 507,945 503,941.7 494.5,955.8 502.8,952.2
+    501.1,960.7 502.1,938.8 504.6,947.5 486.1,944.3 505.9,949.8 498,937.7 502.9,938.1 507.9,943.2
+    494.4,941.6 495.1,941.6 495.6,942.7 501.4,948.6 493.3,939.3 497.4,945.4 500.6,932.7
+    510.2,939.7 510.9,936.9 494.2,943.5 498.7,940.4 504.4,934.2 506.3,940.1 507.5,942.5
+    491.6,947.7 513.4,944.7 500.7,942.6 494.7,940.5 492.1,936.5 500.4,954.7 503.1,947.8
+    501.5,939.8 501.1,942.5 505.6,952.4 507.5,947.2 506.3,941 499.4,943.7 494.6,938.9 494.7,942.3
+    488.5,957.3 501.2,945.3 503.7,944.1 502.9,947.9 504.4,931.6 506.2,945.9 503.7,947.8
+    501.6,953.5 497.8,948.1 498.3,945 514.4,955.6 501.8,950.4 498.7,933.6 503.2,943.2 492.7,931.2
+    508.4,948.2 503.1,940.5 500,953.1 496.5,946.3 493.9,946.1 493.5,942 497.9,950.2 502.4,941.1
+    499.1,944.6 499.7,939.6 504.7,946.4 500.9,959.8 497,949 490.8,956.2 494.4,938.8 498.7,939.2
+    492.5,949.5 503.9,945 497.8,948.8 496.2,940.6 505.5,939.5 494.8,948.1 498.1,939 499,943.4
+    495.6,946.6 504,951.2 492.3,945.6 500.4,932.6 494.8,945.2 489.3,947.3 507.8,937.2 508.8,966.4
+    498.3,943.1 497.3,927.6 492.6,950.2 498.3,948.8 499.9,944.6 503.2,938.4 502.5,946.7
+    492.8,935.2 496.9,961.3 509.5,951.9 498,946.5 499,951.5
+    """
+  points = trace_through([(0, 0), (500, 0), (500, 901)])
+    + List.filled_by(20, step => at(500, 901).toward(at(500, 1000), F64(step + 1) / 20.0))
+    + trace_through([(500, 995), (500, 945)], 5)
+    + points_in(lunch)
+    + trace_through([(500, 945), (500, 905)], 5)
+    + trace_through([(500, 900), (500, 0), (1000, 0)])
+  with_output(features, points, output => {
+    expect card_in(output) == [
+      "Junctions: 01 - 03 - 02",
+      "01 03 1.50 Dijk, Molenweg",
+      "03 02 1.50 Molenweg, Straat",
+      "Total 3.00",
+    ]
+
+    expect run_command("--reverse map trace") == no_way_back("km 2.50 to 3.00 (Straat)")
+  })
+}

@@ -58,9 +58,9 @@ pub fn trace_through(corners: [(Int, Int)], meters: Int = 30) -> List<Point> {
 // Points that are written out as "east,north", with spaces between them.
 pub fn points_in(text: Str) -> List<Point> {
   text.words().map(word => {
-    [east, north] = word.split(',').map(number => number.to_int() else panic("it's a number"))
+    [east, north] = word.split(',').map(number => number.to_float() else panic("it's a number"))
       else panic("a point has two numbers")
-    at(east, north)
+    Point.of(52.0 + north / 111_195.0, 5.0 + east / 68_458.0) else panic("it's nearby")
   })
 }
 
