@@ -112,6 +112,31 @@ test "however long and noisy a stop is, it changes a ride by at most one lap or 
   expect (lengths[1] - lengths[0]).abs() < max(6 * radius, 100) * meter
 }
 
+type FromTurn = Int where 35 <= it <= 90
+type OrdinaryNoise = Int where 0 <= it <= 15
+type StopPoints = Int where 30 <= it <= 1800
+
+test "a stop before a turn, after it or both leaves the ride as it is without one" (
+  out: Reach,
+  from_turn: FromTurn,
+  step: Step,
+  noise: OrdinaryNoise,
+  points: StopPoints,
+  seed: u32,
+) {
+  dike = network_of([two_way("A", [(-900, 0), (900, 0)])])
+  place = out - from_turn
+  stop = stop_at(place, 0, noise, seed, points)
+  for (before, after) in [(stop.size, 0), (0, stop.size), (stop.size, stop.size)] {
+    trace = trace_through([(0, 0), (place, 0)], step)
+      + stop[..before]
+      + trace_through([(place, 0), (out, 0), (place, 0)], step)
+      + stop[..after]
+      + trace_through([(place, 0), (0, 0)], step)
+    expect story(dike, trace) == "A {out}, A {out}"
+  }
+}
+
 // NOTES.md allows this.
 test "a few noisy points of a stop may still be taken for a lap" {
   trace = past_roundabout(5, stop_at(0, 0, noise: 23, seed: 0, points: 180))
