@@ -21,6 +21,7 @@
 ## Other rules
 - A point's candidates are the paths within 50 m. The first point, the last, and each that's at least 25 m from the one kept before it are matched. Where those double back once, by over 120 degrees, the tip of the turn is matched. Times, and breaks between GPX segments, are ignored.
 - A stop is matched as one point at its center, so its noise gets no mark. It's a stop if the kept points double back at least twice within 60 m, and the recorded ones at least five times. On about one noisy stop in a thousand at a roundabout, a few points that go round it add a lap.
+- A turn near a stop keeps its tip, if that's over 25 m beyond the stop and stands out from its noise. One far point in the midst of a stop doesn't.
 - Up to two points in a row may be left out as strays, if they're within 200 m of the last matched place. More, or further, is a gap.
 - Points over 200 m apart are joined by the shortest legal route and marked as doubtful. Over 1 km apart, there's a gap. So there is if the route would be more than 100 m over twice the straight line, or is less likely than a gap. These are measured past any strays, and from the first point of a stop.
 - A long part of the trace that stays more than about 35 m from any path is a gap. A stop there is a gap or doubtful. Riding against a one-way path is a gap too, unless a legal path runs beside it.
