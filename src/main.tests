@@ -1182,3 +1182,35 @@ test "lunch 55 m after the junction where I turn back leaves it on the card" wit
     expect run_command("--reverse map trace") == no_way_back("km 2.50 to 3.00 (Straat)")
   })
 }
+
+fn between_one_ways() -> List<Line> {
+  [
+    one_way("Inrit", [(0, 300), (0, 0)]),
+    two_way("Dijk", [(0, 0), (900, 0)]),
+    one_way("Uitrit", [(900, 0), (900, 300)]),
+  ]
+}
+
+test "a few meters of one-way street at either end don't stop --reverse" with scenarios {
+  points = [at(-2, 8)] + trace_through([(30, 0), (870, 0)]) + [at(902, 9)]
+  output = """
+    Junctions: 02 - 01
+
+    From   To    km  Via
+    02     01  0.90  Dijk
+    Total      0.90
+
+    Match         Points on a path  Mean offset  Gaps    km  Cost
+    nearest path          31 of 31        0.1 m     0  0.92   1.3
+    most likely           31 of 31        0.1 m     0  0.92   1.3
+    """
+  expect_output(between_one_ways(), [("01", 0, 0), ("02", 900, 0)], points, output, "--reverse")
+}
+
+test "20 m of one-way street at the start do stop --reverse" with scenarios {
+  paths = between_one_ways().map(line => line_feature(line.name, "{line.is_one_way}", line.points))
+  signs = [junction_feature("01", at(0, 0)), junction_feature("02", at(900, 0))]
+  with_output(paths + signs, [at(0, 20)] + trace_through([(30, 0), (900, 0)]), _ => {
+    expect run_command("--reverse map trace") == no_way_back("km 0.00 to 0.02 (Inrit)")
+  })
+}
