@@ -1214,3 +1214,24 @@ test "20 m of one-way street at the start do stop --reverse" with scenarios {
     expect run_command("--reverse map trace") == no_way_back("km 0.00 to 0.02 (Inrit)")
   })
 }
+
+test "however noisy the trace, --reverse is refused just if my card names a one-way street" (
+  drawn: Town,
+  tour: Tour,
+  noise: Noise,
+  seed: u32,
+) with scenarios {
+  blocks = drawn.blocks_of(Tour { ..tour, start_inset: :at_crossing, end_inset: :at_crossing })
+
+  // Small errors are the ones that put an end of the ride just inside another street.
+  (town, error) = each((drawn, noise), (drawn.with_two_way(blocks), Noise(4 + noise % 16)))
+  with_output(town.features(), noisy(trace_of(blocks), error, seed), usual => {
+    outcome = run_command("--reverse map trace")
+    if town.names_a_one_way(usual) {
+      expect is_refused_for_one_ways(outcome)
+    } else {
+      expect outcome.exit_code == 0
+      expect_to_follow(card_in(outcome.stdout), town)
+    }
+  })
+}

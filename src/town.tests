@@ -91,6 +91,23 @@ pub fn Town.number_at(self, crossing: Crossing) -> Text? {
 
 pub fn Town.without_one_ways(self) -> Town { Town { ..self, traffic: [:both_ways; 6] } }
 
+pub fn Town.with_two_way(self, blocks: [Block]) -> Town {
+  var town = self
+  for index, street in streets {
+    if blocks.any(block => block.street == street) { town.traffic[index] = :both_ways }
+  }
+
+  town
+}
+
+pub fn Town.names_a_one_way(self, line: Str) -> Bool {
+  for index, street in streets {
+    if @traffic[index] != :both_ways and line.contains(street) { return true }
+  }
+
+  false
+}
+
 pub fn crossings() -> List<Crossing> {
   List.filled_by(9, index => Crossing { column: index % 3, row: index / 3 })
 }
