@@ -1,7 +1,7 @@
 # Notes
 
 ## Open questions
-- What should `--reverse` print if my ride uses a one-way path? My ride from finish to start would then go against it, and rules 2 and 11 forbid that. So there's no card: the command exits with 2, and lists each such part. One roundabout is enough, so this may stop many real rides. The card could show those parts as gaps, or take a legal way round them, but then it wouldn't be my ride.
+None.
 
 ## Rules that must always hold
 1. Each path on my card begins where the one before it ends, unless the card shows a gap between them.
@@ -15,7 +15,7 @@
 9. Repeating any line at the end of the map changes neither my card nor the scores.
 10. With `--trim METERS`, the guests' ride is my ride, in order, from the same start to the same finish, with only the listed parts changed. No loop goes and no gap closes without its row, and none is longer than METERS.
 11. The guests' card connects, obeys every one-way and adds up exactly, as mine does. Rule 8 holds of it and the guests' ride, and it has all of my marks but those on a loop that went.
-12. With `--reverse`, the card is my ride, or the trimmed one, from its finish to its start, with the same marks and gaps. It connects, obeys every one-way and adds up exactly, as mine does. If it can't do all that, there's no card.
+12. With `--reverse`, the card is my ride, or the trimmed one, from its finish to its start, with the same marks and gaps. It lacks nothing but the bits that are defined below. It connects, obeys every one-way and adds up exactly, as mine does. If it can't do all that, there's no card.
 13. Repeating any track point in place changes neither my card nor the scores.
 
 ## Other rules
@@ -42,6 +42,7 @@
 - For `--trim`, places are whole centimeters along a path. So a lap that begins just where I turn back, and would make guests turn there, goes from a centimeter further on.
 - Guests turn back if they leave by the two-way path that they came by, after the loops that have already gone. They never do at either end of a piece, or between two one-way paths that run side by side.
 - If the shortest ways across a gap tie, guests take one that sets off straight ahead, and then one that arrives facing the way that I went on.
-- `--reverse` is refused for any length of a one-way path, even a few meters at the start or the finish that `Via` leaves out. With `--trim`, a loop that went doesn't count, and the way across a closed gap does.
+- Where a piece starts or ends with a bit under 15 m that `Via` leaves out on my usual card, and that would stop `--reverse`, the reversed card leaves that bit off, with any mark on it. Its kilometers and `At km` don't count it.
+- Any other one-way path refuses the reversed card. The message has the usual card's kilometers, and only lists a bit if it's the end of a longer one-way part. With `--trim`, a loop that went doesn't count, and the way across a closed gap does.
 - A piece that's mapped as one-way in both directions doesn't stop `--reverse`. Guests take the path that's open in their direction, under its name. A path that only runs beside mine is never taken in its place.
 - A reversed card's legs are worked out afresh. So at a junction with several corners, a leg ends at the first that guests meet.

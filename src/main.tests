@@ -1040,6 +1040,11 @@ test "an exact trace through any town is trimmed first, and then reversed" (
   })
 }
 
+fn total_in(output: Str) -> Int {
+  [.., total] = card_in(output) else panic("a card has a total")
+  distance_in(total.words().list()[1])
+}
+
 // The length and the two ends of each gap on a card.
 fn gaps_on(output: Str) -> List<(Text, Text, Text)> {
   card_in(output).filter_map(row => {
@@ -1066,8 +1071,10 @@ test "however noisy the trace, a reversed card obeys every sign, and has the sam
     expect reversed.cut_text("\nMatch").1 == usual.cut_text("\nMatch").1
     expect gaps_on(reversed) == gaps_on(usual).reversed().map(((km, from, to)) => (km, to, from))
 
-    [.., total] = card_in(usual) else panic("a card has a total")
-    expect card_in(reversed).last() == total
+    // Each piece may lack two bits of under 15 m, but only of a one-way street.
+    (total, total_back) = (total_in(usual), total_in(reversed))
+    bits = if town == town.without_one_ways() { 0 } else { 3 * (gaps_on(usual).size + 1) }
+    expect total - bits <= total_back <= total
     expect list_in(reversed).size == list_in(usual).size
     for index, row in list_in(usual) {
       (mine, theirs) = (row.words().list(), list_in(reversed)[index].words().list())
@@ -1075,7 +1082,7 @@ test "however noisy the trace, a reversed card obeys every sign, and has the sam
 
       // Each of the three distances is rounded.
       both_ways = distance_in(mine[1]) + distance_in(theirs[1])
-      expect (both_ways - distance_in(total.words().list()[1])).abs() <= 1
+      expect total_back - 1 <= both_ways <= total + 1
     }
   })
 }

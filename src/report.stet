@@ -9,6 +9,7 @@ import ./rides { Gap }
 import ./runs { Stretch }
 import ./scores { Score }
 import ./trimming { LeftOut }
+import ./slivers { named_paths }
 
 pub fn of_card(network: Network, card: Card) -> Text {
   // Any code can make up a Path, but only the map's own are ever printed.
@@ -52,20 +53,9 @@ fn junction_list(card: Card) -> Text {
 }
 
 fn via(network: Network, stretches: [Stretch]) -> Text {
-  visits = stretches.chunks_by(stretch => stretch.lane)
-  var paths = visits.filter(visit => not is_sliver(visit)).map(visit => visit[0].lane.path)
-  if paths.is_empty() { paths.push(stretches[stretches.size - 1].lane.path) }
-
-  var names = paths.map(path => network.name_of(path) else "unnamed path")
+  var names = named_paths(stretches).map(path => network.name_of(path) else "unnamed path")
   names.dedup()
   names.join(", ")
-}
-
-// A ride that starts, ends or turns back at a crossing may seem to do so a few meters into any of
-// its paths. Naming that path would only confuse a guest.
-fn is_sliver(visit: [Stretch]) -> Bool {
-  is_partial = visit[0].start() is :within(_, _) or visit[visit.size - 1].end() is :within(_, _)
-  is_partial and length_of(visit) < 15 * meter
 }
 
 // Says where each doubt is, in kilometers of the whole ride, as a guest's odometer would.

@@ -1,4 +1,5 @@
 // Turns a ride round, so that it goes from its finish to its start.
+import ./bits { Bit, Clipped, only_lacks_bits }
 import ./geo { Centimeters }
 import ./network { Network }
 import ./rides { Gap, Ride, Section, stretches_in }
@@ -39,16 +40,64 @@ spec fn has_one_way(ride: Ride) -> Bool {
   any stretch in stretches_in(ride.sections) { stretch.lane.path.is_one_way }
 }
 
+// It's the ride turned round, and lacks nothing but a bit of one-way path at the end of a piece.
+spec fn is_way_back(back: Ride, ride: Ride, network: Network) -> Bool {
+  any kept: [Section] {
+    only_lacks_bits(kept, ride.sections)
+      and is_reverse_of(back.sections, kept, network)
+      and length_of(stretches_in(back.sections)) == length_of(stretches_in(kept))
+  }
+}
+
 // Fails if that would go against a one-way restriction.
 pub fn of_ride(network: Network, ride: Ride) -> Ride {
   proved require ride.is_on(network)
-  claim if succeeds { is_reverse_of(result.sections, ride.sections, network) }
+  claim if succeeds { is_way_back(result, ride, network) }
   claim succeeds or has_one_way(ride)
 
-  // Guests keep to the map's own paths, and so to its restrictions, and ride just as far.
+  // Guests keep to the map's own paths, and so to its restrictions.
   claim if succeeds { result.is_on(network) }
+
+  of_trimmed(network, Trimmed { ride, left_out: [] }).ride
+}
+
+// The list stays as the guide rode it, but its places are counted from the new start.
+pub fn of_trimmed(network: Network, trimmed: Trimmed) -> Trimmed {
+  proved require trimmed.ride.is_on(network)
   claim if succeeds {
-    length_of(stretches_in(result.sections)) == length_of(stretches_in(ride.sections))
+    result.ride.is_on(network) and is_way_back(result.ride, trimmed.ride, network)
+  }
+
+  claim succeeds or has_one_way(trimmed.ride)
+
+  // A row's two places add up to the ride's length, with or without its bits, or something between.
+  claim if succeeds {
+    result.left_out.size == trimmed.left_out.size and every index, row in result.left_out {
+      row.part == trimmed.left_out[index].part
+        and length_of(stretches_in(result.ride.sections))
+          <= row.at + trimmed.left_out[index].at
+          <= length_of(stretches_in(trimmed.ride.sections))
+    }
+  }
+
+  clipped = Clipped(network, trimmed.ride)
+  ride = turned_round(network, clipped.ride)
+    else fail NoWayBack { parts: one_way_parts(network, trimmed.ride, clipped.bits) }
+  total = trimmed.ride.length()
+  left_out = trimmed.left_out.map(row => {
+    LeftOut { ..row, at: total - row.at - clipped.left_off_after(row.at) }
+  })
+
+  Trimmed { ride, left_out }
+}
+
+fn turned_round(network: Network, ride: Ride) -> Ride? {
+  proved require ride.is_on(network)
+  claim result is not none or has_one_way(ride)
+  claim if result is some(back) {
+    back.is_on(network)
+      and is_reverse_of(back.sections, ride.sections, network)
+      and length_of(stretches_in(back.sections)) == length_of(stretches_in(ride.sections))
   }
 
   var sections = List<Section>()
@@ -58,33 +107,11 @@ pub fn of_ride(network: Network, ride: Ride) -> Ride {
 
     sections.push(match section {
       :gap(gap) => :gap(Gap { ..gap, trace: gap.trace.reversed() })
-      :run(run) =>
-        :run(of_run(network, run) else fail NoWayBack { parts: one_way_parts(network, ride) })
+      :run(run) => :run(try of_run(network, run))
     })
   }
 
   Ride.of(sections)
-}
-
-// The list stays as the guide rode it, but its places are counted from the new start.
-pub fn of_trimmed(network: Network, trimmed: Trimmed) -> Trimmed {
-  proved require trimmed.ride.is_on(network)
-  claim if succeeds {
-    result.ride.is_on(network)
-      and is_reverse_of(result.ride.sections, trimmed.ride.sections, network)
-  }
-
-  claim succeeds or has_one_way(trimmed.ride)
-  claim if succeeds {
-    result.left_out.size == trimmed.left_out.size and every index, row in result.left_out {
-      row.part == trimmed.left_out[index].part
-        and row.at + trimmed.left_out[index].at == length_of(stretches_in(trimmed.ride.sections))
-    }
-  }
-
-  total = trimmed.ride.length()
-  left_out = trimmed.left_out.map(row => LeftOut { ..row, at: total - row.at })
-  Trimmed { ride: of_ride(network, trimmed.ride), left_out }
 }
 
 fn of_run(network: Network, run: Run) -> Run? {
@@ -129,18 +156,21 @@ proof fn still_connect(network: Network, before: Stretch, after: Stretch) {
   }
 }
 
-fn one_way_parts(network: Network, ride: Ride) -> List<OneWayPart> {
+// A part that's only one of the bits is no reason to refuse.
+fn one_way_parts(network: Network, ride: Ride, bits: [Bit]) -> List<OneWayPart> {
   proved require ride.is_on(network)
 
   var parts = List<OneWayPart>(), ridden = 0
   for section in ride.sections {
     :run(run) = section else continue
     for stretches in run.stretches.chunks_by(stretch => network.way_back(stretch.lane) is none) {
-      if network.way_back(stretches[0].lane) is none {
+      length = stretches.sum(stretch => stretch.length())
+      if network.way_back(stretches[0].lane) is none
+          and not bits.has(Bit { begins: ridden, length }) {
         parts.push(OneWayPart { begins: ridden, stretches })
       }
 
-      ridden += stretches.sum(stretch => stretch.length())
+      ridden += length
     }
   }
 

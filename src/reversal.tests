@@ -53,7 +53,8 @@ test "every one-way part of the ride is reported, and no other" {
   ]
 
   expect refused_parts(lines, trace_through([(0, 0), (1500, 0)], 60)) == [(300, 300), (600, 300)]
-  expect refused_parts(lines, trace_through([(0, 0), (305, 0)])) == [(300, 5)]
+  expect refused_parts(lines, trace_through([(0, 0), (316, 0)])) == [(300, 16)]
+  expect refused_parts(lines, trace_through([(0, 0), (314, 0)])) == []
   expect refused_parts(lines, trace_through([(0, 0), (300, 0)])) == []
   expect refused_parts(lines, trace_through([(1200, 0), (1500, 0)])) == []
 }
@@ -76,4 +77,61 @@ test "the list keeps its rows, and counts from the new start without the gaps" {
   expect trimmed.left_out.map(row => meters(row.at)) == [0, 420, 1140]
   expect rows.map(row => meters(row.at)) == [1140, 720, 0]
   expect rows.map(row => row.part) == trimmed.left_out.map(row => row.part)
+}
+
+// Two dikes with a ferry between them, and a one-way street at each end of each.
+fn dikes() -> List<Line> {
+  [0, 900].flat_map(west => [
+    one_way("Inrit", [(west, 300), (west, 0)]),
+    two_way("Dijk", [(west, 0), (west + 300, 0)]),
+    one_way("Uitrit", [(west + 300, 0), (west + 300, 300)]),
+  ])
+}
+
+// A ride along one of them, from so far up its first street to so far up the other.
+fn along_dike(west: Int, first: Int, last: Int) -> List<Point> {
+  [at(west - 6, first)] + trace_through([(west + 30, 0), (west + 270, 0)]) + [at(west + 306, last)]
+}
+
+test "each piece loses its bits, and the gap between them stays" {
+  map = network_of(dikes())
+  ride = ride_of(map, along_dike(0, 8, 10) + along_dike(900, 12, 14))
+  (left, rejoined) = (at(306, 10).text(), at(894, 12).text())
+  expect summary(ride) == ["318 sure", "{left} to {rejoined}", "326 sure"]
+  expect summary(of_ride(map, ride)) == ["300 sure", "{rejoined} to {left}", "300 sure"]
+}
+
+test "a refusal doesn't list a bit, but counts it as my card does" {
+  expect refused_parts(dikes(), along_dike(0, 8, 10) + along_dike(900, 40, 14)) == [(318, 40)]
+}
+
+test "a bit stays if it has a way back" {
+  map = network_of(dikes() + [one_way("Terug", [(0, 0), (0, 300)])])
+  expect summary(of_ride(map, ride_of(map, along_dike(0, 8, 10)))) == ["308 sure"]
+}
+
+test "a short one-way path that Via names is still refused" {
+  expect refused_parts(dikes(), [at(0, 100), at(0, 90)]) == [(0, 10)]
+
+  whole = [one_way("Sluis", [(0, 0), (10, 0)]), two_way("Dijk", [(10, 0), (300, 0)])]
+  expect refused_parts(whole, trace_through([(0, 0), (300, 0)])) == [(0, 10)]
+
+  // Here it's all of the first leg.
+  short = network_of(
+    [one_way("Inrit", [(0, 16), (0, 0)]), two_way("Dijk", [(0, 0), (300, 0)])],
+    [("1", 0, 16), ("2", 0, 0)],
+  )
+
+  expect of_ride(short, ride_of(short, along_dike(0, 12, 0))) fails NoWayBack { .. }
+}
+
+test "the list doesn't count the bits" {
+  map = network_of(dikes())
+  trace = [at(-6, 8)]
+    + trace_through([(30, 0), (240, 0), (90, 0), (270, 0)])
+    + [at(306, 10)]
+    + along_dike(900, 12, 14)
+  trimmed = Trimmed(map, ride_of(map, trace), 500 * meter)
+  expect trimmed.left_out.map(row => meters(row.at)) == [98]
+  expect of_trimmed(map, trimmed).left_out.map(row => meters(row.at)) == [510]
 }

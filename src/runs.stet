@@ -96,6 +96,14 @@ pub fn Run.start(self) -> Place { @stretches.first()?.start() else @end }
 
 pub fn Run.length(self) -> Centimeters { @stretches.sum(stretch => stretch.length()) }
 
+// The stretches with indexes from `from` up to `to`.
+pub fn Run.part(self, from: Size, to: Size) -> Run {
+  require from < to <= @stretches.size
+  claim result.stretches == @stretches[from..to]
+
+  Run { stretches: @stretches[from..to], end: @stretches[to - 1].end() }
+}
+
 pub fn Run.ride(edit self, stretch: Stretch) {
   proved require stretch.start() == @end
   claim @start() == (old self).start() and @end == stretch.end()

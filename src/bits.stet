@@ -1,0 +1,100 @@
+// Leaves off the bits of one-way path that noise adds to the ends of a ride's pieces.
+import ./geo { Centimeters, meter }
+import ./network { Network }
+import ./rides { Ride, Section, stretches_in }
+import ./runs { Stretch, is_connected, length_of }
+import ./stops
+import ./slivers { is_sliver, named_paths }
+
+// `begins` is how far along the whole ride it began.
+pub data Bit { begins: Centimeters, length: Centimeters } where length >= 0
+
+// Each piece has two bits, though most are empty.
+pub data Clipped { ride: Ride, bits: List<Bit> }
+
+// It has the same gaps and pieces, but for a bit at either end of a piece.
+pub spec fn only_lacks_bits(kept: [Section], whole: [Section]) -> Bool {
+  kept.size == whole.size and every at, section in whole {
+    match section {
+      :gap(_) => kept[at] == section
+      :run(run) => kept[at] is :run(rest) and is_between_bits(rest.stretches, run.stretches)
+    }
+  }
+}
+
+spec fn is_between_bits(rest: [Stretch], whole: [Stretch]) -> Bool {
+  any from in 0..=whole.size {
+    any to in from..=whole.size {
+      rest == whole[from..to] and is_bit(whole[..from]) and is_bit(whole[to..])
+    }
+  }
+}
+
+// The limit is that of NOTES.md, written out so that a change to `Via` is noticed.
+spec fn is_bit(stretches: [Stretch]) -> Bool {
+  length_of(stretches) < 15 * meter and every stretch in stretches { stretch.lane.path.is_one_way }
+}
+
+pub fn Clipped.new(network: Network, ride: Ride) -> Clipped {
+  proved require ride.is_on(network)
+  claim result.ride.is_on(network) and only_lacks_bits(result.ride.sections, ride.sections)
+  claim length_of(stretches_in(result.ride.sections)) + result.bits.sum(bit => bit.length)
+    == length_of(stretches_in(ride.sections))
+
+  var sections = List<Section>(), bits = List<Bit>(), ridden = 0
+  for at, section in ride.sections {
+    invariant only_lacks_bits(sections, ride.sections[..at])
+    invariant length_of(stretches_in(sections)) + bits.sum(bit => bit.length)
+      == length_of(stretches_in(ride.sections[..at]))
+
+    :run(run) = section else {
+      sections.push(section)
+      continue
+    }
+
+    (from, to) = kept_range(network, run.stretches)
+    sections.push(:run(run.part(from, to)))
+    first = run.stretches[..from].sum(stretch => stretch.length())
+    last = run.stretches[to..].sum(stretch => stretch.length())
+    prove run.stretches == run.stretches[..from] + run.stretches[from..to] + run.stretches[to..]
+    prove first + length_of(run.stretches[from..to]) + last == length_of(run.stretches)
+    bits.push(Bit { begins: ridden, length: first })
+    ridden += run.length()
+    bits.push(Bit { begins: ridden - last, length: last })
+  }
+
+  Clipped { ride: Ride.of(sections), bits }
+}
+
+// How much is left off after this distance along the whole ride.
+pub fn Clipped.left_off_after(self, distance: Centimeters) -> Centimeters {
+  claim 0 <= result <= @bits.sum(bit => bit.length)
+
+  @bits.sum(bit => (bit.begins + bit.length - distance).clamp(0, bit.length))
+}
+
+// The stretches between a piece's bits. The legs are those of the card that isn't reversed.
+fn kept_range(network: Network, piece: [Stretch]) -> (Size, Size) {
+  proved require is_connected(piece) and every stretch in piece { network.has(stretch.lane.path) }
+  claim result.0 <= piece.size and result.1 <= piece.size
+  claim is_bit(piece[..result.0]) and is_bit(piece[result.1..])
+
+  marks = stops.along(network, piece, :start, :finish)
+  (first_leg, last_leg) = (piece[..marks[1].at], piece[marks[marks.size - 2].at..])
+  from = piece.find_where(stretch => stretch.lane != piece[0].lane) else piece.size
+  to = piece
+      .find_last_where(stretch => stretch.lane != piece[piece.size - 1].lane)
+      .map(at => at + 1)
+    else 0
+  (
+    if is_left_off(network, piece[..from], first_leg) { from } else { 0 },
+    if is_left_off(network, piece[to..], last_leg) { to } else { piece.size },
+  )
+}
+
+fn is_left_off(network: Network, visit: [Stretch], leg: [Stretch]) -> Bool {
+  proved require every stretch in visit { network.has(stretch.lane.path) }
+
+  lane = visit[0].lane
+  network.way_back(lane) is none and is_sliver(visit) and not named_paths(leg).has(lane.path)
+}
