@@ -1,4 +1,7 @@
-import ./sketch { network_of, ride_of, trace_through, two_way }
+import random
+import ./lanes { Path }
+import ./network { Line }
+import ./sketch { at, network_of, ride_of, trace_through, two_way }
 
 // The stops of a ride along a dike, which has two corners of junction 2 and a second junction 1.
 // The map draws it in pieces that end at the junctions and at `cuts`.
@@ -50,4 +53,106 @@ test "a junction across a canal is no stop" {
   [:run(run)] =
     ride_of(network, trace_through([(0, 0), (300, 0)])).sections else panic("the ride has no gap")
   expect along(network, run.stretches, :start, :finish)[0].landmark == :start
+}
+
+// A square full of short paths, some of them one-way, and a walk across it from a long road to
+// another. The walk never turns back.
+data Square { network: Network, walk: List<Lane> }
+
+fn Square.new(seed: u32) -> Square {
+  var rng = random.new(seed), lines = List<Line>(), junctions = List<(Str, Int, Int)>()
+  corners = List.filled_by(16, index => (8 * (index % 4), 13 * (index / 4)))
+  for index, from in corners {
+    for to in corners[index + 1..] {
+      if (to.0 - from.0).abs() > 8 or to.1 - from.1 > 13 or rng.below(5) < 3 { continue }
+      ends = if rng.below(2) == 0 { [from, to] } else { [to, from] }
+      lines.push(Line { ..two_way("", ends), is_one_way: rng.below(4) == 0 })
+    }
+  }
+
+  for from in corners {
+    is_on_a_line = lines.any(line => line.points.has(at(from.0, from.1)))
+    if is_on_a_line and rng.below(5) == 0 {
+      junctions.push((["1", "2", "3", "4"][rng.below(4)], from.0, from.1))
+    }
+  }
+
+  // The walk is drawn first, since the second road starts wherever it ends.
+  lines.push(two_way("", [(-200, 0), (0, 0)]))
+  drawn = network_of(lines)
+  var points: List<Point> = [at(-200, 0), at(0, 0)]
+  for _ in 0..rng.between(1, 14) {
+    onward = drawn.lanes_from(points[points.size - 1]).filter(lane => {
+      lane.end() != points[points.size - 2] and lane.end() != at(-200, 0)
+    })
+
+    points.push((rng.choice(onward) else break).end())
+  }
+
+  points.push(at(300, 300))
+  network = network_of(lines + [Line { name: none, points: points.last_items(2) }], junctions)
+  walk = List.filled_by(points.size - 1, step => {
+    network.lanes_from(points[step]).first_where(lane => lane.end() == points[step + 1])
+      else panic("it's open")
+  })
+
+  Square { network, walk }
+}
+
+fn Square.paths_at(self, point: Point) -> List<Path> {
+  paths = @network.shapes.map(shape => shape.path)
+  paths.filter(path => path.first == point or path.last == point)
+}
+
+// Every way of at most `reach` between two points that uses no path twice, and none of `used`.
+fn Square.ways(self, from: Point, to: Point, reach: Int, used: [Path]) -> List<List<Path>> {
+  if reach < 0 { return [] }
+  if from == to { return [[]] }
+  @paths_at(from).filter(path => not used.has(path)).flat_map(path => {
+    next = if path.first == from { path.last } else { path.first }
+    @ways(next, to, reach - path.length, used + [path]).map(rest => rest + [path])
+  })
+}
+
+// The number at the end of the lane with index `first`, by the words of NOTES.md.
+fn Square.number_after(self, first: Size) -> Text? {
+  here = @walk[first].end()
+  if @network.junction_at(here) is some(own) { return own }
+  ends = Set.of(@network.shapes.flat_map(shape => [shape.path.first, shape.path.last]))
+  var cut = List<(Int, Text)>()
+  for junction in ends {
+    number = @network.junction_at(junction) else continue
+    if @walk.any(lane => lane.end() == junction) { continue }
+    for second in first + 1..@walk.size {
+      (there, between) = (@walk[second].end(), @walk[first + 1..second + 1].map(lane => lane.path))
+      if here == there or [here, there].any(point => @paths_at(point).size < 3) { continue }
+      if between.sum(path => path.length) > 100 * meter { continue }
+      ways = @ways(here, junction, 30 * meter, between)
+      if ways.any(way => not @ways(junction, there, 30 * meter, between + way).is_empty()) {
+        cut.extend(ways.map(way => (way.sum(path => path.length), Text(number))))
+      }
+    }
+  }
+
+  (try cut.min()).1
+}
+
+test "the stops are the junctions on the ride, and the cut corners that trying every way finds" (
+  seed: u32,
+) {
+  // Most squares have no cut corner.
+  for extra in 0..20 {
+    square = Square(seed +% u32(extra))
+    var expected: List<(Text, Int)> = [("start", 0)]
+    for index in 0..square.walk.size - 1 {
+      number = square.number_after(index) else continue
+      if number != expected[expected.size - 1].0 { expected.push((number, index + 1)) }
+    }
+
+    stretches =
+      square.walk.map(lane => Stretch { lane, from: 0, to: lane.path.length, doubt: none })
+    stops = along(square.network, stretches, :start, :finish)
+    expect stops.map(stop => (stop.landmark.text(), Int(stop.at)))
+      == expected + [("finish", stretches.size)]
+  }
 }
