@@ -6,6 +6,10 @@ import ./geo { Centimeters, Point }
 pub data Path { id: Size, first: Point, last: Point, length: Centimeters, is_one_way: Bool }
   where length > 0
 
+pub fn Path.other_end(self, end: Point) -> Point {
+  if end == @first { @last } else { @first }
+}
+
 // A path in one direction. Everything that's ridden is ridden on a Lane.
 pub type Lane { pub readonly path: Path, pub readonly is_reversed: Bool }
   // Nobody rides against a one-way restriction.

@@ -6,6 +6,9 @@ import ./overlaps
 // A ride that starts, ends or turns back this close to a junction does so at the junction.
 pub const junction_reach = 30 * meter
 
+// A large crossing has the same number on several corners. Within this distance they're one stop.
+pub const junction_width = 250 * meter
+
 // A line as the map draws it. If it's one-way, it's ridden in the order of its points.
 pub data Line { name: Text?, points: List<Point>, is_one_way: Bool = false }
 
@@ -22,6 +25,7 @@ pub type Network {
   exits: Map<Point, List<Lane>> = Map(),
   junctions: Map<Point, Text>,
   near_junctions: Map<Point, NearJunction> = Map(),  // for the ends of paths that are within reach
+  paths_near_junctions: Map<Point, List<Path>> = Map(),  // all that meet at each of those ends
 }
   claim every point, lanes in @exits {
     every lane in lanes {
@@ -39,6 +43,13 @@ pub type Network {
 
   // A junction is only near a point if paths join them, and not if it's just across a canal.
   claim every point, near in @near_junctions { leads_to(@shapes, @junctions, point, near) }
+  claim every point, paths in @paths_near_junctions { all_meet_at(@shapes, point, paths) }
+
+spec fn all_meet_at(shapes: [Shape], point: Point, paths: [Path]) -> Bool {
+  every path in paths {
+    shapes.get(path.id)?.path == path and (path.first == point or path.last == point)
+  }
+}
 
 // The junction is just that far away, along paths that are joined end to end.
 spec fn leads_to(
@@ -55,6 +66,10 @@ spec fn leads_to(
     (from == shape.path.first and leads_to(shapes, junctions, shape.path.last, rest))
       or (from == shape.path.last and leads_to(shapes, junctions, shape.path.first, rest))
   }
+}
+
+pub spec fn Network.leads_to(self, from: Point, to: NearJunction) -> Bool {
+  leads_to(@shapes, @junctions, from, to)
 }
 
 pub spec fn Network.has(self, path: Path) -> Bool { @shapes.get(path.id)?.path == path }
@@ -124,7 +139,22 @@ pub fn Network.new(drawn: [Line], take junctions: Map<Point, Text>) -> Network {
   }
 
   network.near_junctions = near_junctions(network.shapes, network.junctions)
+  network.paths_near_junctions = paths_at(network.near_junctions, network.shapes)
   network
+}
+
+fn paths_at(ends: Map<Point, NearJunction>, shapes: [Shape]) -> Map<Point, List<Path>> {
+  proved require every id, shape in shapes { shape.path.id == id }
+  claim every point, paths in result { all_meet_at(shapes, point, paths) }
+
+  var meeting = Map<Point, List<Path>>()
+  for shape in shapes {
+    for end in [shape.path.first, shape.path.last] {
+      if ends.has(end) { meeting.get_or_insert(end, []).push(shape.path) }
+    }
+  }
+
+  meeting
 }
 
 // Spreads each junction's number along the paths, until no end of one gets a nearer junction.
@@ -152,13 +182,16 @@ fn near_junctions(shapes: [Shape], junctions: Map<Point, Text>) -> Map<Point, Ne
 }
 
 fn Network.add_path(edit self, line: Line, points: [Point]) {
-  proved require points.size >= 2 and @near_junctions.is_empty()
+  proved require points.size >= 2
+    and @near_junctions.is_empty()
+    and @paths_near_junctions.is_empty()
   proved require every at in 1..points.size { has_segment(line.points, points[at - 1], points[at]) }
   proved require every at in 1..points.size - 1 { not @junctions.has(points[at]) }
   claim @shapes.last() is some(added)
     and added.is_part_of(line)
     and @shapes == old @shapes + [added]
-  claim identical(@junctions, old @junctions) and @near_junctions.is_empty()
+  claim identical(@junctions, old @junctions)
+  claim @near_junctions.is_empty() and @paths_near_junctions.is_empty()
 
   var offsets: List<Centimeters> = [0], length = 0
   for at in 1..points.size {
@@ -226,6 +259,39 @@ pub fn Network.junction_near(self, point: Point) -> NearJunction? {
 
   if @junctions.get(point) is some(number) { return NearJunction { number, distance: 0 } }
   try @near_junctions.get(point)
+}
+
+// The paths that meet at a point, whichever way they're open, if a junction is within reach of it.
+pub fn Network.paths_near_junction(self, point: Point) -> [Path] {
+  claim all_meet_at(@shapes, point, result)
+
+  @paths_near_junctions.get(point) else []
+}
+
+// How far each end of a path is from `start`, in either direction and without the closed paths. It
+// only looks as far as a junction reaches, and only goes on from points that one does reach.
+pub fn Network.distances_from(self, start: Point, closed: [Path]) -> Map<Point, Centimeters> {
+  claim every point, distance in result {
+    0 <= distance <= junction_reach
+      and if @junction_at(start) is some(number) {
+        @leads_to(point, NearJunction { number, distance })
+      }
+  }
+
+  var distances = Map<Point, Centimeters>(), waiting = Deque<Point>()
+  distances[start] = 0
+  waiting.push_back(start)
+  while waiting.pop_front() is some(from) {
+    for path in @paths_near_junction(from) {
+      (to, distance) = (path.other_end(from), distances[from] + path.length)
+      if distance > junction_reach or closed.has(path) { continue }
+      if distances.get(to) is some(known) and known <= distance { continue }
+      distances[to] = distance
+      waiting.push_back(to)
+    }
+  }
+
+  distances
 }
 
 pub fn Network.name_of(self, path: Path) -> Str? { try @shapes[path.id].name }

@@ -1,13 +1,11 @@
 // Where on a run one leg of the card ends and the next begins.
 part proofs/stops
 
+import ./corners
 import ./geo { Centimeters, Point, meter }
 import ./lanes { Lane, Place }
-import ./network { Network, junction_reach }
+import ./network { NearJunction, Network, junction_reach, junction_width }
 import ./runs { Stretch, is_connected, length_of }
-
-// A large crossing has the same number on several corners. Within this distance they're one stop.
-const junction_width = 250 * meter
 
 pub type Landmark = junction(Text) | turn_back | start | finish | gap
 
@@ -42,9 +40,9 @@ spec fn Landmark.names(self, network: Network, lane: Lane, offset: Int) -> Bool 
 }
 
 spec fn Landmark.is_within(self, reach: Int, point: Point, network: Network) -> Bool {
-  network.junction_near(point) is some(near)
-    and self == :junction(near.number)
-    and near.distance <= reach
+  any near: NearJunction {
+    self == :junction(near.number) and near.distance <= reach and network.leads_to(point, near)
+  }
 }
 
 spec fn junction_on(network: Network, place: Place) -> Landmark? {
@@ -82,7 +80,7 @@ pub fn along(
     }
 
     distance += stretches[at - 1].length()
-    landmark = landmark_between(network, stretches[at - 1], stretches[at]) else continue
+    landmark = landmark_before(network, stretches, at) else continue
     stop = Stop { landmark, at, distance }
     if not stop.repeats(stops[stops.size - 1]) { stops.push(stop) }
   }
@@ -113,21 +111,24 @@ fn Stop.repeats(self, previous: Stop) -> Bool {
     and @distance - previous.distance <= junction_width
 }
 
-fn landmark_between(network: Network, before: Stretch, after: Stretch) -> Landmark? {
-  proved require before.end() == after.start()
+// What the card says of the place just before the stretch with index `at`.
+fn landmark_before(network: Network, stretches: [Stretch], at: Size) -> Landmark? {
+  proved require 0 < at < stretches.size and stretches[at - 1].end() == stretches[at].start()
   claim if result is some(landmark) {
-    landmark.names(network, before.lane, before.to)
-      and landmark.names(network, after.lane, after.from)
+    landmark.names(network, stretches[at - 1].lane, stretches[at - 1].to)
+      and landmark.names(network, stretches[at].lane, stretches[at].from)
   }
 
-  claim if junction_on(network, before.end()) is some(junction) { result == junction }
+  claim if junction_on(network, stretches[at - 1].end()) is some(junction) { result == junction }
 
+  (before, after) = (stretches[at - 1], stretches[at])
   if after.lane.turns_back_from(before.lane) {
     return junction_near(network, before.lane, before.to) else :turn_back
   }
 
   :node(point) = before.end() else return none
-  :junction(try network.junction_at(point))
+  if network.junction_at(point) is some(number) { return :junction(number) }
+  :junction((try corners.cut_at(network, stretches, at)).number)
 }
 
 // The nearest junction by way of either end of the lane, if that's within reach.
