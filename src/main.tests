@@ -1303,3 +1303,51 @@ test "a reversed card has a cut corner's junction, but none up a side road or fu
     """
   expect_output(lines, junctions, points, output, "--reverse")
 }
+
+// A ride for 2 km between two banks, so many meters north of midway.
+fn expect_between_banks(north: Int, output: Str) {
+  lines = [
+    two_way("West", [(0, 0), (210, 0)]),
+    two_way("Zuid", [(210, 0), (260, -15), (2260, -15), (2310, 0)]),
+    two_way("Noord", [(210, 0), (260, 15), (1260, 15), (2260, 15), (2310, 0)]),
+    two_way("Oost", [(2310, 0), (2520, 0)]),
+  ]
+
+  points = List.filled_by(85, step => at(30 * step, if 7 < step < 77 { north } else { 0 }))
+  expect_output(lines, [("51", 1260, 15)], points, output)
+}
+
+test "a long stretch between two banks is doubtful if the trace is 1 m off midway" with scenarios {
+  output = """
+    Junctions: start - 51 - finish
+
+    From   To        km  Via
+    start  51      1.26  West, Noord
+                         ? km 0.21 to 1.26: another path fits almost as well
+    51     finish  1.26  Noord, Oost
+                         ? km 1.26 to 2.31: another path fits almost as well
+    Total          2.52
+
+    Match         Points on a path  Mean offset  Gaps    km  Cost
+    nearest path          85 of 85       11.2 m     0  2.52  82.3
+    most likely           85 of 85       11.2 m     0  2.52  67.3
+    """
+  expect_between_banks(1, output)
+}
+
+test "a long stretch between two banks isn't doubtful if the trace is 3 m off midway"
+    with scenarios {
+  output = """
+    Junctions: start - 51 - finish
+
+    From   To        km  Via
+    start  51      1.26  West, Noord
+    51     finish  1.26  Noord, Oost
+    Total          2.52
+
+    Match         Points on a path  Mean offset  Gaps    km  Cost
+    nearest path          85 of 85        9.6 m     0  2.52  64.4
+    most likely           85 of 85        9.6 m     0  2.52  49.4
+    """
+  expect_between_banks(3, output)
+}
