@@ -1,3 +1,4 @@
+import ./canals { Canal }
 import ./geo { Point }
 import ./network { Line }
 import ./runs { Stretch }
@@ -433,4 +434,22 @@ test "a lap, or a ride that turns back, is no detour" {
   var trace = round_by([450, 450, 450], 110)
   trace[15] = at(450, 145)
   expect marked(spur, trace) == "sure 1126"
+}
+
+test "a bank is never printed as certain where the other fits almost as well" (seed: u32) {
+  drawn = Canal(seed)
+  network = drawn.network()
+  stretches = stretches_of(network, drawn.trace())
+
+  // Close to midway, the match may take the other bank or a bridge, which the sums don't cover.
+  if stretches.any(stretch => network.name_of(stretch.lane.path) != "Zuid") { return }
+  var ridden = 0
+  for stretch in stretches {
+    middle = (ridden + stretch.length() / 2) / meter
+    if stretch.length() > 2 * meter and drawn.is_doubtful(middle, slack: 1) {
+      expect stretch.doubt is not none
+    }
+
+    ridden += stretch.length()
+  }
 }
