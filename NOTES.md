@@ -29,6 +29,8 @@
 - An unbroken piece of the ride that's under 100 m, rests on at most three thinned points and has a gap beside it becomes part of that gap. Strays don't count as its points. Gaps that then touch are one. In both scores, only `Gaps` and `km` follow this.
 - A point that's over 25 m from its matched path is doubtful. If nothing is ridden around it or a stray, the next stretch is marked, or the last at the finish, and none if a gap comes first. A stretch shows only one reason for doubt.
 - The route between two points that are 50 to 200 m apart is doubtful if a second is almost as likely.
+- Another legal way is beside the ride if each stays within 50 m of the other for at least 100 m of the ride: from where they part, or the piece starts, to where they meet, or the piece ends. If the thinned points there, without strays, are on average less than 4 m nearer to the ride than to that way, the whole stretch is marked with `another path fits almost as well`, wherever there's no other mark.
+- Every such way counts, such as one between any two bridges, however many it passes. It only turns back where the ride does. A point that's matched just where they part or meet is one of the stretch's, and a stretch with no points isn't marked by this rule.
 - A detour leaves a legal way and rejoins it further on, without turning back, and is at least 20 m longer. If it has one to three thinned points, all within 150 m of that way, it's marked from the point before them to the point after, wherever there's no other mark. Its points are those that are matched between its two crossings, apart from strays. The 150 m is from the recorded point to any of the way between the point before and the point after. A lap, which comes back to where it left, is no detour.
 - Paths that only meet the ride at the crossing where it starts, ends, breaks off, resumes or turns back are no reason for doubt. Up to 15 m into a path counts as at the crossing. Beyond that, a path is a reason only if it gets less than a meter further from the trace than the ride does for every two that it goes, so one that turns away by about 30 degrees or more isn't. A path that leaves the ride and rejoins it runs beside it, however short it is. A ride that ends or turns back within 25 m of a narrow fork of two-way paths often has no mark, so `Via` may name the wrong arm.
 - A point that could be at the crossing on either side of a short gap is no reason for doubt.

@@ -313,10 +313,10 @@ test "a short path that leaves the ride and rejoins it is marked" {
   expect marked(island, trace) == "sure 100, rival 200, sure 100"
 }
 
-test "a point just inside a fork isn't doubtful, but one where its arms rejoin is" {
+test "the ride up to a fork isn't doubtful for a point just inside it, but where its arms rejoin is" {
   network = network_of([two_way("", [(-300, 0), (0, 0)])] + quays(300, 10))
   trace = [-90, 10, 100, 200, 300, 400, 500].map(east => at(east, 0))
-  expect marked(network, trace) == "sure 99, rival 396, sure 100"
+  expect marked(network, trace) == "sure 90, rival 405, sure 100"
 }
 
 // A road that's broken by a block, with a way round it on either side.

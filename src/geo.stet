@@ -47,12 +47,22 @@ pub fn Point.toward(self, other: Point, fraction: F64) -> Point {
 // What fraction of the way from `from` to `to` this lies beside. It's below 0 or over 1 if it lies
 // beyond them. The earth is taken to be flat around this point.
 pub fn Point.fraction_along(self, from: Point, to: Point) -> F64 {
-  require from != to
-
+  if from == to { return 0.0 }
   shrink = F64(@latitude).to_radians().cos()
   (east, north) = (F64(to.longitude - from.longitude) * shrink, F64(to.latitude - from.latitude))
   along = F64(@longitude - from.longitude) * shrink * east + F64(@latitude - from.latitude) * north
   along / (east * east + north * north)
+}
+
+// The distance to the nearest point of the straight line from `from` to `to`, if that's near enough
+// for the earth to be flat.
+pub fn Point.distance_to_line(self, from: Point, to: Point) -> Centimeters {
+  fraction = @fraction_along(from, to).clamp(0.0, 1.0)
+  north = F64(from.latitude - @latitude) + fraction * F64(to.latitude - from.latitude)
+  east = F64(from.longitude - @longitude) + fraction * F64(to.longitude - from.longitude)
+  across = east * F64(@latitude).to_radians().cos()
+  distance = earth_radius * (north * north + across * across).sqrt().to_radians()
+  distance.round().to_int(low: 0) else panic("a distance on the earth is finite")
 }
 
 // To about a meter, in the form that map sites take.

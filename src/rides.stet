@@ -1,4 +1,5 @@
 // Joins a match's positions up into runs, with gaps between them.
+import ./banks
 import ./detours { Anchor }
 import ./doubts
 import ./geo { Centimeters, Point, meter }
@@ -339,6 +340,10 @@ fn run_from(network: Network, samples: [Sample], choices: [Choice<State>], start
   // These marks come last, so that they replace no other.
   for (from, to) in detours.along(network, run.stretches, anchors) {
     for index in from..to { run.mark(index, :rival) }
+  }
+
+  for index in banks.along(network, run.stretches, anchors, samples[start.found_at..at]) {
+    run.mark(index, :rival)
   }
 
   Progress { run, points: anchors.size, last, next: at }
