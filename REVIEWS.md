@@ -1,4 +1,5 @@
 # Reviews
+Bugs 1, 2, 4 and 5 have been fixed since, as have the false refusal of `--reverse` and the junction that's lost on a slip path. README.md gives the other findings as limits.
 
 ## 2027-01-08, at 4a2a1ba
 Three bugs were found. Places are (east, north) in meters from 52 N, 5 E, with 68,458 m to a degree of longitude and 111,195 m to one of latitude. Unless it says otherwise, a line is two-way, and a trace is exact, with a point every 5 m.
