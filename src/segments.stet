@@ -1,5 +1,4 @@
 // Short, straight parts of lanes, for measuring how far a way is from a point.
-import arrays
 import ./geo { Centimeters, Point, meter }
 import ./lanes { Lane, Position }
 import ./network { Network }
@@ -22,10 +21,9 @@ pub fn Segment.new(network: Network, position: Position) -> Segment {
   (first, last) = (shape.offsets[bend - 1], shape.offsets[bend])
   cut = along - along % longest
   (low, high) = (max(first, cut), min(last, cut + longest))
-  [start, end] = arrays.map([low, high], place => {
-    shape.points[bend - 1].toward(shape.points[bend], F64(place - first) / F64(last - first))
-  })
-
+  (before, after) = (shape.points[bend - 1], shape.points[bend])
+  start = before.toward(after, F64(low - first) / F64(last - first))
+  end = before.toward(after, F64(high - first) / F64(last - first))
   if lane.is_reversed {
     Segment {
       lane,
