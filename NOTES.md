@@ -1,9 +1,5 @@
 # Notes
 
-## Open questions
-- If the first crossing of a cut corner has its own number, or a nearer corner's, should the cut junction go at the second crossing? It doesn't now, since the leg has to end at the first and a crossing gives one number at most. So that junction is on the card in one direction only, or in neither.
-- Is a junction "off the ride" if I go through it at another time, such as on the way out? I take it to be, unless that's within 250 m along the ride, since guests need its number at both turns.
-
 ## Rules that must always hold
 1. Each path on my card begins where the one before it ends, unless the card shows a gap between them.
 2. My card never sends me against a one-way restriction, even if the map also has a two-way copy of it. The exception is a two-way line over the same ground with different points, which isn't a copy.
@@ -12,7 +8,7 @@
 5. A short piece beside a gap, or a detour, that rests on one to three points is never on my card without a warning. The piece becomes part of the gap, and the detour is marked. Both are defined below.
 6. If my trace lies exactly on a legal ride, with no other path running beside it, I'm never told that another path fits almost as well. The exception is a turn up to about 50 m before a small roundabout, which may be sent round it.
 7. A stretch where my recorded points can't tell two paths apart is marked, also if they leave from the crossroads where I start. One exception is just inside a fork: up to 15 m where I start or resume, and 25 m where I end, break off or turn back. The others are two paths that part for under 100 m, and a long stretch that the rule below for a way beside the ride doesn't cover. Either may have no mark.
-8. Every numbered junction that the matched ride goes through, or whose corner it cuts as defined below, is on my card, and every number on it is a junction within 30 m of that ride, along the paths. A junction that I only reach in a gap, or on a side trip that's taken for noise, isn't on the matched ride.
+8. Every numbered junction that the matched ride goes through, or whose corner it cuts as defined below, is on my card, and every number on it is a junction within 30 m of that ride, along the paths. The exception is a cut corner whose first crossing already gives another number: its junction is left off, and doesn't move to the second crossing. A junction that I only reach in a gap, or on a side trip that's taken for noise, isn't on the matched ride.
 9. Repeating any line at the end of the map changes neither my card nor the scores.
 10. With `--trim METERS`, the guests' ride is my ride, in order, from the same start to the same finish, with only the listed parts changed. No loop goes and no gap closes without its row, and none is longer than METERS.
 11. The guests' card connects, obeys every one-way and adds up exactly, as mine does. Rule 8 holds of it and the guests' ride, and it has all of my marks but those on a loop that went.
@@ -36,7 +32,7 @@
 - A point that could be at the crossing on either side of a short gap is no reason for doubt.
 - A guide may turn back on a two-way path, and the card has a `turn back` there. It has none on a street that's mapped as one-way in both directions. A side trip of up to about 100 m, or as much that's ridden back and then again, may be taken for noise, even if it reaches a junction. It then only gets a `?` line if that leaves a stray, or a point over 25 m from the path.
 - A ride that starts, ends or turns back within 30 m of a junction is said to do so at the nearest one. That's measured along the paths, in either direction.
-- The ride cuts the corner of a junction that's off it if a way through the junction links two different crossings of one piece, with at most 100 m of ride between them. The way uses no path twice and none of that part of the ride, is at most 30 m from the junction to each crossing, and may go against a one-way. A crossing is where three or more paths meet.
+- The ride cuts the corner of a junction that's off it if a way through the junction links two different crossings of one piece, with at most 100 m of ride between them. The way uses no path twice and none of that part of the ride, is at most 30 m from the junction to each crossing, and may go against a one-way. A crossing is where three or more paths meet. A junction is off the ride unless I go through it within 250 m, along the ride.
 - A leg to a cut corner ends at the crossing that guests meet first. A crossing gives one number at most: its own, or else the cut junction that's nearest by such a way, and the first in text order if they tie. Where the ride starts, ends or turns back, it's the nearest junction, as above.
 - Meeting the same junction number again within 250 m, with no other stop between, doesn't start a new leg.
 - `Via` leaves out a bit of under 15 m where the ride starts, ends or turns back inside a path, unless the leg has nothing else. It still counts in the distance.
