@@ -1,6 +1,6 @@
 import ./cards { Card }
 import ./network { Line }
-import ./sketch { network_of, ride_of, trace_through, two_way }
+import ./sketch { in_meters, network_of, ride_of, trace_through, two_way }
 
 // Each leg's end, and how many meters along it is.
 fn legs(lines: [Line], junctions: [(Str, Int, Int)], turns: [(Int, Int)]) -> Text {
@@ -9,7 +9,7 @@ fn legs(lines: [Line], junctions: [(Str, Int, Int)], turns: [(Int, Int)]) -> Tex
   for row in Card(map, ride_of(map, trace_through(turns))).rows {
     :leg(leg) = row else panic("the ride has no gap")
     ridden += leg.stretches.sum(stretch => stretch.length())
-    ends.push("{leg.to.text()} at {(ridden + 50) / meter}")
+    ends.push("{leg.to.text()} at {in_meters(ridden)}")
   }
 
   ends.join(", ")

@@ -2,14 +2,15 @@ import ./canals { Canal }
 import ./geo { Point }
 import ./network { Line }
 import ./runs { Stretch }
-import ./sketch { at, canal, dike_with_bend, network_of, one_way, ride_of, trace_through, two_way }
+import ./sketch {
+  at, canal, dike_with_bend, meters_of, network_of, one_way, ride_of, trace_through, two_way,
+}
 
 // The ride's parts, each with its doubt and its length in meters.
 fn marked(network: Network, trace: [Point]) -> Text {
   [:run(run)] = ride_of(network, trace).sections else panic("the ride has no gap")
   parts = run.stretches.chunks_by(stretch => stretch.doubt).map(stretches => {
-    meters = (stretches.sum(stretch => stretch.length()) + 50) / meter
-    "{stretches[0].doubt?.name else "sure"} {meters}"
+    "{stretches[0].doubt?.name else "sure"} {meters_of(stretches)}"
   })
 
   parts.join(", ")

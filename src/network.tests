@@ -1,6 +1,6 @@
-import ./sketch { GridIndex, at, network_of, one_way, two_way }
+import ./sketch { GridIndex, at, in_meters, network_of, one_way, two_way }
 
-fn Network.meters(self) -> List<Int> { @shapes.map(shape => (shape.path.length + 50) / 100) }
+fn Network.meters(self) -> List<Int> { @shapes.map(shape => in_meters(shape.path.length)) }
 
 test "lines are cut into paths where they meet, and at junctions" {
   dike = two_way("Dijk", [(0, 0), (100, 0), (100, 0), (250, 0), (300, 0), (600, 0)])

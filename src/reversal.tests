@@ -1,18 +1,18 @@
 import ./geo { Point, meter }
 import ./network { Line }
-import ./sketch { at, canal, network_of, one_way, ride_of, trace_through, two_way }
+import ./sketch {
+  at, canal, in_meters, meters_of, network_of, one_way, ride_of, trace_through, two_way,
+}
 
 // Each gap's ends, and the meters and the mark of each part of a run.
 fn summary(ride: Ride) -> List<Text> {
   ride.sections.flat_map(section => match section {
     :gap(gap) => ["{gap.trace[0].text()} to {gap.trace[gap.trace.size - 1].text()}"]
-    :run(run) => run.stretches.chunks_by(stretch => stretch.doubt).map(part => {
-      "{meters(part.sum(stretch => stretch.length()))} {part[0].doubt?.name else "sure"}"
-    })
+    :run(run) => run.stretches
+      .chunks_by(stretch => stretch.doubt)
+      .map(part => { "{meters_of(part)} {part[0].doubt?.name else "sure"}" })
   })
 }
-
-fn meters(length: Centimeters) -> Int { (length + 50) / meter }
 
 test "the pieces come in the other order, with the same marks and the same gap between them" {
   trace = trace_through([(0, 0), (60, 0)])
@@ -35,9 +35,7 @@ test "a ride that's never on the map is still one gap" {
 fn refused_parts(lines: [Line], trace: [Point]) -> List<(Int, Int)> {
   map = network_of(lines)
   _ = of_ride(map, ride_of(map, trace)) catch NoWayBack { parts } {
-    return parts.map(part => {
-      (meters(part.begins), meters(part.stretches.sum(stretch => stretch.length())))
-    })
+    return parts.map(part => { (in_meters(part.begins), meters_of(part.stretches)) })
   }
 
   []
@@ -74,8 +72,8 @@ test "the list keeps its rows, and counts from the new start without the gaps" {
     + trace_through([(960, 0), (1500, 0), (1380, 0)])
   trimmed = Trimmed(dike, ride_of(dike, trace), 500 * meter)
   rows = of_trimmed(dike, trimmed).left_out
-  expect trimmed.left_out.map(row => meters(row.at)) == [0, 420, 1140]
-  expect rows.map(row => meters(row.at)) == [1140, 720, 0]
+  expect trimmed.left_out.map(row => in_meters(row.at)) == [0, 420, 1140]
+  expect rows.map(row => in_meters(row.at)) == [1140, 720, 0]
   expect rows.map(row => row.part) == trimmed.left_out.map(row => row.part)
 }
 
@@ -132,6 +130,6 @@ test "the list doesn't count the bits" {
     + [at(306, 10)]
     + along_dike(900, 12, 14)
   trimmed = Trimmed(map, ride_of(map, trace), 500 * meter)
-  expect trimmed.left_out.map(row => meters(row.at)) == [98]
-  expect of_trimmed(map, trimmed).left_out.map(row => meters(row.at)) == [510]
+  expect trimmed.left_out.map(row => in_meters(row.at)) == [98]
+  expect of_trimmed(map, trimmed).left_out.map(row => in_meters(row.at)) == [510]
 }

@@ -2,7 +2,8 @@ import random
 import ./geo { meter }
 import ./samples { of_trace }
 import ./sketch {
-  Grid, at, canal, dike_with_bend, grid_lines, network_of, one_way, ride_of, trace_through, two_way,
+  Grid, at, canal, dike_with_bend, grid_lines, in_meters, meters_of, network_of, one_way, ride_of,
+  trace_through, two_way,
 }
 
 // Each lane that's ridden and each gap, with its length in meters.
@@ -10,10 +11,10 @@ fn story(network: Network, trace: [Point]) -> Text {
   var parts = List<Text>()
   for section in ride_of(network, trace).sections {
     match section {
-      :gap(gap) => parts.push("gap {(gap.length() + 50) / meter}")
+      :gap(gap) => parts.push("gap {in_meters(gap.length())}")
       :run(run) => for stretches in run.stretches.chunks_by(stretch => stretch.lane) {
         name = network.name_of(stretches[0].lane.path) else "?"
-        parts.push("{name} {(stretches.sum(stretch => stretch.length()) + 50) / meter}")
+        parts.push("{name} {meters_of(stretches)}")
       }
     }
   }

@@ -1,5 +1,5 @@
 import ./geo { meter }
-import ./sketch { Grid, grid_lines, network_of, one_way, two_way }
+import ./sketch { Grid, grid_lines, in_meters, network_of, one_way, two_way }
 
 fn position(network: Network, path: Int, meters: Int) -> Position {
   network.shapes[path].path.lanes()[0].position_at(meters * meter)
@@ -15,7 +15,7 @@ test "a place behind on a one-way path is reached round the block" {
   routes = Routes(network, start, 300 * meter)
   var run = Run(start.place())
   routes.follow(behind, none, edit run)
-  expect run.stretches.map(stretch => (stretch.length() + 50) / meter) == [40, 200, 40]
+  expect run.stretches.map(stretch => in_meters(stretch.length())) == [40, 200, 40]
   expect routes.distance_to(position(network, 0, 90)) == 30 * meter
   expect Routes(network, start, 279 * meter).distance_to(behind) is none
 }

@@ -1,5 +1,5 @@
 import sim
-import ./sketch { at, network_of, two_way }
+import ./sketch { at, in_meters, network_of, two_way }
 
 fn canal() -> Network {
   network_of([
@@ -8,7 +8,7 @@ fn canal() -> Network {
   ])
 }
 
-fn Spot.summary(self) -> (Int, Int) { (@path.id, (@along + 50) / meter) }
+fn Spot.summary(self) -> (Int, Int) { (@path.id, in_meters(@along)) }
 
 test "the Python module finds the paths near a point, and snaps to the closest" {
   [near, far] = of_trace(canal(), [at(250, 20), at(250, 90)]) else panic("two points")

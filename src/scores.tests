@@ -1,7 +1,7 @@
 import ./geo { Point, meter }
 import ./network { Line }
 import ./samples { of_trace }
-import ./sketch { Grid, at, canal, grid_lines, network_of, trace_through, two_way }
+import ./sketch { Grid, at, canal, grid_lines, in_meters, network_of, trace_through, two_way }
 
 // The old match's score, and the new one's.
 fn scores(network: Network, trace: [Point]) -> (Score, Score) {
@@ -67,7 +67,7 @@ test "just the short pieces beside a gap are given up, and gaps that touch are o
   between = kept.count(meters => meters > 0) - 1
   at_ends = [kept[0], kept[kept.size - 1]].count(meters => meters == 0)
   (nearest, likeliest) = scores(network_of(roads), trace)
-  expect (nearest.gaps, (nearest.ridden + 50) / meter) == (between + at_ends, kept.sum())
+  expect (nearest.gaps, in_meters(nearest.ridden)) == (between + at_ends, kept.sum())
   expect nearest.on_path == trace.size
 
   // Between two gaps, the new match may put a few points off the map instead.

@@ -1,7 +1,7 @@
 import ./lanes { Lane, Place }
 import ./network { Line }
 import ./runs { Stretch }
-import ./sketch { Grid, at, network_of, one_way, ride_of, trace_through, two_way }
+import ./sketch { Grid, at, in_meters, network_of, one_way, ride_of, trace_through, two_way }
 
 fn run_on(lane: Lane, from: Centimeters, to: Centimeters) -> Run {
   stretch = Stretch { lane, from, to, doubt: none }
@@ -35,7 +35,7 @@ test "a way back along a one-way street goes round the block, and is marked" {
   lane = block.shapes[0].path.lanes()[0]
   way = way_between(block, run_on(lane, 0, 15_00), run_on(lane, 10_00, 19_00))
     else panic("it's 75 m")
-  expect way.stretches.map(stretch => (stretch.length() + 50) / meter) == [5, 60, 10]
+  expect way.stretches.map(stretch => in_meters(stretch.length())) == [5, 60, 10]
   expect way.stretches.all(stretch => stretch.doubt == :left_the_path)
 }
 
@@ -59,7 +59,7 @@ test "a gap closes if it's at most the limit, and never at either end of the rid
   joined = close_gaps(dike, ride, each(gap.length(), 10_000 * meter))
   expect joined.closed == [ClosedGap { begins: before.length(), gap }]
   [start, :run(run), finish] = joined.ride.sections else panic("two gaps stay")
-  expect start == :gap(first) and (run.length() + 50) / meter == 900 and finish == :gap(last)
+  expect start == :gap(first) and in_meters(run.length()) == 900 and finish == :gap(last)
 }
 
 // The distance to each place that's reached, by trying all of the steps until none helps.

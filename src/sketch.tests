@@ -1,8 +1,9 @@
 // Helpers for drawing small maps and traces in meters.
-import ./geo { Point }
+import ./geo { Centimeters, Point, meter }
 import ./matcher { Method }
 import ./network { Line, Network }
 import ./rides { Ride }
+import ./runs { Stretch }
 import ./samples { of_trace }
 
 // The point that's so many meters east and north of 52 N, 5 E.
@@ -15,6 +16,13 @@ pub fn moved_by(point: Point, east: Int, north: Int) -> Point {
     F64(point.latitude) + F64(north) / 111_195.0,
     F64(point.longitude) + F64(east) / 68_458.0,
   ) else panic("it's nearby")
+}
+
+// To the nearest meter.
+pub fn in_meters(length: Centimeters) -> Int { (length + meter / 2) / meter }
+
+pub fn meters_of(stretches: [Stretch]) -> Int {
+  in_meters(stretches.sum(stretch => stretch.length()))
 }
 
 pub fn two_way(name: Str, corners: [(Int, Int)]) -> Line {
@@ -48,7 +56,7 @@ pub fn trace_through(corners: [(Int, Int)], meters: Int = 30) -> List<Point> {
   for next in 1..corners.size {
     (from, to) =
       (at(corners[next - 1].0, corners[next - 1].1), at(corners[next].0, corners[next].1))
-    steps = max((from.distance_to(to) + 50) / (100 * meters), 1)
+    steps = max(in_meters(from.distance_to(to)) / meters, 1)
     for step in 1..=steps { trace.push(from.toward(to, F64(step) / F64(steps))) }
   }
 

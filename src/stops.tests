@@ -1,7 +1,7 @@
 import random
 import ./lanes { Path }
 import ./network { Line }
-import ./sketch { at, network_of, ride_of, trace_through, two_way }
+import ./sketch { at, in_meters, network_of, ride_of, trace_through, two_way }
 
 // The stops of a ride along a dike, which has two corners of junction 2 and a second junction 1.
 // The map draws it in pieces that end at the junctions and at `cuts`.
@@ -13,7 +13,7 @@ fn stops_through(turns: List<Int>, cuts: [Int] = []) -> Text {
   [:run(run)] = ride_of(dike, trace_through(turns.map(east => (east, 0)))).sections
     else panic("the ride has no gap")
   stops = along(dike, run.stretches, :start, :finish)
-  stops.map(stop => "{stop.landmark.text()} at {(stop.distance + 50) / meter}").join(", ")
+  stops.map(stop => "{stop.landmark.text()} at {in_meters(stop.distance)}").join(", ")
 }
 
 test stops_through {

@@ -1,5 +1,5 @@
 import ./runs { Run }
-import ./sketch { at, network_of, two_way }
+import ./sketch { at, in_meters, network_of, two_way }
 
 // The list for a ride to and fro along a road, in meters. Each piece is given by its ends and its
 // turns, and there's a gap of 50 m between each two.
@@ -24,7 +24,7 @@ fn list_for(pieces: List<List<Int>>) -> Text {
 
   rows = Trimmed(road, Ride.of(sections), 500 * meter).left_out.map(row => {
     kind = if row.part is :gap(_) { "gap" } else { "loop" }
-    "{kind} {(row.part.length() + 50) / meter} at {row.at / meter}"
+    "{kind} {in_meters(row.part.length())} at {row.at / meter}"
   })
 
   rows.join(", ")
