@@ -1,7 +1,7 @@
 import ./canals { Canal }
 import ./network { Line }
 import ./samples { of_trace }
-import ./sketch { at, in_meters, network_of, one_way, ride_of, trace_through, two_way }
+import ./sketch { at, in_meters, network_of, one_way, ride_of, trace_through, two_banks, two_way }
 
 // The doubtful parts of the ride that an exact trace gives, in meters from its start, if each of
 // its points had been recorded at the one in `recorded`.
@@ -127,8 +127,7 @@ test "on a ride out by one bank and back by the other, each is another way besid
 }
 
 test "one point that's over 50 m from the other bank doesn't hide it" {
-  network =
-    network_of([two_way("Zuid", [(0, 0), (900, 0)]), two_way("Noord", [(0, 46), (900, 46)])])
+  network = network_of(two_banks(46, [0, 900]))
   var trace = trace_through([(0, 23), (900, 23)])
   thrown = each(0, 15, 30)
   trace[thrown] = at(30 * thrown, -6)

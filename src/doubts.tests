@@ -3,7 +3,8 @@ import ./geo { Point }
 import ./network { Line }
 import ./runs { Stretch }
 import ./sketch {
-  at, canal, dike_with_bend, meters_of, network_of, one_way, ride_of, trace_through, two_way,
+  at, bridges_at, canal, dike_with_bend, meters_of, network_of, one_way, ride_of, trace_through,
+  two_banks, two_way,
 }
 
 // The ride's parts, each with its doubt and its length in meters.
@@ -365,13 +366,8 @@ test "a few points never take a ride over two bridges without a mark" (
 ) {
   inset = spacing * tenths / 11
   bridges = [inset, (thrown + 1) * spacing - inset]
-  corners = [-900, bridges[0], bridges[1], 1500]
-  banks = [
-    two_way("Zuid", corners.map(east => (east, 0))),
-    two_way("Noord", corners.map(east => (east, Int(width)))),
-  ]
-
-  network = network_of(banks + bridges.map(east => two_way("Brug", [(east, 0), (east, width)])))
+  banks = two_banks(width, [-900, bridges[0], bridges[1], 1500])
+  network = network_of(banks + bridges_at(width, bridges))
   eastbound = List.filled_by(15, step => {
     at((step - 5) * spacing, if 5 < step <= 5 + thrown { width } else { 0 })
   })

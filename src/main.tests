@@ -6,7 +6,8 @@ import ./guest { distance_in, expect_to_follow }
 import ./network { Line }
 import ./old_matcher { OldMatcher }
 import ./sketch {
-  at, junction_feature, line_feature, moved_by, one_way, points_in, trace_through, two_way,
+  at, bridges_at, junction_feature, line_feature, moved_by, one_way, points_in, trace_through,
+  two_banks, two_way,
 }
 import ./town { Tour, Town, trace_of, trimmed }
 
@@ -305,15 +306,6 @@ test "a trace between two quays that leave from its first crossroads is doubtful
   expect_output(lines, dike_ends, points, output)
 }
 
-// Two banks of 900 m, which have a point at each of `joints`.
-fn banks(width: Int, joints: [Int]) -> List<Line> {
-  corners = [0] + joints + [900]
-  [
-    two_way("Zuid", corners.map(east => (east, 0))),
-    two_way("Noord", corners.map(east => (east, width))),
-  ]
-}
-
 fn bank_ends(width: Int) -> List<(Str, Int, Int)> {
   [("01", 0, 0), ("02", 900, 0), ("51", 0, width), ("52", 900, width)]
 }
@@ -336,7 +328,7 @@ test "three first points across a canal are part of the gap" with scenarios {
     nearest path          31 of 31        0.0 m     1  0.81  25.0
     most likely           31 of 31        0.0 m     1  0.81  25.0
     """
-  expect_output(banks(60, []), bank_ends(60), along_zuid(60, [0, 1, 2]), output)
+  expect_output(two_banks(60, [0, 900]), bank_ends(60), along_zuid(60, [0, 1, 2]), output)
 }
 
 test "four first points across a canal are believed, and two last ones aren't" with scenarios {
@@ -356,11 +348,11 @@ test "four first points across a canal are believed, and two last ones aren't" w
     most likely           31 of 31        0.0 m     2  0.81  50.0
     """
   points = along_zuid(60, [0, 1, 2, 3, 29, 30])
-  expect_output(banks(60, [450]), bank_ends(60) + [("03", 450, 0)], points, output)
+  expect_output(two_banks(60, [0, 450, 900]), bank_ends(60) + [("03", 450, 0)], points, output)
 }
 
 test "three points across a canal between two bridges are marked" with scenarios {
-  bridges = [345, 435].map(east => two_way("Brug", [(east, 0), (east, 30)]))
+  lines = two_banks(30, [0, 345, 435, 900]) + bridges_at(30, [345, 435])
   output = """
     Junctions: 01 - 02
 
@@ -373,12 +365,7 @@ test "three points across a canal between two bridges are marked" with scenarios
     nearest path          31 of 31        0.0 m     0  0.96   3.8
     most likely           31 of 31        0.0 m     0  0.96   3.8
     """
-  expect_output(
-    banks(30, [345, 435]) + bridges,
-    bank_ends(30),
-    along_zuid(30, [12, 13, 14]),
-    output,
-  )
+  expect_output(lines, bank_ends(30), along_zuid(30, [12, 13, 14]), output)
 }
 
 test "a line that's mapped twice is one path, with the first name that it's given" with scenarios {
@@ -456,12 +443,7 @@ test "a circular junction is ridden the right way round" with scenarios {
 }
 
 test "a ferry that isn't on the map isn't papered over by turning back to a bridge" with scenarios {
-  lines = [
-    two_way("Zuid", [(0, 0), (400, 0), (1000, 0)]),
-    two_way("Noord", [(0, 120), (400, 120), (1000, 120)]),
-    two_way("Brug", [(400, 0), (400, 120)]),
-  ]
-
+  lines = two_banks(120, [0, 400, 1000]) + bridges_at(120, [400])
   points = trace_through([(0, 0), (500, 0)], 50) + trace_through([(500, 120), (1000, 120)], 50)
   output = """
     Junctions: 01 - GAP - 02

@@ -2,8 +2,8 @@ import random
 import ./geo { meter }
 import ./samples { of_trace }
 import ./sketch {
-  Grid, at, canal, dike_with_bend, grid_lines, in_meters, meters_of, network_of, one_way, ride_of,
-  trace_through, two_way,
+  Grid, at, bridges_at, canal, dike_with_bend, grid_lines, in_meters, meters_of, network_of,
+  one_way, ride_of, trace_through, two_banks, two_way,
 }
 
 // Each lane that's ridden and each gap, with its length in meters.
@@ -247,15 +247,11 @@ type PointSpacing = Int where 30 <= it <= 100
 type ThrownCount = Int where 1 <= it <= 3
 data CanalRide { width: CanalWidth, thrown: ThrownCount, is_westbound: Bool, seed: u32 }
 
-// `bridges` has how far east each one is, in order.
+// `bridges` has how far east each one is, in order. Noord is the map's first line, so that a tie
+// doesn't favor the right bank.
 fn CanalRide.network(self, bridges: [Int]) -> Network {
-  corners = [-1000] + bridges + [5000]
-  banks = [
-    two_way("Noord", corners.map(east => (east, Int(@width)))),
-    two_way("Zuid", corners.map(east => (east, 0))),
-  ]
-
-  network_of(banks + bridges.map(east => two_way("Brug", [(east, 0), (east, @width)])))
+  banks = two_banks(@width, [-1000] + bridges + [5000]).reversed()
+  network_of(banks + bridges_at(@width, bridges))
 }
 
 const good_points = 24
@@ -340,12 +336,7 @@ test "a ferry is a gap if turning back to a bridge is less likely" (
   extra: Extra,
 ) {
   bridge = 500 - width / 2 - extra
-  river = network_of([
-    two_way("Zuid", [(0, 0), (bridge, 0), (1000, 0)]),
-    two_way("Noord", [(0, width), (bridge, width), (1000, width)]),
-    two_way("Brug", [(bridge, 0), (bridge, width)]),
-  ])
-
+  river = network_of(two_banks(width, [0, bridge, 1000]) + bridges_at(width, [bridge]))
   trace = trace_through([(0, 0), (500, 0)]) + trace_through([(500, width), (1000, width)])
   expect outline(river, trace) == "Zuid, gap, Noord"
 }

@@ -72,17 +72,23 @@ pub fn points_in(text: Str) -> List<Point> {
   })
 }
 
+// Zuid, and Noord so far north of it. Each has a point at every one of `easts`.
+pub fn two_banks(width: Int, easts: [Int]) -> List<Line> {
+  [
+    two_way("Zuid", easts.map(east => (east, 0))),
+    two_way("Noord", easts.map(east => (east, width))),
+  ]
+}
+
+// Bridges between those banks, which need a point at each of them.
+pub fn bridges_at(width: Int, easts: [Int]) -> List<Line> {
+  easts.map(east => two_way("Brug", [(east, 0), (east, width)]))
+}
+
 // Two banks, 30 m apart, with a bridge at each end.
 pub fn canal() -> Network {
-  network_of(
-    [
-      two_way("Zuid", [(0, 0), (900, 0)]),
-      two_way("Noord", [(0, 30), (900, 30)]),
-      two_way("Westbrug", [(0, 0), (0, 30)]),
-      two_way("Oostbrug", [(900, 0), (900, 30)]),
-    ],
-    [("1", 0, 0), ("2", 900, 0)],
-  )
+  bridges = [two_way("Westbrug", [(0, 0), (0, 30)]), two_way("Oostbrug", [(900, 0), (900, 30)])]
+  network_of(two_banks(30, [0, 900]) + bridges, [("1", 0, 0), ("2", 900, 0)])
 }
 
 // A dike that goes round something between 340 and 380 m.

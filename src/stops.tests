@@ -1,7 +1,7 @@
 import random
 import ./lanes { Path }
 import ./network { Line }
-import ./sketch { at, in_meters, network_of, ride_of, trace_through, two_way }
+import ./sketch { at, in_meters, network_of, ride_of, trace_through, two_banks, two_way }
 
 // The stops of a ride along a dike, which has two corners of junction 2 and a second junction 1.
 // The map draws it in pieces that end at the junctions and at `cuts`.
@@ -48,8 +48,7 @@ test "the stops don't depend on where the map cuts a road into lines" (
 }
 
 test "a junction across a canal is no stop" {
-  banks = [two_way("Zuid", [(0, 0), (300, 0)]), two_way("Noord", [(0, 20), (300, 20)])]
-  network = network_of(banks, [("1", 0, 20)])
+  network = network_of(two_banks(20, [0, 300]), [("1", 0, 20)])
   [:run(run)] =
     ride_of(network, trace_through([(0, 0), (300, 0)])).sections else panic("the ride has no gap")
   expect along(network, run.stretches, :start, :finish)[0].landmark == :start
