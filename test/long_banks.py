@@ -1,36 +1,18 @@
 #!/usr/bin/env python3
 """Rides 200 km between two banks, with and without bridges. Each ride has to take a few seconds."""
-import json
-import os
-import subprocess
-import time
+from sketch import line, run, write_map, write_trace
 
 LENGTH, WIDTH = 200_000, 30
-
-
-def degrees(east, north):
-    return round(5 + east / 68_458, 7), round(52 + north / 111_195.08, 7)
-
-
-def line(name, places):
-    coordinates = [degrees(*place) for place in places]
-    return {"type": "Feature", "properties": {"name": name}, "geometry": {"type": "LineString", "coordinates": coordinates}}
 
 
 def check(bends, bridges, east, is_doubtful):
     """The canal runs north. Its banks have a point every `bends` meters, and a bridge every `bridges`."""
     norths = range(0, LENGTH + 1, bends)
-    features = [line("West", [(0, north) for north in norths]), line("Oost", [(WIDTH, north) for north in norths])]
-    features += [line("Brug", [(0, north), (WIDTH, north)]) for north in range(bridges, LENGTH, bridges)]
-    with open("map.geojson", "w") as file:
-        json.dump({"type": "FeatureCollection", "features": features}, file)
-    points = "".join('<trkpt lon="{}" lat="{}"/>\n'.format(*degrees(east, north)) for north in range(0, LENGTH + 1, 5))
-    with open("ride.gpx", "w") as file:
-        file.write(f"<gpx><trk><trkseg>\n{points}</trkseg></trk></gpx>\n")
+    banks = [line([(0, north) for north in norths], name="West"), line([(WIDTH, north) for north in norths], name="Oost")]
+    write_map(banks + [line([(0, north), (WIDTH, north)], name="Brug") for north in range(bridges, LENGTH, bridges)])
+    write_trace((east, north) for north in range(0, LENGTH + 1, 5))
 
-    began = time.monotonic()
-    output = subprocess.check_output([os.environ["PROGRAM"], "map.geojson", "ride.gpx"], text=True)
-    seconds = time.monotonic() - began
+    output, seconds = run()
     print(f"a point every {bends} m, a bridge every {bridges} m, {east} m from the bank: {seconds:.2f} s")
     found = [row.strip() for row in output.splitlines() if "?" in row]
     total = output.split("Total")[1].split()[0]

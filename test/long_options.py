@@ -1,37 +1,17 @@
 #!/usr/bin/env python3
 """Trims and reverses awkward rides of 200 km. Each option has to add under a second."""
-import json
-import os
-import subprocess
-import time
-
-
-def degrees(east, north):
-    return round(5 + east / 68_458, 7), round(52 + north / 111_195.08, 7)
+from sketch import line, run, write_map, write_trace
 
 
 def write_ride(joints, places, **properties):
     """The map is one road that runs north, with a line from each joint to the next."""
-    features = [
-        {"type": "Feature", "properties": properties, "geometry": {"type": "LineString", "coordinates": [degrees(0, a), degrees(0, b)]}}
-        for a, b in zip(joints, joints[1:])
-    ]
-    with open("map.geojson", "w") as file:
-        json.dump({"type": "FeatureCollection", "features": features}, file)
-    points = "".join('<trkpt lon="{}" lat="{}"/>\n'.format(*degrees(*place)) for place in places)
-    with open("ride.gpx", "w") as file:
-        file.write(f"<gpx><trk><trkseg>\n{points}</trkseg></trk></gpx>\n")
+    write_map([line([(0, a), (0, b)], **properties) for a, b in zip(joints, joints[1:])])
+    write_trace(places)
 
 
 def to_and_fro(turns):
     legs = [range(a, b, 30 if a < b else -30) for a, b in zip(turns, turns[1:])]
     return [(0, north) for leg in legs for north in leg] + [(0, turns[-1])]
-
-
-def run(*options):
-    began = time.monotonic()
-    output = subprocess.check_output([os.environ["PROGRAM"], *options, "map.geojson", "ride.gpx"], text=True)
-    return output, time.monotonic() - began
 
 
 def with_and_without(added, *others):

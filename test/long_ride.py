@@ -4,44 +4,35 @@
 The map is a grid of roads, 400 m apart. Every road that runs east has a canal beside it, with a
 towpath 30 m away on the far bank. Every third road that runs north is one-way.
 """
-import json
 import math
 import os
 import random
-import subprocess
 from decimal import Decimal
+
+from sketch import degrees, line, run, sign, write_map, write_trace
 
 SIZE, BLOCK, CANAL, BLOCKS_RIDDEN = 150, 400, 30, 500
 rng = random.Random(int(os.environ.get("SEED", "1")))
-
-
-def degrees(east, north):
-    return round(5 + east / 68_458, 7), round(52 + north / 111_195, 7)
 
 
 def junction(column, row):
     return f"{(column * 7 + row * 31) % 99 + 1:02}" if (column + row) % 3 == 0 else None
 
 
-def feature(kind, coordinates, **properties):
-    return {"type": "Feature", "properties": properties, "geometry": {"type": kind, "coordinates": coordinates}}
-
-
-def write_map():
+def grid():
     features = []
     for index in range(SIZE):
         across = range(0, (SIZE - 1) * BLOCK + 1, 100)
         up = [row * BLOCK + bank for row in range(SIZE) for bank in (0, CANAL)]
         features += [
-            feature("LineString", [degrees(east, index * BLOCK) for east in across], name="Weg"),
-            feature("LineString", [degrees(east, index * BLOCK + CANAL) for east in across], name="Jaagpad"),
-            feature("LineString", [degrees(index * BLOCK, north) for north in up], name="Laan", oneway=index % 3 == 0),
+            line([(east, index * BLOCK) for east in across], name="Weg"),
+            line([(east, index * BLOCK + CANAL) for east in across], name="Jaagpad"),
+            line([(index * BLOCK, north) for north in up], name="Laan", oneway=index % 3 == 0),
         ]
         for row in range(SIZE):
             if number := junction(index, row):
-                features.append(feature("Point", degrees(index * BLOCK, row * BLOCK), rcn_ref=number))
-    with open("map.geojson", "w") as file:
-        json.dump({"type": "FeatureCollection", "features": features}, file)
+                features.append(sign((index * BLOCK, row * BLOCK), number))
+    return features
 
 
 def true_ride():
@@ -54,7 +45,7 @@ def true_ride():
     return nodes
 
 
-def write_trace(nodes):
+def recorded(nodes):
     """A point each second at 18 km/h, with an hour's lunch. The error both drifts and jitters."""
     places = [
         ((x0 + (x1 - x0) * step / 80) * BLOCK, (y0 + (y1 - y0) * step / 80) * BLOCK)
@@ -63,13 +54,9 @@ def write_trace(nodes):
     ]
     places[20_030:20_030] = [places[20_030]] * 3600
     drift = (0, 0)
-    with open("ride.gpx", "w") as file:
-        file.write("<gpx><trk><trkseg>\n")
-        for place in places:
-            drift = [0.9 * error + rng.gauss(0, 2.5) for error in drift]
-            longitude, latitude = degrees(*(true + error + rng.gauss(0, 4) for true, error in zip(place, drift)))
-            file.write(f'<trkpt lat="{latitude}" lon="{longitude}"/>\n')
-        file.write("</trkseg></trk></gpx>\n")
+    for place in places:
+        drift = [0.9 * error + rng.gauss(0, 2.5) for error in drift]
+        yield [true + error + rng.gauss(0, 4) for true, error in zip(place, drift)]
 
 
 def kilometers(nodes):
@@ -81,11 +68,11 @@ def kilometers(nodes):
 
 
 nodes = true_ride()
-write_map()
-write_trace(nodes)
-output = subprocess.run([os.environ["PROGRAM"], "map.geojson", "ride.gpx"], check=True, stdout=subprocess.PIPE, text=True)
-print(output.stdout)
-heading, table, scores = output.stdout.split("\n\n")
+write_map(grid())
+write_trace(recorded(nodes))
+output, _ = run()
+print(output)
+heading, table, scores = output.split("\n\n")
 
 passed = [number for node in nodes if (number := junction(*node))]
 assert [word for word in heading.split()[1:] if word not in ("-", "start", "finish")] == passed
