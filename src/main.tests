@@ -6,8 +6,8 @@ import ./guest { distance_in, expect_to_follow }
 import ./network { Line }
 import ./old_matcher { OldMatcher }
 import ./sketch {
-  at, bridges_at, junction_feature, line_feature, moved_by, one_way, points_in, trace_through,
-  two_banks, two_way,
+  at, bridges_at, junction_feature, line_feature, map_of, moved_by, one_way, points_in,
+  trace_through, two_banks, two_way,
 }
 import ./town { Tour, Town, trace_of, trimmed }
 
@@ -98,17 +98,8 @@ fn with_output(features: [Text], points: [Point], check: fn(Str), options: Str =
   })
 }
 
-// Runs the command on a sketched map and trace.
-fn expect_output(
-  lines: [Line],
-  junctions: [(Str, Int, Int)],
-  points: [Point],
-  output: Str,
-  options: Str = "",
-) {
-  paths = lines.map(line => line_feature(line.name, "{line.is_one_way}", line.points))
-  signs = junctions.map(((number, east, north)) => junction_feature(number, at(east, north)))
-  with_output(paths + signs, points, printed => { expect printed == "{output}\n" }, options)
+fn expect_output(features: [Text], points: [Point], output: Str, options: Str = "") {
+  with_output(features, points, printed => { expect printed == "{output}\n" }, options)
 }
 
 // The card's lines, with one space between words, and without its headings.
@@ -179,7 +170,7 @@ test "a ride that starts at a crossroads isn't doubtful" with scenarios {
     nearest path          11 of 11        0.0 m     0  1.00   0.0
     most likely           11 of 11        0.0 m     0  1.00   0.0
     """
-  expect_output(crossroads(), dike_ends, along_the_dike(), output)
+  expect_output(map_of(crossroads(), dike_ends), along_the_dike(), output)
 }
 
 test "a ride that leaves the crossroads by the other road isn't doubtful" with scenarios {
@@ -195,7 +186,7 @@ test "a ride that leaves the crossroads by the other road isn't doubtful" with s
     nearest path            6 of 6        0.0 m     0  0.50   0.0
     most likely             6 of 6        0.0 m     0  0.50   0.0
     """
-  expect_output(crossroads(), dike_ends + [("03", 0, 500)], points, output)
+  expect_output(map_of(crossroads(), dike_ends + [("03", 0, 500)]), points, output)
 }
 
 test "a ride that starts a few meters beside a crossroads isn't doubtful" with scenarios {
@@ -212,7 +203,7 @@ test "a ride that starts a few meters beside a crossroads isn't doubtful" with s
     nearest path          11 of 11        0.2 m     0  1.00   0.1
     most likely           11 of 11        0.3 m     0  1.00   0.0
     """
-  expect_output(crossroads(), dike_ends, points, output)
+  expect_output(map_of(crossroads(), dike_ends), points, output)
 }
 
 test "a ride that ends where two one-way streets begin isn't doubtful" with scenarios {
@@ -233,7 +224,7 @@ test "a ride that ends where two one-way streets begin isn't doubtful" with scen
     nearest path          11 of 11        0.0 m     0  1.00   0.0
     most likely           11 of 11        0.0 m     0  1.00   0.0
     """
-  expect_output(lines, dike_ends, along_the_dike().reversed(), output)
+  expect_output(map_of(lines, dike_ends), along_the_dike().reversed(), output)
 }
 
 test "a ride that resumes at a crossing after a gap isn't doubtful" with scenarios {
@@ -252,7 +243,7 @@ test "a ride that resumes at a crossing after a gap isn't doubtful" with scenari
     nearest path          18 of 21        0.0 m     1  1.60  43.0
     most likely           18 of 21        0.0 m     1  1.60  43.0
     """
-  expect_output(lines, dike_ends + [("04", -1000, 0)], points, output)
+  expect_output(map_of(lines, dike_ends + [("04", -1000, 0)]), points, output)
 }
 
 test "a trace between two quays is doubtful there, and not at its start" with scenarios {
@@ -278,7 +269,7 @@ test "a trace between two quays is doubtful there, and not at its start" with sc
     nearest path          11 of 11        4.0 m     0  1.01   3.5
     most likely           11 of 11        4.0 m     0  1.01   3.5
     """
-  expect_output(lines, dike_ends, points, output)
+  expect_output(map_of(lines, dike_ends), points, output)
 }
 
 test "a trace between two quays that leave from its first crossroads is doubtful" with scenarios {
@@ -303,7 +294,7 @@ test "a trace between two quays that leave from its first crossroads is doubtful
     nearest path          11 of 11        4.0 m     0  1.01   3.5
     most likely           11 of 11        4.0 m     0  1.01   3.5
     """
-  expect_output(lines, dike_ends, points, output)
+  expect_output(map_of(lines, dike_ends), points, output)
 }
 
 fn bank_ends(width: Int) -> List<(Str, Int, Int)> {
@@ -328,7 +319,7 @@ test "three first points across a canal are part of the gap" with scenarios {
     nearest path          31 of 31        0.0 m     1  0.81  25.0
     most likely           31 of 31        0.0 m     1  0.81  25.0
     """
-  expect_output(two_banks(60, [0, 900]), bank_ends(60), along_zuid(60, [0, 1, 2]), output)
+  expect_output(map_of(two_banks(60, [0, 900]), bank_ends(60)), along_zuid(60, [0, 1, 2]), output)
 }
 
 test "four first points across a canal are believed, and two last ones aren't" with scenarios {
@@ -348,7 +339,11 @@ test "four first points across a canal are believed, and two last ones aren't" w
     most likely           31 of 31        0.0 m     2  0.81  50.0
     """
   points = along_zuid(60, [0, 1, 2, 3, 29, 30])
-  expect_output(two_banks(60, [0, 450, 900]), bank_ends(60) + [("03", 450, 0)], points, output)
+  expect_output(
+    map_of(two_banks(60, [0, 450, 900]), bank_ends(60) + [("03", 450, 0)]),
+    points,
+    output,
+  )
 }
 
 test "three points across a canal between two bridges are marked" with scenarios {
@@ -365,7 +360,7 @@ test "three points across a canal between two bridges are marked" with scenarios
     nearest path          31 of 31        0.0 m     0  0.96   3.8
     most likely           31 of 31        0.0 m     0  0.96   3.8
     """
-  expect_output(lines, bank_ends(30), along_zuid(30, [12, 13, 14]), output)
+  expect_output(map_of(lines, bank_ends(30)), along_zuid(30, [12, 13, 14]), output)
 }
 
 test "a line that's mapped twice is one path, with the first name that it's given" with scenarios {
@@ -389,7 +384,7 @@ test "a line that's mapped twice is one path, with the first name that it's give
   ]
 
   junctions: List<(Str, Int, Int)> = [("01", 0, 0), ("02", 300, 0), ("03", 600, 0), ("04", 900, 0)]
-  expect_output(lines, junctions, trace_through([(0, 0), (900, 0)]), output)
+  expect_output(map_of(lines, junctions), trace_through([(0, 0), (900, 0)]), output)
 }
 
 test "a two-way copy doesn't open a one-way street" with scenarios {
@@ -414,7 +409,7 @@ test "a two-way copy doesn't open a one-way street" with scenarios {
   ]
 
   points = [0, 100, 200, 290, 400, 500, 610, 700, 800, 900].map(east => at(east, 0))
-  expect_output(lines, [("01", 0, 0), ("02", 900, 0)], points, output)
+  expect_output(map_of(lines, [("01", 0, 0), ("02", 900, 0)]), points, output)
 }
 
 test "a circular junction is ridden the right way round" with scenarios {
@@ -458,7 +453,7 @@ test "a ferry that isn't on the map isn't papered over by turning back to a brid
     nearest path          22 of 22        0.0 m     1  1.00  25.0
     most likely           22 of 22        0.0 m     1  1.00  25.0
     """
-  expect_output(lines, [("01", 0, 0), ("02", 1000, 120)], points, output)
+  expect_output(map_of(lines, [("01", 0, 0), ("02", 1000, 120)]), points, output)
 }
 
 test "an exact side trip from a crossing isn't doubtful" with scenarios {
@@ -484,7 +479,7 @@ test "an exact side trip from a crossing isn't doubtful" with scenarios {
     most likely           13 of 13        0.0 m     0  0.68  19.5
     """
   points = there + [at(0, 38)] + there.reversed()
-  expect_output(lines, [("01", 0, 0), ("02", 300, 0)], points, output)
+  expect_output(map_of(lines, [("01", 0, 0), ("02", 300, 0)]), points, output)
 }
 
 test "--trim takes a whole number from 1 to 10000" with scenarios {
@@ -529,7 +524,7 @@ test "guests skip the wrong turns that are short enough, and later marks move up
     nearest path          52 of 52        0.0 m     0  1.80  60.0
     most likely           52 of 52        0.0 m     0  1.80  30.0
     """
-  expect_output(lines, junctions, points, without_both, "--trim 500")
+  expect_output(map_of(lines, junctions), points, without_both, "--trim 500")
 
   without_one = """
     Junctions: 01 - turn back - 02 - 04
@@ -548,7 +543,7 @@ test "guests skip the wrong turns that are short enough, and later marks move up
     nearest path          52 of 52        0.0 m     0  1.80  60.0
     most likely           52 of 52        0.0 m     0  1.80  30.0
     """
-  expect_output(lines, junctions, points, without_one, "--trim 300")
+  expect_output(map_of(lines, junctions), points, without_one, "--trim 300")
 }
 
 test "guests skip a lap of a roundabout, and the junction that only it reached" with scenarios {
@@ -575,8 +570,7 @@ test "guests skip a lap of a roundabout, and the junction that only it reached" 
     most likely           42 of 42        0.0 m     0  1.23   0.0
     """
   expect_output(
-    lines,
-    [("01", 0, 0), ("17", 300, 60), ("02", 690, 0)],
+    map_of(lines, [("01", 0, 0), ("17", 300, 60), ("02", 690, 0)]),
     points,
     output,
     "--trim 500",
@@ -601,7 +595,7 @@ test "guests skip a false start, and a loop inside a path" with scenarios {
     nearest path          51 of 51        0.0 m     0  1.50  45.0
     most likely           51 of 51        0.0 m     0  1.50  45.0
     """
-  expect_output(lines, [("01", 0, 0), ("02", 900, 0)], points, output, "--trim 500")
+  expect_output(map_of(lines, [("01", 0, 0), ("02", 900, 0)]), points, output, "--trim 500")
 }
 
 test "guests keep a loop if under 100 m would be left" with scenarios {
@@ -621,7 +615,12 @@ test "guests keep a loop if under 100 m would be left" with scenarios {
     nearest path          19 of 19        0.0 m     0  0.54   0.0
     most likely           19 of 19        0.0 m     0  0.54   0.0
     """
-  expect_output(lines, [("01", 0, 0)], trace_through([(-60, 0)] + ring[..]), output, "--trim 1000")
+  expect_output(
+    map_of(lines, [("01", 0, 0)]),
+    trace_through([(-60, 0)] + ring[..]),
+    output,
+    "--trim 1000",
+  )
 }
 
 test "guests ride past my walks off the path, with a mark where I didn't ride" with scenarios {
@@ -649,8 +648,7 @@ test "guests ride past my walks off the path, with a mark where I didn't ride" w
     most likely           41 of 48        0.0 m     2  1.14  92.0
     """
   expect_output(
-    lines,
-    [("01", 0, 0), ("02", 600, 0), ("03", 1200, 0)],
+    map_of(lines, [("01", 0, 0), ("02", 600, 0), ("03", 1200, 0)]),
     points,
     output,
     "--trim 500",
@@ -686,7 +684,7 @@ test "guests skip the lane to a café once its gap is closed, but a ferry stays"
     nearest path          43 of 49        0.0 m     2  1.20  101.0
     most likely           43 of 49        0.0 m     2  1.20   86.0
     """
-  expect_output(lines, [("01", 0, 0), ("21", 1140, 0)], points, output, "--trim 400")
+  expect_output(map_of(lines, [("01", 0, 0), ("21", 1140, 0)]), points, output, "--trim 400")
 }
 
 // The rows of what was left out, with one space between words.
@@ -770,7 +768,7 @@ test "a reversed card has the names in the other order, and is rounded from its 
     nearest path          31 of 31        0.0 m     0  0.93   0.0
     most likely           31 of 31        0.0 m     0  0.93   0.0
     """
-  expect_output(lines, junctions, points, output, "--reverse")
+  expect_output(map_of(lines, junctions), points, output, "--reverse")
 }
 
 test "a reversed card has the guests' own start and finish" with scenarios {
@@ -793,7 +791,7 @@ test "a reversed card has the guests' own start and finish" with scenarios {
     nearest path          40 of 40        0.0 m     0  1.17  30.0
     most likely           40 of 40        0.0 m     0  1.17  15.0
     """
-  expect_output(lines, [("01", 450, 0)], points, output, "--reverse")
+  expect_output(map_of(lines, [("01", 450, 0)]), points, output, "--reverse")
 }
 
 test "a reversed round trip has its mark on the same stretch" with scenarios {
@@ -822,7 +820,7 @@ test "a reversed round trip has its mark on the same stretch" with scenarios {
     nearest path          37 of 37        0.0 m     0  2.40   0.0
     most likely           37 of 37        0.0 m     0  2.40   0.0
     """
-  expect_output(lines, junctions, points, output, "--reverse")
+  expect_output(map_of(lines, junctions), points, output, "--reverse")
 }
 
 test "a reversed gap is between the same pieces, and its ends change places" with scenarios {
@@ -847,7 +845,7 @@ test "a reversed gap is between the same pieces, and its ends change places" wit
     nearest path          20 of 23        0.0 m     1  1.26  43.0
     most likely           20 of 23        0.0 m     1  1.26  43.0
     """
-  expect_output(lines, junctions, points, output, "--reverse")
+  expect_output(map_of(lines, junctions), points, output, "--reverse")
 }
 
 test "a ride that ends in a gap starts in it when it's reversed" with scenarios {
@@ -866,7 +864,7 @@ test "a ride that ends in a gap starts in it when it's reversed" with scenarios 
     nearest path          10 of 14        0.0 m     1  0.54  49.0
     most likely           10 of 14        0.0 m     1  0.54  49.0
     """
-  expect_output(lines, [("01", 0, 0), ("02", 300, 0)], points, output, "--reverse")
+  expect_output(map_of(lines, [("01", 0, 0), ("02", 300, 0)]), points, output, "--reverse")
 }
 
 test "a ride is trimmed before it's reversed, and only At km changes in the list" with scenarios {
@@ -896,7 +894,7 @@ test "a ride is trimmed before it's reversed, and only At km changes in the list
     most likely           50 of 54        0.0 m     1  1.44  64.0
     """
   for options in ["--trim 500 --reverse", "--reverse --trim 500"] {
-    expect_output(lines, junctions, points, output, options)
+    expect_output(map_of(lines, junctions), points, output, options)
   }
 }
 
@@ -923,7 +921,12 @@ test "a long side trip stays on the reversed card for guests" with scenarios {
     nearest path          55 of 55        0.0 m     0  1.62  30.0
     most likely           55 of 55        0.0 m     0  1.62  15.0
     """
-  expect_output(lines, [("01", 0, 0), ("02", 900, 0)], points, output, "--reverse --trim 500")
+  expect_output(
+    map_of(lines, [("01", 0, 0), ("02", 900, 0)]),
+    points,
+    output,
+    "--reverse --trim 500",
+  )
 }
 
 fn no_way_back(places: Str) -> CommandResult {
@@ -933,11 +936,7 @@ fn no_way_back(places: Str) -> CommandResult {
 
 test "there's no reversed card against a one-way path, unless that's trimmed away" with scenarios {
   ring = [(300, 0), (360, 60), (300, 120), (240, 60), (300, 0)]
-  features: List<Text> = [
-    line_feature("Dijk", "false", [at(0, 0), at(300, 0), at(600, 0)]),
-    line_feature("Plein", "true", ring.map(((east, north)) => at(east, north))),
-  ]
-
+  features = map_of([two_way("Dijk", [(0, 0), (300, 0), (600, 0)]), one_way("Plein", ring)])
   points = trace_through([(0, 0)] + ring[..] + [(600, 0)])
   with_output(features, points, options: "--trim 500 --reverse", output => {
     expect card_in(output) == ["Junctions: start - finish", "start finish 0.60 Dijk", "Total 0.60"]
@@ -948,11 +947,11 @@ test "there's no reversed card against a one-way path, unless that's trimmed awa
 }
 
 test "the way across a closed gap isn't reversed against its one-way restriction" with scenarios {
-  features: List<Text> = [
-    line_feature("Dijk", "false", [at(0, 0), at(300, 0)]),
-    line_feature("Sluis", "true", [at(300, 0), at(360, 0)]),
-    line_feature("Weg", "false", [at(360, 0), at(660, 0)]),
-  ]
+  features = map_of([
+    two_way("Dijk", [(0, 0), (300, 0)]),
+    one_way("Sluis", [(300, 0), (360, 0)]),
+    two_way("Weg", [(360, 0), (660, 0)]),
+  ])
 
   points = trace_through([(0, 0), (300, 0)])
     + [at(300, 60), at(300, 120), at(360, 120), at(360, 60)]
@@ -964,11 +963,8 @@ test "the way across a closed gap isn't reversed against its one-way restriction
 }
 
 test "a street that's mapped as one-way in both directions can be reversed" with scenarios {
-  street = [at(0, 0), at(300, 0), at(600, 0)]
-  features: List<Text> = [
-    line_feature("Heen", "true", street),
-    line_feature("Terug", "true", street.reversed()),
-  ]
+  street = [(0, 0), (300, 0), (600, 0)]
+  features = map_of([one_way("Heen", street), one_way("Terug", street.reversed())])
   points = trace_through([(60, 0), (120, 0)]) + trace_through([(360, 0), (480, 0)])
   with_output(features, points, options: "--reverse", output => {
     expect card_in(output) == [
@@ -1102,7 +1098,7 @@ test "a stop at a roundabout adds no lap if each position is written twice" with
     most likely           29 of 29        0.0 m     0  0.82   0.4
     """
   for points in [once, once.flat_map(point => [point, point])] {
-    expect_output(lines, [("09", 0, 15)], points, output)
+    expect_output(map_of(lines, [("09", 0, 15)]), points, output)
   }
 }
 
@@ -1127,15 +1123,13 @@ test "repeating any points in place changes neither the card nor the scores" (
 }
 
 test "lunch 55 m after the junction where I turn back leaves it on the card" with scenarios {
-  features: List<Text> = [
-    line_feature("Dijk", "false", [at(0, 0), at(500, 0)]),
-    line_feature("Molenweg", "false", [at(500, 0), at(500, 1000)]),
-    line_feature("Straat", "true", [at(500, 0), at(1000, 0)]),
-    junction_feature("01", at(0, 0)),
-    junction_feature("02", at(1000, 0)),
-    junction_feature("03", at(500, 1000)),
+  lines = [
+    two_way("Dijk", [(0, 0), (500, 0)]),
+    two_way("Molenweg", [(500, 0), (500, 1000)]),
+    one_way("Straat", [(500, 0), (1000, 0)]),
   ]
 
+  features = map_of(lines, [("01", 0, 0), ("02", 1000, 0), ("03", 500, 1000)])
   lunch = """
     505.6,936.6 495.9,947.2 493.9,944.6 501.1,940 492.1,946.2 506,941.1 498,954.9 496.6,941.9
     514.4,935.8 504.8,933 496.4,954 507.3,939.6 497.3,945.5 492.4,948.3 513.4,936.9 488.1,946.7
@@ -1193,13 +1187,17 @@ test "a few meters of one-way street at either end don't stop --reverse" with sc
     nearest path          31 of 31        0.1 m     0  0.92   1.3
     most likely           31 of 31        0.1 m     0  0.92   1.3
     """
-  expect_output(between_one_ways(), [("01", 0, 0), ("02", 900, 0)], points, output, "--reverse")
+  expect_output(
+    map_of(between_one_ways(), [("01", 0, 0), ("02", 900, 0)]),
+    points,
+    output,
+    "--reverse",
+  )
 }
 
 test "20 m of one-way street at the start do stop --reverse" with scenarios {
-  paths = between_one_ways().map(line => line_feature(line.name, "{line.is_one_way}", line.points))
-  signs = [junction_feature("01", at(0, 0)), junction_feature("02", at(900, 0))]
-  with_output(paths + signs, [at(0, 20)] + trace_through([(30, 0), (900, 0)]), _ => {
+  features = map_of(between_one_ways(), [("01", 0, 0), ("02", 900, 0)])
+  with_output(features, [at(0, 20)] + trace_through([(30, 0), (900, 0)]), _ => {
     expect run_command("--reverse map trace") == no_way_back("km 0.00 to 0.02 (Inrit)")
   })
 }
@@ -1247,7 +1245,7 @@ test "a junction stays on the card if a slip path cuts its corner" with scenario
     nearest path          34 of 34        0.0 m     0  0.99   0.7
     most likely           34 of 34        0.0 m     0  0.99   0.7
     """
-  expect_output(lines, [("01", 0, 0), ("02", 500, 0), ("03", 500, 500)], points, output)
+  expect_output(map_of(lines, [("01", 0, 0), ("02", 500, 0), ("03", 500, 500)]), points, output)
 }
 
 test "a reversed card has a cut corner's junction, but none up a side road or further off"
@@ -1283,7 +1281,7 @@ test "a reversed card has a cut corner's junction, but none up a side road or fu
     nearest path          44 of 44        0.0 m     0  1.30   0.6
     most likely           44 of 44        0.0 m     0  1.30   0.6
     """
-  expect_output(lines, junctions, points, output, "--reverse")
+  expect_output(map_of(lines, junctions), points, output, "--reverse")
 }
 
 // A ride for 2 km between two banks, so many meters north of midway.
@@ -1296,7 +1294,7 @@ fn expect_between_banks(north: Int, output: Str) {
   ]
 
   points = List.filled_by(85, step => at(30 * step, if 7 < step < 77 { north } else { 0 }))
-  expect_output(lines, [("51", 1260, 15)], points, output)
+  expect_output(map_of(lines, [("51", 1260, 15)]), points, output)
 }
 
 test "a long stretch between two banks is doubtful if the trace is 1 m off midway" with scenarios {

@@ -118,3 +118,9 @@ pub fn line_feature(name: Str?, oneway: Str, points: [Point]) -> Text {
 pub fn junction_feature(number: Str, point: Point) -> Text {
   feature("\"rcn_ref\":\"{number}\"", "Point", position(point))
 }
+
+// The GeoJSON features of the map that `network_of` would make.
+pub fn map_of(lines: [Line], junctions: [(Str, Int, Int)] = []) -> List<Text> {
+  lines.map(line => line_feature(line.name, "{line.is_one_way}", line.points))
+    + junctions.map(((number, east, north)) => junction_feature(number, at(east, north)))
+}
