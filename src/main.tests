@@ -1,13 +1,15 @@
 // These tests run the real main, and the real Python module, on a simulated machine.
-import random
 import server/scenarios { CommandResult, run_command, start_command, write_file }
+import ./end_to_end/command {
+  card_in, expect_output, list_in, no_way_back, with_output, write_map, write_trace,
+}
 import ./geo { Point }
 import ./guest { distance_in, expect_to_follow }
 import ./network { Line }
 import ./old_matcher { OldMatcher }
 import ./sketch {
-  at, bridges_at, junction_feature, line_feature, map_of, moved_by, one_way, points_in,
-  trace_through, two_banks, two_way,
+  Noise, at, bridges_at, junction_feature, line_feature, map_of, moved_by, noisy, one_way,
+  points_in, trace_through, two_banks, two_way,
 }
 import ./town { Tour, Town, trace_of, trimmed }
 
@@ -15,11 +17,12 @@ const map: [u8] = embed "../examples/polder.geojson"
 const trace: [u8] = embed "../examples/ride.gpx"
 const card: [u8] = embed "../examples/card.txt"
 
-fn with_tool(scene: fn()) {
+// Sets the machine up, with the example as its files "map" and "trace".
+pub fn with_tool(scene: fn()) {
   scenarios.run(main, autostart: false, files: [("map", map), ("trace", trace)], scene)
 }
 
-fn refusal(exit_code: Int, message: Str) -> CommandResult {
+pub fn refusal(exit_code: Int, message: Str) -> CommandResult {
   CommandResult { exit_code, stderr: "junctions: {message}\n" }
 }
 
@@ -78,37 +81,6 @@ test "output that's lost is reported" with scenarios {
   })
 }
 
-fn write_map(features: [Text]) {
-  write_file("map", "\{\"type\":\"FeatureCollection\",\"features\":[{features.join(",")}]}")
-}
-
-fn write_trace(points: [Point]) {
-  track = points.map(point => "<trkpt lat=\"{point.latitude}\" lon=\"{point.longitude}\"/>")
-  write_file("trace", "<gpx><trk><trkseg>{track.join("")}</trkseg></trk></gpx>")
-}
-
-// Runs the command on these GeoJSON features and this trace, and passes on what it prints.
-fn with_output(features: [Text], points: [Point], check: fn(Str), options: Str = "") {
-  with_tool(() => {
-    write_map(features)
-    write_trace(points)
-    outcome = run_command("{options} map trace")
-    expect outcome == CommandResult { stdout: outcome.stdout }
-    check(outcome.stdout)
-  })
-}
-
-fn expect_output(features: [Text], points: [Point], output: Str, options: Str = "") {
-  with_output(features, points, printed => { expect printed == "{output}\n" }, options)
-}
-
-// The card's lines, with one space between words, and without its headings.
-fn card_in(output: Str) -> List<Text> {
-  [junctions, legs, .., _] =
-    output.split_text("\n\n").list() else panic("the scores follow the card")
-  ([junctions] + legs.lines()[1..]).map(line => line.words().list().join(" "))
-}
-
 test "an exact trace through any town gives the card that its guide would write" (
   town: Town,
   tour: Tour,
@@ -117,13 +89,6 @@ test "an exact trace through any town gives the card that its guide would write"
   with_output(town.features(), trace_of(blocks), output => {
     expect card_in(output) == town.card_of(blocks)
   })
-}
-
-type Noise = Int where 0 <= it <= 80
-
-fn noisy(points: [Point], noise: Noise, seed: u32) -> List<Point> {
-  var rng = random.new(seed)
-  points.map(point => moved_by(point, rng.between(-noise, noise), rng.between(-noise, noise)))
 }
 
 test "however noisy the trace, a guest can follow its card and obey every sign" (
@@ -361,80 +326,6 @@ test "three points across a canal between two bridges are marked" with scenarios
     most likely           31 of 31        0.0 m     0  0.96   3.8
     """
   expect_output(map_of(lines, bank_ends(30)), along_zuid(30, [12, 13, 14]), output)
-}
-
-test "a line that's mapped twice is one path, with the first name that it's given" with scenarios {
-  output = """
-    Junctions: 01 - 02 - 03 - 04
-
-    From   To    km  Via
-    01     02  0.30  Dijk
-    02     03  0.30  Dijk
-    03     04  0.30  Dijk
-    Total      0.90
-
-    Match         Points on a path  Mean offset  Gaps    km  Cost
-    nearest path          31 of 31        0.0 m     0  0.90   0.0
-    most likely           31 of 31        0.0 m     0  0.90   0.0
-    """
-  lines = [
-    Line { ..two_way("", [(600, 0), (300, 0)]), name: none },
-    two_way("Dijk", [(0, 0), (300, 0), (600, 0), (900, 0)]),
-    two_way("Route", [(600, 0), (900, 0)]),
-  ]
-
-  junctions: List<(Str, Int, Int)> = [("01", 0, 0), ("02", 300, 0), ("03", 600, 0), ("04", 900, 0)]
-  expect_output(map_of(lines, junctions), trace_through([(0, 0), (900, 0)]), output)
-}
-
-test "a two-way copy doesn't open a one-way street" with scenarios {
-  output = """
-    Junctions: 01 - GAP - 02
-
-    From   To     km  Via
-    01     gap  0.29  Dijk
-    GAP               no match for about 0.32 km, from 52.00000,5.00424 to 52.00000,5.00891
-    gap    02   0.29  Kade
-    Total       0.58  not counting gaps
-
-    Match         Points on a path  Mean offset  Gaps    km  Cost
-    nearest path          10 of 10        0.0 m     1  0.58  75.0
-    most likely            8 of 10        0.0 m     1  0.58  37.0
-    """
-  lines = [
-    two_way("Dijk", [(0, 0), (300, 0)]),
-    one_way("Steeg", [(600, 0), (300, 0)]),
-    two_way("Kade", [(600, 0), (900, 0)]),
-    two_way("Steeg", [(300, 0), (600, 0)]),
-  ]
-
-  points = [0, 100, 200, 290, 400, 500, 610, 700, 800, 900].map(east => at(east, 0))
-  expect_output(map_of(lines, [("01", 0, 0), ("02", 900, 0)]), points, output)
-}
-
-test "a circular junction is ridden the right way round" with scenarios {
-  ring = [(-20, 0), (0, -20), (20, 0), (0, 20), (-20, 0)].map(((east, north)) => at(east, north))
-  features: List<Text> = [
-    line_feature("Dijk", "null", [at(-320, 0), at(-20, 0)]),
-    line_feature("Plein", "null", ring).replace(`"oneway":null`, `"junction":"circular"`),
-    line_feature("Weg", "null", [at(0, 20), at(0, 320)]),
-    junction_feature("01", at(-320, 0)),
-    junction_feature("02", at(0, 320)),
-  ]
-
-  points = trace_through([(-320, 0), (-80, 0)], 80) + trace_through([(0, 80), (0, 320)], 80)
-  output = """
-    Junctions: 01 - 02
-
-    From   To    km  Via
-    01     02  0.68  Dijk, Plein, Weg
-    Total      0.68
-
-    Match         Points on a path  Mean offset  Gaps    km  Cost
-    nearest path            8 of 8        0.0 m     0  0.68   5.6
-    most likely             8 of 8        0.0 m     0  0.68   5.6
-    """
-  with_output(features, points, printed => { expect printed == "{output}\n" })
 }
 
 test "a ferry that isn't on the map isn't papered over by turning back to a bridge" with scenarios {
@@ -687,12 +578,6 @@ test "guests skip the lane to a café once its gap is closed, but a ferry stays"
   expect_output(map_of(lines, [("01", 0, 0), ("21", 1140, 0)]), points, output, "--trim 400")
 }
 
-// The rows of what was left out, with one space between words.
-fn list_in(output: Str) -> List<Text> {
-  [_, _, list, _] = output.split_text("\n\n").list() else panic("the output has four parts")
-  list.lines()[1..].map(line => line.words().list().join(" "))
-}
-
 // A town's lengths are all near multiples of 40 m, and this is halfway between two.
 fn town_limit(choice: u8) -> Int { 3020 - 40 * (Int(choice) % 76) }
 
@@ -927,11 +812,6 @@ test "a long side trip stays on the reversed card for guests" with scenarios {
     output,
     "--reverse --trim 500",
   )
-}
-
-fn no_way_back(places: Str) -> CommandResult {
-  reason = "--reverse would send guests against one-way paths"
-  refusal(2, "{reason}. On the card without it, they're at {places}")
 }
 
 test "there's no reversed card against a one-way path, unless that's trimmed away" with scenarios {

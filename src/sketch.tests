@@ -1,4 +1,5 @@
 // Helpers for drawing small maps and traces in meters.
+import random
 import ./geo { Centimeters, Point, meter }
 import ./matcher { Method }
 import ./network { Line, Network }
@@ -61,6 +62,13 @@ pub fn trace_through(corners: [(Int, Int)], meters: Int = 30) -> List<Point> {
   }
 
   trace
+}
+
+pub type Noise = Int where 0 <= it <= 80
+
+pub fn noisy(points: [Point], noise: Noise, seed: u32) -> List<Point> {
+  var rng = random.new(seed)
+  points.map(point => moved_by(point, rng.between(-noise, noise), rng.between(-noise, noise)))
 }
 
 // Points that are written out as "east,north", with spaces between them.
