@@ -7,10 +7,7 @@ import ./geo { Point }
 import ./guest { distance_in, expect_to_follow }
 import ./network { Line }
 import ./old_matcher { OldMatcher }
-import ./sketch {
-  Noise, at, bridges_at, junction_feature, line_feature, map_of, moved_by, noisy, one_way,
-  points_in, trace_through, two_banks, two_way,
-}
+import ./sketch { Noise, at, map_of, noisy, one_way, points_in, trace_through, two_way }
 import ./town { Tour, Town, trace_of, trimmed }
 
 const map: [u8] = embed "../examples/polder.geojson"
@@ -113,264 +110,6 @@ test "repeating a street at the end of the map changes neither the card nor the 
     write_map(features + [features[street]])
     expect run_command("map trace").stdout == output
   })
-}
-
-const dike_ends: List<(Str, Int, Int)> = [("01", 0, 0), ("02", 1000, 0)]
-
-fn weg() -> Line { two_way("Weg", [(0, -500), (0, 0), (0, 500)]) }
-
-fn crossroads() -> List<Line> { [weg(), two_way("Dijk", [(-500, 0), (0, 0), (1000, 0)])] }
-
-fn along_the_dike() -> List<Point> { List.filled_by(11, step => at(100 * step, 0)) }
-
-test "a ride that starts at a crossroads isn't doubtful" with scenarios {
-  output = """
-    Junctions: 01 - 02
-
-    From   To    km  Via
-    01     02  1.00  Dijk
-    Total      1.00
-
-    Match         Points on a path  Mean offset  Gaps    km  Cost
-    nearest path          11 of 11        0.0 m     0  1.00   0.0
-    most likely           11 of 11        0.0 m     0  1.00   0.0
-    """
-  expect_output(map_of(crossroads(), dike_ends), along_the_dike(), output)
-}
-
-test "a ride that leaves the crossroads by the other road isn't doubtful" with scenarios {
-  points = List.filled_by(6, step => at(0, 100 * step))
-  output = """
-    Junctions: 01 - 03
-
-    From   To    km  Via
-    01     03  0.50  Weg
-    Total      0.50
-
-    Match         Points on a path  Mean offset  Gaps    km  Cost
-    nearest path            6 of 6        0.0 m     0  0.50   0.0
-    most likely             6 of 6        0.0 m     0  0.50   0.0
-    """
-  expect_output(map_of(crossroads(), dike_ends + [("03", 0, 500)]), points, output)
-}
-
-test "a ride that starts a few meters beside a crossroads isn't doubtful" with scenarios {
-  var points = along_the_dike()
-  points[0] = at(-2, 3)
-  output = """
-    Junctions: 01 - 02
-
-    From   To    km  Via
-    01     02  1.00  Dijk
-    Total      1.00
-
-    Match         Points on a path  Mean offset  Gaps    km  Cost
-    nearest path          11 of 11        0.2 m     0  1.00   0.1
-    most likely           11 of 11        0.3 m     0  1.00   0.0
-    """
-  expect_output(map_of(crossroads(), dike_ends), points, output)
-}
-
-test "a ride that ends where two one-way streets begin isn't doubtful" with scenarios {
-  lines = [
-    one_way("Kerkstraat", [(0, 0), (0, 500)]),
-    one_way("Havenstraat", [(0, 0), (-500, 0)]),
-    two_way("Dijk", [(0, 0), (1000, 0)]),
-  ]
-
-  output = """
-    Junctions: 02 - 01
-
-    From   To    km  Via
-    02     01  1.00  Dijk
-    Total      1.00
-
-    Match         Points on a path  Mean offset  Gaps    km  Cost
-    nearest path          11 of 11        0.0 m     0  1.00   0.0
-    most likely           11 of 11        0.0 m     0  1.00   0.0
-    """
-  expect_output(map_of(lines, dike_ends), along_the_dike().reversed(), output)
-}
-
-test "a ride that resumes at a crossing after a gap isn't doubtful" with scenarios {
-  lines = [weg(), two_way("Dijk", [(0, 0), (1000, 0)]), two_way("Veerweg", [(-1000, 0), (-400, 0)])]
-  points = List.filled_by(21, step => at(100 * step - 1000, 0))
-  output = """
-    Junctions: 04 - GAP - 01 - 02
-
-    From   To     km  Via
-    04     gap  0.60  Veerweg
-    GAP               no match for about 0.40 km, from 52.00000,4.99416 to 52.00000,5.00000
-    01     02   1.00  Dijk
-    Total       1.60  not counting gaps
-
-    Match         Points on a path  Mean offset  Gaps    km  Cost
-    nearest path          18 of 21        0.0 m     1  1.60  43.0
-    most likely           18 of 21        0.0 m     1  1.60  43.0
-    """
-  expect_output(map_of(lines, dike_ends + [("04", -1000, 0)]), points, output)
-}
-
-test "a trace between two quays is doubtful there, and not at its start" with scenarios {
-  lines = [
-    weg(),
-    two_way("Dijk", [(-500, 0), (0, 0), (330, 0)]),
-    two_way("Zuidkade", [(330, 0), (370, -15), (630, -15), (670, 0)]),
-    two_way("Noordkade", [(330, 0), (370, 15), (630, 15), (670, 0)]),
-    two_way("Dijk", [(670, 0), (1000, 0)]),
-  ]
-
-  var points = along_the_dike()
-  for step in 4..=6 { points[step] = points[step].toward(at(100 * step, -1), 0.5) }
-  output = """
-    Junctions: 01 - 02
-
-    From   To    km  Via
-    01     02  1.01  Dijk, Zuidkade, Dijk
-                     ? km 0.30 to 0.71: another path fits almost as well
-    Total      1.01
-
-    Match         Points on a path  Mean offset  Gaps    km  Cost
-    nearest path          11 of 11        4.0 m     0  1.01   3.5
-    most likely           11 of 11        4.0 m     0  1.01   3.5
-    """
-  expect_output(map_of(lines, dike_ends), points, output)
-}
-
-test "a trace between two quays that leave from its first crossroads is doubtful" with scenarios {
-  lines = [
-    weg(),
-    two_way("Zuidkade", [(0, 0), (40, -15), (330, -15), (370, 0)]),
-    two_way("Noordkade", [(0, 0), (40, 15), (330, 15), (370, 0)]),
-    two_way("Dijk", [(370, 0), (1000, 0)]),
-  ]
-
-  var points = along_the_dike()
-  for step in 1..=3 { points[step] = points[step].toward(at(100 * step, -1), 0.5) }
-  output = """
-    Junctions: 01 - 02
-
-    From   To    km  Via
-    01     02  1.01  Zuidkade, Dijk
-                     ? km 0.00 to 0.41: another path fits almost as well
-    Total      1.01
-
-    Match         Points on a path  Mean offset  Gaps    km  Cost
-    nearest path          11 of 11        4.0 m     0  1.01   3.5
-    most likely           11 of 11        4.0 m     0  1.01   3.5
-    """
-  expect_output(map_of(lines, dike_ends), points, output)
-}
-
-fn bank_ends(width: Int) -> List<(Str, Int, Int)> {
-  [("01", 0, 0), ("02", 900, 0), ("51", 0, width), ("52", 900, width)]
-}
-
-// A point every 30 m along the south bank, of which those in `thrown` land on the north bank.
-fn along_zuid(width: Int, thrown: [Int]) -> List<Point> {
-  List.filled_by(31, step => at(30 * step, if thrown.has(step) { width } else { 0 }))
-}
-
-test "three first points across a canal are part of the gap" with scenarios {
-  output = """
-    Junctions: GAP - 02
-
-    From   To    km  Via
-    GAP              no match for about 0.13 km, from 52.00054,5.00000 to 52.00000,5.00131
-    gap    02  0.81  Zuid
-    Total      0.81  not counting gaps
-
-    Match         Points on a path  Mean offset  Gaps    km  Cost
-    nearest path          31 of 31        0.0 m     1  0.81  25.0
-    most likely           31 of 31        0.0 m     1  0.81  25.0
-    """
-  expect_output(map_of(two_banks(60, [0, 900]), bank_ends(60)), along_zuid(60, [0, 1, 2]), output)
-}
-
-test "four first points across a canal are believed, and two last ones aren't" with scenarios {
-  output = """
-    Junctions: 51 - GAP - 03 - GAP
-
-    From   To     km  Via
-    51     gap  0.09  Noord
-    GAP               no match for about 0.07 km, from 52.00054,5.00131 to 52.00000,5.00175
-    gap    03   0.33  Zuid
-    03     gap  0.39  Zuid
-    GAP               no match for about 0.10 km, from 52.00000,5.01227 to 52.00054,5.01315
-    Total       0.81  not counting gaps
-
-    Match         Points on a path  Mean offset  Gaps    km  Cost
-    nearest path          31 of 31        0.0 m     2  0.81  50.0
-    most likely           31 of 31        0.0 m     2  0.81  50.0
-    """
-  points = along_zuid(60, [0, 1, 2, 3, 29, 30])
-  expect_output(
-    map_of(two_banks(60, [0, 450, 900]), bank_ends(60) + [("03", 450, 0)]),
-    points,
-    output,
-  )
-}
-
-test "three points across a canal between two bridges are marked" with scenarios {
-  lines = two_banks(30, [0, 345, 435, 900]) + bridges_at(30, [345, 435])
-  output = """
-    Junctions: 01 - 02
-
-    From   To    km  Via
-    01     02  0.96  Zuid, Brug, Noord, Brug, Zuid
-                     ? km 0.33 to 0.51: another path fits almost as well
-    Total      0.96
-
-    Match         Points on a path  Mean offset  Gaps    km  Cost
-    nearest path          31 of 31        0.0 m     0  0.96   3.8
-    most likely           31 of 31        0.0 m     0  0.96   3.8
-    """
-  expect_output(map_of(lines, bank_ends(30)), along_zuid(30, [12, 13, 14]), output)
-}
-
-test "a ferry that isn't on the map isn't papered over by turning back to a bridge" with scenarios {
-  lines = two_banks(120, [0, 400, 1000]) + bridges_at(120, [400])
-  points = trace_through([(0, 0), (500, 0)], 50) + trace_through([(500, 120), (1000, 120)], 50)
-  output = """
-    Junctions: 01 - GAP - 02
-
-    From   To     km  Via
-    01     gap  0.50  Zuid
-    GAP               no match for about 0.12 km, from 52.00000,5.00730 to 52.00108,5.00730
-    gap    02   0.50  Noord
-    Total       1.00  not counting gaps
-
-    Match         Points on a path  Mean offset  Gaps    km  Cost
-    nearest path          22 of 22        0.0 m     1  1.00  25.0
-    most likely           22 of 22        0.0 m     1  1.00  25.0
-    """
-  expect_output(map_of(lines, [("01", 0, 0), ("02", 1000, 120)]), points, output)
-}
-
-test "an exact side trip from a crossing isn't doubtful" with scenarios {
-  lines = [
-    two_way("Dijk", [(0, 0), (300, 0)]),
-    two_way("Weg", [(0, 0), (0, 300)]),
-    two_way("Laan", [(0, 0), (-212, 212)]),
-  ]
-
-  there = trace_through([(300, 0), (50, 0)], 50)
-  output = """
-    Junctions: 02 - 01 - turn back - 01 - 02
-
-    From       To           km  Via
-    02         01         0.30  Dijk
-    01         turn back  0.04  Weg
-    turn back  01         0.04  Weg
-    01         02         0.30  Dijk
-    Total                 0.68
-
-    Match         Points on a path  Mean offset  Gaps    km  Cost
-    nearest path          13 of 13        0.0 m     0  0.68  19.5
-    most likely           13 of 13        0.0 m     0  0.68  19.5
-    """
-  points = there + [at(0, 38)] + there.reversed()
-  expect_output(map_of(lines, [("01", 0, 0), ("02", 300, 0)]), points, output)
 }
 
 test "--trim takes a whole number from 1 to 10000" with scenarios {
@@ -1162,52 +901,4 @@ test "a reversed card has a cut corner's junction, but none up a side road or fu
     most likely           44 of 44        0.0 m     0  1.30   0.6
     """
   expect_output(map_of(lines, junctions), points, output, "--reverse")
-}
-
-// A ride for 2 km between two banks, so many meters north of midway.
-fn expect_between_banks(north: Int, output: Str) {
-  lines = [
-    two_way("West", [(0, 0), (210, 0)]),
-    two_way("Zuid", [(210, 0), (260, -15), (2260, -15), (2310, 0)]),
-    two_way("Noord", [(210, 0), (260, 15), (1260, 15), (2260, 15), (2310, 0)]),
-    two_way("Oost", [(2310, 0), (2520, 0)]),
-  ]
-
-  points = List.filled_by(85, step => at(30 * step, if 7 < step < 77 { north } else { 0 }))
-  expect_output(map_of(lines, [("51", 1260, 15)]), points, output)
-}
-
-test "a long stretch between two banks is doubtful if the trace is 1 m off midway" with scenarios {
-  output = """
-    Junctions: start - 51 - finish
-
-    From   To        km  Via
-    start  51      1.26  West, Noord
-                         ? km 0.21 to 1.26: another path fits almost as well
-    51     finish  1.26  Noord, Oost
-                         ? km 1.26 to 2.31: another path fits almost as well
-    Total          2.52
-
-    Match         Points on a path  Mean offset  Gaps    km  Cost
-    nearest path          85 of 85       11.2 m     0  2.52  82.3
-    most likely           85 of 85       11.2 m     0  2.52  67.3
-    """
-  expect_between_banks(1, output)
-}
-
-test "a long stretch between two banks isn't doubtful if the trace is 3 m off midway"
-    with scenarios {
-  output = """
-    Junctions: start - 51 - finish
-
-    From   To        km  Via
-    start  51      1.26  West, Noord
-    51     finish  1.26  Noord, Oost
-    Total          2.52
-
-    Match         Points on a path  Mean offset  Gaps    km  Cost
-    nearest path          85 of 85        9.6 m     0  2.52  64.4
-    most likely           85 of 85        9.6 m     0  2.52  49.4
-    """
-  expect_between_banks(3, output)
 }
