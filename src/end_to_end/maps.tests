@@ -1,8 +1,9 @@
 // What the card makes of a map's tags, and of lines that it has twice.
-import server/scenarios
+import server/scenarios { run_command }
+import ../main { refusal, with_tool }
 import ../network { Line }
 import ../sketch { at, junction_feature, line_feature, map_of, one_way, trace_through, two_way }
-import ./command { expect_output, with_output }
+import ./command { expect_output, write_map, write_trace }
 
 test "a line that's mapped twice is one path, with the first name that it's given" with scenarios {
   output = """
@@ -75,5 +76,40 @@ test "a circular junction is ridden the right way round" with scenarios {
     nearest path            8 of 8        0.0 m     0  0.68   5.6
     most likely             8 of 8        0.0 m     0  0.68   5.6
     """
-  with_output(features, points, printed => { expect printed == "{output}\n" })
+  expect_output(features, points, output)
+}
+
+test "a ride follows one-way tags and an unnamed path past two corners of a junction"
+    with scenarios {
+  quay = line_feature("Kade", `"yes"`, [at(905, 0), at(360, 0)])
+  paths: List<Text> = [
+    line_feature("Brug", "null", [at(0, 0), at(8, 0)]),
+    line_feature("Straat", `"-1"`, [at(300, 0), at(8, 0)]),
+    line_feature(none, "null", [at(300, 0), at(360, 0)]),
+    quay.replace(`"yes"`, `"yes","oneway:bicycle":"no"`),
+  ]
+
+  signs = map_of([], [("01", 0, 0), ("12", 300, 0), ("12", 360, 0), ("02", 905, 0)])
+  output = """
+    Junctions: 01 - 12 - finish
+
+    From   To        km  Via
+    01     12      0.28  Straat
+    12     finish  0.56  unnamed path, Kade
+    Total          0.84
+
+    Match         Points on a path  Mean offset  Gaps    km  Cost
+    nearest path          29 of 29        0.0 m     0  0.84   0.0
+    most likely           29 of 29        0.0 m     0  0.84   0.0
+    """
+  expect_output(paths + signs, trace_through([(20, 0), (860, 0)]), output)
+}
+
+test "a junction between two of a line's points is refused" with scenarios {
+  with_tool(() => {
+    write_map(map_of([two_way("Dijk", [(0, 0), (300, 0)])], [("07", 150, 0)]))
+    write_trace(trace_through([(0, 0), (300, 0)]))
+    expect run_command("map trace")
+      == refusal(2, "map: junction 07 at 52.00000,5.00219 isn't a point of any path")
+  })
 }

@@ -271,3 +271,32 @@ test "20 m of one-way street at the start do stop --reverse" with scenarios {
     expect run_command("--reverse map trace") == no_way_back("km 0.00 to 0.02 (Inrit)")
   })
 }
+
+test "At km doesn't count the few meters of one-way street at either end" with scenarios {
+  lines = [
+    one_way("Inrit", [(0, 300), (0, 0)]),
+    two_way("Dijk", [(0, 0), (308, 0), (900, 0)]),
+    two_way("Laantje", [(308, 0), (308, 400)]),
+    one_way("Uitrit", [(900, 0), (900, 300)]),
+  ]
+
+  map = map_of(lines, [("01", 0, 0), ("02", 900, 0)])
+  points = trace_through([(-2, 8), (30, 0), (300, 0)])
+    + trace_through([(308, 30), (308, 150), (308, 30)])
+    + trace_through([(330, 0), (870, 0), (902, 9)])
+  output = """
+    Junctions: 02 - 01
+
+    From   To    km  Via
+    02     01  0.90  Dijk
+    Total      0.90
+
+    Left out  At km    km  Where
+    loop       0.59  0.30  Laantje
+
+    Match         Points on a path  Mean offset  Gaps    km  Cost
+    nearest path          40 of 40        0.1 m     0  1.22  18.9
+    most likely           40 of 40        0.1 m     0  1.22  18.9
+    """
+  expect_output(map, points, output, "--trim 500 --reverse")
+}
