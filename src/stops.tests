@@ -54,6 +54,23 @@ test "a junction across a canal is no stop" {
   expect along(network, run.stretches, :start, :finish)[0].landmark == :start
 }
 
+// The start of a ride from just between junctions 1 and 2. Each is two paths of 10 m away, and the
+// map has those in this order, by how far north they begin.
+fn start_between(order: List<Int>) -> Text {
+  road = order.map(north => two_way("Weg", [(0, north), (0, north + 10)]))
+  network = network_of(road + [two_way("Dijk", [(0, 0), (300, 0)])], [("1", 0, -20), ("2", 0, 20)])
+  dike = network.shapes[4].path
+  ride = Stretch { lane: dike.lanes()[0], from: 0, to: dike.length, doubt: none }
+  along(network, [ride], :start, :finish)[0].landmark.text()
+}
+
+test start_between {
+  [-20, -10, 10, 0] => "1"
+  [-20, 10, 0, -10] => "2"
+  [-10, -20, 10, 0] => "2"
+  [-10, 0, 10, -20] => "1"
+}
+
 // A square full of short paths, some of them one-way, and a walk across it from a long road to
 // another. The walk never turns back.
 data Square { network: Network, walk: List<Lane> }
@@ -153,5 +170,60 @@ test "the stops are the junctions on the ride, and the cut corners that trying e
     stops = along(square.network, stretches, :start, :finish)
     expect stops.map(stop => (stop.landmark.text(), Int(stop.at)))
       == expected + [("finish", stretches.size)]
+  }
+}
+
+// The numbers of the junctions that are nearest to a place on a lane, if any is within 30 m.
+fn Square.nearest_to(self, lane: Lane, offset: Centimeters) -> List<Text> {
+  var found = List<(Int, Text)>()
+  for junction in Set.of(@network.shapes.flat_map(shape => [shape.path.first, shape.path.last])) {
+    number = @network.junction_at(junction) else continue
+    for (end, to_end) in [(lane.start(), offset), (lane.end(), lane.path.length - offset)] {
+      ways = @ways(end, junction, 30 * meter - to_end, [])
+      found.extend(ways.map(way => (to_end + way.sum(path => path.length), Text(number))))
+    }
+  }
+
+  (least, _) = found.min() else return []
+  found.filter(((distance, _)) => distance == least).map(((_, number)) => number)
+}
+
+fn expect_one_of(numbers: [Text], otherwise: Str, stop: Stop?) {
+  name = stop?.landmark.text() else panic("a ride has a start")
+  expect if numbers.is_empty() { name == otherwise } else { numbers.has(name) }
+}
+
+// Returns none if a path is one-way.
+fn retraced(stretches: [Stretch]) -> List<Stretch>? {
+  var back = List<Stretch>()
+  for Stretch { lane, from, to, doubt } in reverse stretches {
+    length = lane.path.length
+    back.push(Stretch { lane: try lane.opposite(), from: length - to, to: length - from, doubt })
+  }
+
+  back
+}
+
+test "a ride starts, ends or turns back at the nearest junction that trying every way finds" (
+  seed: u32,
+) {
+  square = Square(seed)
+  whole = square.walk.map(lane => Stretch { lane, from: 0, to: lane.path.length, doubt: none })
+  for index in 1..whole.size - 1 {
+    stretch = whole[index]
+    for quarters in 1..=4 {
+      offset = stretch.to * quarters / 4
+      there = whole[..index] + [stretch.part(0, offset)]
+      onward =
+        ([stretch.part(offset, stretch.to)] + whole[index + 1..]).filter(part => part.length() > 0)
+      nearest = square.nearest_to(stretch.lane, offset)
+      expect_one_of(nearest, "start", along(square.network, onward, :start, :finish).first())
+      expect_one_of(nearest, "finish", along(square.network, there, :start, :finish).last())
+
+      // A turn ends no leg if the leg before it ended at the same number.
+      back = retraced(there) else continue
+      round_trip = along(square.network, there + back, :start, :finish)
+      expect_one_of(nearest, "turn back", round_trip.last_where(stop => stop.at <= there.size))
+    }
   }
 }
