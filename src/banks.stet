@@ -9,7 +9,7 @@ import ./geo { Centimeters, Point, meter }
 import ./lanes { Lane, Position }
 import ./layers { Graph, Node, goal, origin }
 import ./network { Network }
-import ./runs { Stretch }
+import ./runs { Stretch, total_length }
 import ./samples { Sample, few_samples }
 import ./segments { Segment }
 
@@ -27,7 +27,7 @@ pub fn along(
   anchors: [Anchor],
   samples: [Sample],
 ) -> List<Size> {
-  if stretches.sum(stretch => stretch.length()) < least_length { return [] }
+  if total_length(stretches) < least_length { return [] }
   course = Course { stretches, stations: stations_of(network, stretches, anchors) }
   var graph = Graph(), ways = course.first_ways(network, samples.first_items(few_samples + 1))
   for next in 1..course.stations.size {

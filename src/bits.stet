@@ -2,7 +2,7 @@
 import ./geo { Centimeters, meter }
 import ./network { Network }
 import ./rides { Ride, Section, stretches_in }
-import ./runs { Stretch, is_connected, length_of }
+import ./runs { Stretch, is_connected, length_of, total_length }
 import ./stops
 import ./slivers { is_sliver, named_paths }
 
@@ -54,8 +54,8 @@ pub fn Clipped.new(network: Network, ride: Ride) -> Clipped {
 
     (from, to) = kept_range(network, run.stretches)
     sections.push(:run(run.part(from, to)))
-    first = run.stretches[..from].sum(stretch => stretch.length())
-    last = run.stretches[to..].sum(stretch => stretch.length())
+    first = total_length(run.stretches[..from])
+    last = total_length(run.stretches[to..])
     prove run.stretches == run.stretches[..from] + run.stretches[from..to] + run.stretches[to..]
     prove first + length_of(run.stretches[from..to]) + last == length_of(run.stretches)
     bits.push(Bit { begins: ridden, length: first })

@@ -3,7 +3,7 @@ import ./geo { Centimeters }
 import ./lanes { Place }
 import ./network { Network }
 import ./rides { Gap, Ride, gaps_in, stretches_in }
-import ./runs { Run, Stretch, is_connected, length_of }
+import ./runs { Run, Stretch, is_connected, length_of, total_length }
 import ./stops { Landmark }
 
 // A distance as it's printed. Its unit is 10 m.
@@ -130,7 +130,7 @@ fn Card.add_leg(edit self, from: Landmark, to: Landmark, stretches: [Stretch]) {
   claim @stretches() == (old self).stretches() + stretches
   claim @gaps() == (old self).gaps()
 
-  @ridden += stretches.sum(stretch => stretch.length())
+  @ridden += total_length(stretches)
   total = rounded(@ridden)
   @rows.push(:leg(Leg { from, to, stretches, distance: total - @total }))
   @total = total

@@ -2,7 +2,7 @@
 import ./geo { Centimeters, Point, meter }
 import ./lanes { Lane, Place }
 import ./network { Network }
-import ./runs { Stretch }
+import ./runs { Stretch, total_length }
 import ./samples { few_samples }
 
 // A detour is at least this much longer than the way that it leaves and rejoins.
@@ -103,9 +103,7 @@ fn Window.turns_back(self) -> Bool {
   false
 }
 
-fn Window.length_to(self, at: Size) -> Centimeters {
-  @stretches[@from..at].sum(stretch => stretch.length())
-}
+fn Window.length_to(self, at: Size) -> Centimeters { total_length(@stretches[@from..at]) }
 
 fn Window.start(self) -> Way {
   far = @anchors.map(anchor => anchor.point)
@@ -117,7 +115,7 @@ fn Way.followed_by(self, stretches: [Stretch], network: Network) -> Way {
   Way {
     end: last.end(),
     last: last.lane,
-    length: @length + stretches.sum(stretch => stretch.length()),
+    length: @length + total_length(stretches),
     far: @far.filter(point => not stretches.any(stretch => is_near(network, stretch, point))),
   }
 }

@@ -6,7 +6,7 @@ import ./geo { Centimeters, meter }
 import ./network { Network }
 import ./reversal { OneWayPart }
 import ./rides { Gap }
-import ./runs { Stretch }
+import ./runs { Stretch, total_length }
 import ./scores { Score }
 import ./trimming { LeftOut }
 import ./slivers { named_paths }
@@ -22,7 +22,7 @@ pub fn of_card(network: Network, card: Card) -> Text {
       :leg(leg) => {
         rows.push([leg.from.text(), leg.to.text(), "{leg.distance}", via(network, leg.stretches)])
         for doubt in describe_doubts(leg, ridden) { rows.push(["", "", "", doubt]) }
-        ridden += length_of(leg.stretches)
+        ridden += total_length(leg.stretches)
       }
       :gap(gap) => rows.push(["GAP", "", "", describe_gap(gap)])
     }
@@ -62,7 +62,7 @@ fn via(network: Network, stretches: [Stretch]) -> Text {
 fn describe_doubts(leg: Leg, ridden_before: Centimeters) -> List<Text> {
   var lines = List<Text>(), from = ridden_before
   for stretches in leg.stretches.chunks_by(stretch => stretch.doubt) {
-    to = from + length_of(stretches)
+    to = from + total_length(stretches)
     if stretches[0].doubt is some(doubt) {
       lines.push("? km {rounded(from)} to {rounded(to)}: {doubt.reason}")
     }
@@ -72,8 +72,6 @@ fn describe_doubts(leg: Leg, ridden_before: Centimeters) -> List<Text> {
 
   lines
 }
-
-fn length_of(stretches: [Stretch]) -> Centimeters { stretches.sum(stretch => stretch.length()) }
 
 fn describe_gap(gap: Gap) -> Text {
   "no match for about {rounded(gap.length())} km, {ends_of(gap)}"
@@ -101,7 +99,7 @@ pub fn of_left_out(network: Network, left_out: [LeftOut]) -> Text {
 // Says why there's no reversed card, in the kilometers of the card that can be printed.
 pub fn of_one_way_parts(network: Network, parts: [OneWayPart]) -> Text {
   places = parts.map(part => {
-    ends = part.begins + length_of(part.stretches)
+    ends = part.begins + total_length(part.stretches)
     "km {rounded(part.begins)} to {rounded(ends)} ({via(network, part.stretches)})"
   })
 

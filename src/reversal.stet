@@ -3,7 +3,7 @@ import ./bits { Bit, Clipped, only_lacks_bits }
 import ./geo { Centimeters }
 import ./network { Network }
 import ./rides { Gap, Ride, Section, stretches_in }
-import ./runs { Run, Stretch, length_of }
+import ./runs { Run, Stretch, length_of, total_length }
 import ./trimming { LeftOut, Trimmed }
 
 // An unbroken part of a ride that may only be ridden as it was. `begins` is how far along it began.
@@ -164,7 +164,7 @@ fn one_way_parts(network: Network, ride: Ride, bits: [Bit]) -> List<OneWayPart> 
   for section in ride.sections {
     :run(run) = section else continue
     for stretches in run.stretches.chunks_by(stretch => network.way_back(stretch.lane) is none) {
-      length = stretches.sum(stretch => stretch.length())
+      length = total_length(stretches)
       if network.way_back(stretches[0].lane) is none
           and not bits.has(Bit { begins: ridden, length }) {
         parts.push(OneWayPart { begins: ridden, stretches })

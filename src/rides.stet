@@ -139,7 +139,7 @@ pub fn Ride.new(network: Network, samples: [Sample], choices: [Choice<State>]) -
     at = next
     if run.stretches.is_empty() { continue }
     is_beside_gap = first > 0 or last + 1 < samples.size
-    is_short = run.stretches.sum(stretch => stretch.length()) < short_run
+    is_short = run.length() < short_run
     if is_beside_gap and is_short and points <= few_samples {
       prove is_short_piece(network, samples, choices, first, next)
       continue

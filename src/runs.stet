@@ -43,6 +43,13 @@ pub fn Stretch.distance_to(self, place: Place) -> Centimeters? {
   if @from < offset < @to { offset - @from } else { none }
 }
 
+pub fn total_length(stretches: [Stretch]) -> Centimeters {
+  claim result == length_of(stretches)
+
+  stretches.sum(stretch => stretch.length())
+}
+
+// Claims have their own sum, so that a slip in the code's can't change them too.
 pub spec fn length_of(stretches: [Stretch]) -> Int { stretches.sum(stretch => stretch.length()) }
 
 // One centimeter of a ride, with its mark. Rides with the same steps only differ in how they're cut
@@ -94,7 +101,7 @@ pub fn Run.new(start: Place) -> Run {
 
 pub fn Run.start(self) -> Place { @stretches.first()?.start() else @end }
 
-pub fn Run.length(self) -> Centimeters { @stretches.sum(stretch => stretch.length()) }
+pub fn Run.length(self) -> Centimeters { total_length(@stretches) }
 
 // The stretches with indexes from `from` up to `to`.
 pub fn Run.part(self, from: Size, to: Size) -> Run {

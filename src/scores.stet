@@ -29,14 +29,12 @@ pub fn Match.new(method: Method, network: Network, samples: [Sample]) -> Match {
     offsets.push(fix.offset_of(sample) else continue)
   }
 
-  stretches =
-    ride.sections.flat_map(section => if section is :run(run) { run.stretches } else { [] })
   score = Score {
     samples: samples.size,
     on_path: offsets.size,
     mean_offset: offsets.sum().checked_div(offsets.size),
     gaps: ride.sections.count(section => section is :gap(_)),
-    ridden: stretches.sum(stretch => stretch.length()),
+    ridden: ride.length(),
     cost: choices.last()?.total else 0,
   }
 

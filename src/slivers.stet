@@ -1,7 +1,7 @@
 // Which of a leg's paths its `Via` names.
 import ./geo { meter }
 import ./lanes { Path }
-import ./runs { Stretch, length_of }
+import ./runs { Stretch, length_of, total_length }
 
 // It always names one, even if the leg only has slivers.
 pub fn named_paths(leg: [Stretch]) -> List<Path> {
@@ -16,5 +16,5 @@ pub fn is_sliver(visit: [Stretch]) -> Bool {
   claim if result { length_of(visit) < 15 * meter }
 
   is_partial = visit[0].start() is :within(_, _) or visit[visit.size - 1].end() is :within(_, _)
-  is_partial and visit.sum(stretch => stretch.length()) < 15 * meter
+  is_partial and total_length(visit) < 15 * meter
 }

@@ -3,7 +3,7 @@ import ./geo { Centimeters, meter }
 import ./loops { Loop }
 import ./network { Network }
 import ./rides { Gap, Ride, Section, ends_of, gaps_in, stretches_in }
-import ./runs { Stretch, length_of, steps_of }
+import ./runs { Stretch, length_of, steps_of, total_length }
 import ./shortcuts { ClosedGap, Joined }
 
 // A loop stays if less than this would be left of its piece.
@@ -13,7 +13,7 @@ pub type Part = loop(List<Stretch>) | gap(Gap)
 
 pub fn Part.length(self) -> Centimeters {
   match self {
-    :loop(stretches) => stretches.sum(stretch => stretch.length())
+    :loop(stretches) => total_length(stretches)
     :gap(gap) => gap.length()
   }
 }
