@@ -4,12 +4,11 @@
 // The search follows every such way beside the run at once. Their moves make a graph, in which a
 // sample costs what it's nearer to the ride than to the way, less the lead that the ride needs. So
 // a part of the run is doubtful if some route through the graph that passes it costs less than 0.
-import ./detours { Anchor }
 import ./geo { Centimeters, Point, meter }
 import ./lanes { Lane, Position }
 import ./layers { Graph, Node, goal, origin }
 import ./network { Network }
-import ./runs { Stretch, total_length }
+import ./runs { Anchor, Stretch, StretchRange, total_length }
 import ./samples { Sample, few_samples }
 import ./segments { Segment }
 
@@ -20,13 +19,13 @@ const least_length = 100 * meter
 // The ride is only sure if its samples are on average this much nearer to it than to the way.
 const least_lead = 4 * meter
 
-// The indexes of the doubtful stretches. `samples` has the run's own.
+// The doubtful parts of the run, in order, and none touching the next. `samples` has the run's own.
 pub fn along(
   network: Network,
   stretches: [Stretch],
   anchors: [Anchor],
   samples: [Sample],
-) -> List<Size> {
+) -> List<StretchRange> {
   if total_length(stretches) < least_length { return [] }
   course = Course { stretches, stations: stations_of(network, stretches, anchors) }
   var graph = Graph(), ways = course.first_ways(network, samples.first_items(few_samples + 1))
@@ -35,8 +34,16 @@ pub fn along(
     ways = course.pass(network, arrived, next, edit graph)
   }
 
-  var doubtful = graph.layers_below_zero().map(layer => course.stations[layer + 1].at)
-  doubtful.dedup()
+  var doubtful = List<StretchRange>()
+  for layer in graph.layers_below_zero() {
+    at = course.stations[layer + 1].at
+    if edit doubtful.last() is some(last) and at <= last.to {
+      last.to = at + 1
+    } else {
+      doubtful.push(StretchRange { from: at, to: at + 1 })
+    }
+  }
+
   doubtful
 }
 

@@ -1,7 +1,7 @@
 import ./canals { Canal }
 import ./network { Line }
 import ./samples { of_trace }
-import ./sketch { at, in_meters, network_of, one_way, ride_of, trace_through, two_banks, two_way }
+import ./sketch { at, meters_of, network_of, one_way, ride_of, trace_through, two_banks, two_way }
 
 // The doubtful parts of the ride that an exact trace gives, in meters from its start, if each of
 // its points had been recorded at the one in `recorded`.
@@ -17,16 +17,7 @@ fn doubtful(network: Network, exact: [Point], recorded: [Point]) -> List<(Int, I
   }
 
   found = along(network, stretches, anchors, of_trace(network, recorded))
-  var parts = List<(Int, Int)>(), ridden = 0
-  for index, stretch in stretches {
-    from = in_meters(ridden)
-    ridden += stretch.length()
-    if not found.has(index) { continue }
-    if index == 0 or not found.has(index - 1) { parts.push((from, from)) }
-    parts[parts.size - 1].1 = in_meters(ridden)
-  }
-
-  parts
+  found.map(range => (meters_of(stretches[..range.from]), meters_of(stretches[..range.to])))
 }
 
 fn expect_as_by_hand(canal: Canal) {

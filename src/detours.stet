@@ -2,7 +2,7 @@
 import ./geo { Centimeters, Point, meter }
 import ./lanes { Lane, Place }
 import ./network { Network }
-import ./runs { Stretch, total_length }
+import ./runs { Anchor, Stretch, StretchRange, total_length }
 import ./samples { few_samples }
 
 // A detour is at least this much longer than the way that it leaves and rejoins.
@@ -11,20 +11,17 @@ const least_extra = 20 * meter
 // A point that's further than this from a way can't have been recorded on it.
 const longest_throw = 150 * meter
 
-// A sample that a run rests on. Its place comes just before the stretch with index `at`.
-pub data Anchor { point: Point, at: Size }
-
 // For each such detour, the range of stretches from the point before its own to the point after.
 // One that's doubtful all along is left out, which saves the longest searches of a sparse trace.
-pub fn along(network: Network, stretches: [Stretch], anchors: [Anchor]) -> List<(Size, Size)> {
-  var ranges = List<(Size, Size)>()
+pub fn along(network: Network, stretches: [Stretch], anchors: [Anchor]) -> List<StretchRange> {
+  var ranges = List<StretchRange>()
   for index, before in anchors {
     for count in 1..=few_samples {
       after = anchors.get(index + count + 1) else break
       if stretches[before.at..after.at].all(stretch => stretch.doubt is not none) { continue }
       between = anchors[index + 1..index + count + 1]
       window = Window { stretches, from: before.at, to: after.at, anchors: between }
-      if window.has_detour(network) { ranges.push((before.at, after.at)) }
+      if window.has_detour(network) { ranges.push(StretchRange { from: before.at, to: after.at }) }
     }
   }
 

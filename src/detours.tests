@@ -88,10 +88,12 @@ fn Outing.network(self) -> Network {
 
 test "the detours are those that trying every way finds" (seed: u32) {
   outing = Outing(seed)
-  var expected = List<(Size, Size)>()
+  var expected = List<StretchRange>()
   for before, (from, _) in outing.points {
     for after in before + 2..min(before + 5, outing.points.size) {
-      if outing.has_detour(before, after) { expected.push((from, outing.points[after].0)) }
+      if outing.has_detour(before, after) {
+        expected.push(StretchRange { from, to: outing.points[after].0 })
+      }
     }
   }
 

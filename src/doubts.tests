@@ -39,7 +39,7 @@ test "a loss of signal, a stray point and a far one are marked" {
 }
 
 test "a route round something that the trace goes through is marked" {
-  expect marked(dike_with_bend(70), dike_with([], 420)) == "sure 300, detour 260, sure 480"
+  expect marked(dike_with_bend(70), dike_with([], 420)) == "sure 300, long_route 260, sure 480"
 }
 
 test "each doubt begins at its limit" {
@@ -48,7 +48,7 @@ test "each doubt begins at its limit" {
   expect marked(canal(), dike_with([at(360, -24)], 420)) == "sure 900"
   expect marked(canal(), dike_with([at(360, -26)], 420)) == "sure 300, far_off 120, sure 480"
   expect marked(dike_with_bend(54), dike_with([], 420)) == "sure 1008"
-  expect marked(dike_with_bend(56), dike_with([], 420)) == "sure 300, detour 232, sure 480"
+  expect marked(dike_with_bend(56), dike_with([], 420)) == "sure 300, long_route 232, sure 480"
 }
 
 test "a stray point with no riding around it marks the next stretch, or else the last" {

@@ -85,7 +85,7 @@ pub fn Hop.follow(self, target: Position, doubt: Doubt?, edit run: Run) {
 
 fn Hop.doubt_about(self, length: Centimeters) -> Doubt? {
   if @straight > long_silence { return :no_signal }
-  if length > @straight * 3 / 2 + search_radius { :detour } else { none }
+  if length > @straight * 3 / 2 + search_radius { :long_route } else { none }
 }
 
 // Whether a second route is almost as likely as the cheapest. The search has no runner-up for it,

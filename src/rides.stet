@@ -1,12 +1,12 @@
 // Joins a match's positions up into runs, with gaps between them.
 import ./banks
-import ./detours { Anchor }
+import ./detours
 import ./doubts
 import ./geo { Centimeters, Point, meter }
 import ./lanes { Place }
 import ./matcher { Fix, State, is_match }
 import ./network { Network }
-import ./runs { Run, Stretch, length_of }
+import ./runs { Anchor, Run, Stretch, length_of }
 import ./samples { Sample, few_samples }
 import ./viterbi { Choice, Cost }
 
@@ -338,12 +338,10 @@ fn run_from(network: Network, samples: [Sample], choices: [Choice<State>], start
   }
 
   // These marks come last, so that they replace no other.
-  for (from, to) in detours.along(network, run.stretches, anchors) {
-    for index in from..to { run.mark(index, :rival) }
-  }
-
-  for index in banks.along(network, run.stretches, anchors, samples[start.found_at..at]) {
-    run.mark(index, :rival)
+  rivaled = detours.along(network, run.stretches, anchors)
+    + banks.along(network, run.stretches, anchors, samples[start.found_at..at])
+  for range in rivaled {
+    for index in range.from..range.to { run.mark(index, :rival) }
   }
 
   Progress { run, points: anchors.size, last, next: at }

@@ -1,5 +1,5 @@
 // Unbroken parts of a ride.
-import ./geo { Centimeters }
+import ./geo { Centimeters, Point }
 import ./lanes { Lane, Place, Position }
 import ./network { Network }
 
@@ -7,7 +7,7 @@ import ./network { Network }
 pub table Doubt | reason: Str {
   stray_points  | "stray points were left out"
   no_signal     | "no points were recorded"
-  detour        | "the route is much longer than the trace"
+  long_route    | "the route is much longer than the trace"
   rival         | "another path fits almost as well"
   far_off       | "the trace is far from the path"
   left_the_path | "the trace left the path here"
@@ -83,6 +83,12 @@ pub type Run { pub readonly stretches: List<Stretch>, pub readonly end: Place }
   claim is_connected(@stretches)
   claim every stretch in @stretches { stretch.length() > 0 }
   claim if @stretches.last() is some(last) { last.end() == @end }
+
+// The stretches of a run that have indexes from `from` up to `to`.
+pub data StretchRange { from: Size, to: Size }
+
+// A sample that a run rests on. Its place comes just before the stretch with index `at`.
+pub data Anchor { point: Point, at: Size }
 
 // All of its paths are the map's own, with the map's ends and restrictions.
 pub spec fn Run.is_on(self, network: Network) -> Bool {
