@@ -4,18 +4,12 @@ import ./geo { Centimeters, meter }
 import ./lanes { Lane, Place, Position }
 import ./network { Network }
 import ./routes { Routes }
-import ./runs { Doubt, Run, Stretch }
+import ./runs { Run, Stretch }
 import ./samples { search_radius }
 import ./viterbi { Cost, close_call }
 
 // A route between points that are further apart than this would only be a guess.
 const longest_silence = 1000 * meter
-
-// Beyond this, the route between two points is doubtful.
-const long_silence = 200 * meter
-
-// Beyond this, there's room between two points for another route that neither of them is near.
-const short_silence = 50 * meter
 
 // A route may set off straight ahead, or turn back first, and `cost` is the charge for that.
 data Departure { routes: Routes, cost: Cost }
@@ -64,8 +58,8 @@ pub fn Hop.cost_to(self, target: Position) -> Cost? {
   if cost <= costs.gap { cost } else { none }
 }
 
-// Adds the cheapest route to the run. It's marked with the caller's doubt, or else with its own.
-pub fn Hop.follow(self, target: Position, doubt: Doubt?, edit run: Run) {
+// Adds the cheapest route to the run.
+pub fn Hop.follow(self, target: Position, edit run: Run) {
   proved require run.end == @start.place()
   claim run.end == target.place()
   claim every network: Network {
@@ -79,19 +73,12 @@ pub fn Hop.follow(self, target: Position, doubt: Doubt?, edit run: Run) {
   cost = @cost_to(target) else panic("the caller found a route")
   departure = @departures.first_where(departure => departure.cost_to(target, @straight) == cost)
     else panic("the cost is that of a departure")
-  length = departure.routes.distance_to(target) else panic("it has a cost")
-  departure.routes.follow(target, doubt else @doubt_about(length), edit run)
-}
-
-fn Hop.doubt_about(self, length: Centimeters) -> Doubt? {
-  if @straight > long_silence { return :no_signal }
-  if length > @straight * 3 / 2 + search_radius { :long_route } else { none }
+  departure.routes.follow(target, none, edit run)
 }
 
 // Whether a second route is almost as likely as the cheapest. The search has no runner-up for it,
-// since both join the same two positions. A long silence is doubtful anyway.
+// since both join the same two positions.
 pub fn Hop.has_second_route(self, network: Network, target: Position) -> Bool {
-  if not (short_silence < @straight <= long_silence) { return false }
   cost = @cost_to(target) else panic("the caller found a route")
   @stretches_to(target).any(stretch => {
     stretch.lane.path != @start.lane.path
@@ -102,6 +89,6 @@ pub fn Hop.has_second_route(self, network: Network, target: Position) -> Bool {
 
 pub fn Hop.stretches_to(self, target: Position) -> List<Stretch> {
   var run = Run(@start.place())
-  @follow(target, none, edit run)
+  @follow(target, edit run)
   run.stretches
 }

@@ -1,12 +1,10 @@
 // Joins a match's positions up into runs, with gaps between them.
-import ./banks
-import ./detours
-import ./doubts
+import ./doubts { Placement }
 import ./geo { Centimeters, Point, meter }
 import ./lanes { Place }
 import ./matcher { Fix, State, is_match }
 import ./network { Network }
-import ./runs { Anchor, Run, Stretch, length_of }
+import ./runs { Run, Stretch, length_of }
 import ./samples { Sample, few_samples }
 import ./viterbi { Choice, Cost }
 
@@ -135,7 +133,7 @@ pub fn Ride.new(network: Network, samples: [Sample], choices: [Choice<State>]) -
     first = at
     at += 1
     :on_path(fix) = choices[first].state else continue
-    Progress { run, points, last, next } = run_from(network, samples, choices, fix)
+    Progress { run, placements, points, last, next } = run_from(network, samples, choices, fix)
     at = next
     if run.stretches.is_empty() { continue }
     is_beside_gap = first > 0 or last + 1 < samples.size
@@ -145,9 +143,12 @@ pub fn Ride.new(network: Network, samples: [Sample], choices: [Choice<State>]) -
       continue
     }
 
-    prove not is_beside_gap or is_credible(run, choices)
+    var marked = run
+    doubts.mark(network, samples, choices, placements, edit marked)
+    prove every done in first..next { passes(marked, place_at(choices, done)) }
+    prove not is_beside_gap or is_credible(marked, choices)
     if first > 0 { sections.push(:gap(gap_of(samples, last_matched, first))) }
-    sections.push(:run(run))
+    sections.push(:run(marked))
     last_matched = last
   }
 
@@ -274,9 +275,9 @@ fn gap_of(samples: [Sample], first: Size, last: Size) -> Gap {
   Gap { first, trace: samples[first..last + 1].map(sample => sample.point) }
 }
 
-// A run, how many samples it rests on, and the index of the last. Any more before `next` are
-// strays.
-data Progress { run: Run, points: Size, last: Size, next: Size }
+// A run with no marks, and where it has each of its samples. It rests on `points` of them, of which
+// the last has index `last`. Any more before `next` are strays.
+data Progress { run: Run, placements: List<Placement>, points: Size, last: Size, next: Size }
 
 // Follows the match as far as it's connected.
 fn run_from(network: Network, samples: [Sample], choices: [Choice<State>], start: Fix) -> Progress {
@@ -294,14 +295,11 @@ fn run_from(network: Network, samples: [Sample], choices: [Choice<State>], start
   }
 
   var run = Run(start.position.place()), fix = start, last = start.found_at, at: Size = last + 1
-  var anchors: List<Anchor> = [Anchor { point: samples[last].point, at: 0 }]
-
-  // A doubt waits here until there's a stretch to put it on.
-  var raised = doubts.of_sample(samples, last, start)
+  var placements: List<Placement> = [Placement { index: last, fix, at: 0 }], points: Size = 1
   while at < choices.size {
     invariant start.found_at <= last < at <= choices.size
     invariant fix_at(choices, at - 1) is some(held) and fix == Fix { ..held, strays: 0 }
-    invariant anchors.size == points_on_paths(choices[start.found_at..at])
+    invariant points == points_on_paths(choices[start.found_at..at])
     invariant every done in last + 1..at { not is_rested_on(choices[done]) }
     invariant run.end == fix.position.place()
     invariant run.is_on(network) and network.has(fix.position.lane.path)
@@ -312,37 +310,21 @@ fn run_from(network: Network, samples: [Sample], choices: [Choice<State>], start
     }
 
     :on_path(next) = choices[at].state else break
-    own = doubts.of_sample(samples, at, next)
-    raised = doubts.of_both(raised, own)
     if next.found_at == at {
       hop = fix.hop_to(at, network, samples)
       if hop.cost_to(next.position) is none { break }
-      doubt = doubts.between(network, samples, choices, fix, next, raised)
-      ridden = run.stretches.size
-      hop.follow(next.position, doubt, edit run)
-      if run.stretches.size > ridden { raised = own }
+      hop.follow(next.position, edit run)
       fix = next
     }
 
+    placements.push(Placement { index: at, fix: next, at: run.stretches.size })
     if next.strays == 0 {
-      anchors.push(Anchor { point: samples[at].point, at: run.stretches.size })
+      points += 1
       last = at
     }
 
     at += 1
   }
 
-  // Any other run ends at a gap, which says more than a doubt does.
-  if last == samples.size - 1 and run.stretches.size > 0 {
-    run.mark(run.stretches.size - 1, raised)
-  }
-
-  // These marks come last, so that they replace no other.
-  rivaled = detours.along(network, run.stretches, anchors)
-    + banks.along(network, run.stretches, anchors, samples[start.found_at..at])
-  for range in rivaled {
-    for index in range.from..range.to { run.mark(index, :rival) }
-  }
-
-  Progress { run, points: anchors.size, last, next: at }
+  Progress { run, placements, points, last, next: at }
 }

@@ -138,17 +138,21 @@ pub fn Run.extend(edit self, next: Run) {
   @end = next.end
 }
 
-// Puts the doubt on the stretch with index `at`, unless that has one already.
-pub fn Run.mark(edit self, at: Size, doubt: Doubt?) {
-  claim @end == old @end
-  claim every network: Network {
-    if (old self).is_on(network) { @is_on(network) }
-  }
+pub spec fn Run.only_differs_in_marks(self, other: Run) -> Bool {
+  @end == other.end
+    and length_of(@stretches) == length_of(other.stretches)
+    and @stretches.size == other.stretches.size
+    and every at, stretch in other.stretches {
+      stretch == Stretch { ..@stretches[at], doubt: stretch.doubt }
+    }
+}
 
-  claim every place: Place {
-    if (old self).has_been_at(place) { @has_been_at(place) }
-  }
+// Puts the doubt on each of those stretches that has none yet.
+pub fn Run.mark(edit self, range: StretchRange, doubt: Doubt) {
+  claim @only_differs_in_marks(old self)
 
-  edit stretch = @stretches[at]
-  stretch.doubt = stretch.doubt else doubt
+  for at in range.from..range.to {
+    edit stretch = @stretches[at]
+    stretch.doubt = stretch.doubt else doubt
+  }
 }
