@@ -10,6 +10,16 @@ const swing_reach = 60 * meter
 // A ramp up a dike or a bridge may have this many hairpins in one place.
 const max_hairpins = 4
 
+// A point is in the midst of a stop if it has this many of the stop's jitters on each side of it.
+// Fewer than that may only be the noise of the ride to a turn and back.
+const midst_jitters = 5
+
+// How far a tip has to be beyond a stop, in percent of the stop's scatter. Normal noise throws
+// about one point in 75 as far as the first, and two in a row as far as the second about once
+// in 250.
+const lone_tip_percent = 250
+const tip_neighbors_percent = 200
+
 // Keeps about one point in 25 m. A stop becomes one point at its center, and a turn keeps its tip,
 // even beside a stop. A point with the same position as the one before it counts for nothing.
 pub fn thinned(trace: [Point]) -> List<Point> {
@@ -38,27 +48,40 @@ fn thinned_positions(trace: [Point]) -> List<Point> {
   points = kept.map(index => trace[index])
   var chosen = List<Point>(), at: Size = 0
   while at < points.size {
-    Swings { count, last, center } = swings_from(points, at)
-    turn = if count > 0 { turn_near_stop(trace, kept, at, last) } else { none }
-    if count == 1 {
-      // A quiet stop has no swing of its own, but one of its points may pass for the tip.
-      tip = tip_of(trace[kept[at - 1]..kept[at + 1] + 1])
-      chosen.push(
-        if turn is some(real) and real.tip.distance_to(tip) > spacing { real.tip } else { tip }
-      )
-    } else if turn is some(Turn { tip, stop, is_first }) {
-      chosen.extend(if is_first { [tip, stop] } else { [stop, tip] })
-    } else if count > 1
-        and jitters_in(trace[kept[at - 1]..kept[last + 1] + 1]).size > max_hairpins {
-      chosen.push(center)
-    } else {
-      chosen.extend(points[at..last + 1])
+    swings = swings_from(points, at)
+    tangle = Tangle { trace, before: kept[..at], after: kept[swings.last + 1..] }
+    match activity_in(tangle, swings) {
+      :riding_on => chosen.extend(points[at..swings.last + 1])
+      :turn(tip) => chosen.push(tip)
+      :stop(center) => chosen.push(center)
+      :turn_then_stop(tip, center) => chosen.extend([tip, center])
+      :stop_then_turn(center, tip) => chosen.extend([center, tip])
     }
 
-    at = last + 1
+    at = swings.last + 1
   }
 
   chosen
+}
+
+// What the guide did in one place.
+type Activity =
+  | riding_on
+  | turn(tip: Point)
+  | stop(center: Point)
+  | turn_then_stop(tip: Point, center: Point)
+  | stop_then_turn(center: Point, tip: Point)
+
+fn activity_in(tangle: Tangle, swings: Swings) -> Activity {
+  if swings.count == 0 { return :riding_on }
+  if swings.count == 1 { return :turn(tangle.tip_of_lone_swing()) }
+  if tangle.stop_nearby() is some(stop) and tangle.tip_beyond(stop) is some(at) {
+    tip = tangle.trace[at]
+    if at < median(stop.jitters) { return :turn_then_stop(tip, stop.center) }
+    return :stop_then_turn(stop.center, tip)
+  }
+
+  if tangle.jitters(margin: 1).size > max_hairpins { :stop(swings.center) } else { :riding_on }
 }
 
 // The indexes of the first point, the last, and each that's far enough from the one kept before it.
@@ -94,55 +117,94 @@ fn is_swing(points: [Point], at: Size) -> Bool {
   doubles_back(points, at) and points[at].distance_to(points[at + 1]) >= spacing
 }
 
-// The indexes of the recorded points that double back. A stop has more of them than a ramp.
-fn jitters_in(recorded: [Point]) -> List<Size> {
+// The part of a trace that has such swings, between the kept points `before` them and those
+// `after`. From here on, every index is one of the whole trace.
+data Tangle { trace: [Point], before: [Size], after: [Size] }
+
+// The kept points that are `margin` before the swings, and as many after them.
+fn Tangle.bounds(self, margin: Size) -> (Size, Size) {
+  (@before[max(@before.size - margin, 0)], @after[min(margin, @after.size) - 1])
+}
+
+// The recorded points between those that double back. A stop has more of them than a ramp.
+fn Tangle.jitters(self, margin: Size) -> List<Size> {
+  (from, to) = @bounds(margin)
   var jitters = List<Size>()
-  for at in 0..recorded.size {
-    if doubles_back(recorded, at) { jitters.push(at) }
+  for at in from + 1..to {
+    if doubles_back(@trace, at) { jitters.push(at) }
   }
 
   jitters
 }
 
-// The tip of a turn, the center of a stop that's near it, and whether the turn comes first.
-data Turn { tip: Point, stop: Point, is_first: Bool }
+// Half of its points are within `scatter` of its center.
+data Stop { jitters: List<Size>, center: Point, scatter: Centimeters }
 
-// Looks for a turn that stands out from a stop's noise, among the swings from the kept point with
-// index `first` to `last`.
-fn turn_near_stop(trace: [Point], kept: [Size], first: Size, last: Size) -> Turn? {
+fn Tangle.stop_nearby(self) -> Stop? {
   // A stop may begin well before its first swing, and end well after its last.
-  begins = kept[max(first - 2, 0)]
-  recorded = trace[begins..kept[min(last + 2, kept.size - 1)] + 1]
-  jitters = jitters_in(recorded)
+  jitters = @jitters(margin: 2)
   if jitters.size <= max_hairpins { return none }
 
-  // These are medians, since the ride to the turn would draw a mean toward it.
-  noise = jitters.flat_map(at => recorded[at - 1..at + 2])
-  stop = Point {
+  // These are medians, since the ride to a turn would draw a mean toward it.
+  noise = jitters.flat_map(at => @trace[at - 1..at + 2])
+  center = Point {
     latitude: median(noise.map(point => point.latitude)),
     longitude: median(noise.map(point => point.longitude)),
   }
 
-  scatter = median(noise.map(point => stop.distance_to(point)))
+  Stop { jitters, center, scatter: median(noise.map(point => center.distance_to(point))) }
+}
 
-  // How far each point lies beyond the stop. If the ride only passes through, none is far.
-  from = kept[..first].last_where(at => stop.distance_to(trace[at]) > swing_reach) else 0
-  to = kept[last + 1..].first_where(at => stop.distance_to(trace[at]) > swing_reach)
-    else trace.size - 1
-  direct = length_by(stop, trace[from], trace[to])
-  beyond = recorded.map(point => (length_by(point, trace[from], trace[to]) - direct) / 2)
+fn Stop.surrounds(self, at: Size) -> Bool {
+  earlier = @jitters.partition_point(jitter => jitter < at)
+  later = @jitters.size - @jitters.partition_point(jitter => jitter <= at)
+  min(earlier, later) >= midst_jitters
+}
 
+// The tip of a turn that stands out from the stop's noise, if there is one.
+fn Tangle.tip_beyond(self, stop: Stop) -> Size? {
+  approach = @approach_to(stop)
+  (from, to) = @bounds(margin: 1)
   var tips = List<Size>()
-  for at in kept[first - 1] - begins + 1..kept[last + 1] - begins {
+  for at in from + 1..to {
+    beyond = approach.overshoot(@trace[at])
+    if beyond <= spacing { continue }
+
     // In the midst of a stop, one far point is only noise, so those beside it have to be far too.
-    is_midst = jitters[max_hairpins] < at < jitters[jitters.size - 1 - max_hairpins]
-    stands_out = (not is_midst and beyond[at] > scatter * 5 / 2)
-      or (beyond[at - 1] + beyond[at + 1]) / 2 > scatter * 2
-    if beyond[at] > spacing and stands_out { tips.push(at) }
+    neighbors = (approach.overshoot(@trace[at - 1]) + approach.overshoot(@trace[at + 1])) / 2
+    stands_out = neighbors > stop.scatter * tip_neighbors_percent / 100
+      or (beyond > stop.scatter * lone_tip_percent / 100 and not stop.surrounds(at))
+    if stands_out { tips.push(at) }
   }
 
-  tip = try tips.max_by(at => beyond[at])
-  Turn { tip: recorded[tip], stop, is_first: tip < median(jitters) }
+  try tips.max_by(at => approach.overshoot(@trace[at]))
+}
+
+// Where the ride comes from and goes to, clear of a stop, and how far that is by way of its center.
+data Approach { from: Point, to: Point, length: Centimeters }
+
+fn Tangle.approach_to(self, stop: Stop) -> Approach {
+  came = @before.last_where(at => stop.center.distance_to(@trace[at]) > swing_reach) else 0
+  went =
+    @after.first_where(at => stop.center.distance_to(@trace[at]) > swing_reach) else @trace.size - 1
+  (from, to) = (@trace[came], @trace[went])
+  Approach { from, to, length: length_by(stop.center, from, to) }
+}
+
+// How far the point lies beyond the stop. If the ride only passes through, none is far.
+fn Approach.overshoot(self, point: Point) -> Centimeters {
+  (length_by(point, @from, @to) - @length) / 2
+}
+
+// The point that's furthest out of the way. A quiet stop has no swing of its own, but one of its
+// points may pass for that, so a tip that's elsewhere and beyond the stop comes first.
+fn Tangle.tip_of_lone_swing(self) -> Point {
+  (from, to) = @bounds(margin: 1)
+  furthest = @trace[from..to + 1].max_by(point => length_by(point, @trace[from], @trace[to]))
+    else panic("it has points")
+  stop = @stop_nearby() else return furthest
+  at = @tip_beyond(stop) else return furthest
+  if @trace[at].distance_to(furthest) > spacing { @trace[at] } else { furthest }
 }
 
 fn median<T: Ordered + Copy>(values: [T]) -> T { values.sorted()[values.size / 2] }
@@ -154,12 +216,6 @@ fn doubles_back(points: [Point], at: Int) -> Bool {
   (there, back) = (F64(before.distance_to(points[at])), F64(points[at].distance_to(after)))
   across = F64(before.distance_to(after))
   across * across < there * there + back * back - there * back
-}
-
-// The point that's furthest out of the way from the first to the last.
-fn tip_of(turn: [Point]) -> Point {
-  (from, to) = (turn[0], turn[turn.size - 1])
-  turn.max_by(point => length_by(point, from, to)) else panic("it has points")
 }
 
 fn length_by(point: Point, from: Point, to: Point) -> Centimeters {
