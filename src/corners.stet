@@ -1,7 +1,10 @@
 // Finds the junctions whose corner a ride cuts, as by a slip path.
 import ./geo { Centimeters, Point, meter }
 import ./lanes { Path }
-import ./network { NearJunction, Network, junction_reach, junction_width }
+import ./near_junctions {
+  NearJunction, junction_reach, junction_width, junctions_around, leads_to, shortest_ways,
+}
+import ./network { Network }
 import ./runs { Stretch }
 
 // The most that's ridden between a corner's two crossings.
@@ -12,17 +15,18 @@ pub fn cut_at(network: Network, stretches: [Stretch], at: Size) -> NearJunction?
   claim if result is some(near) {
     stretches[at].start() is :node(crossing)
       and near.distance <= 30 * meter
-      and network.leads_to(crossing, near)
+      and leads_to(network, crossing, near)
   }
 
   :node(first) = stretches[at].start() else return none
   if not is_crossing(network, first) { return none }
   var nearest: NearJunction? = none
-  for junction, _ in network.distances_from(first, closed: []) {
-    number = network.junction_at(junction) else continue
+  for junction in junctions_around(network, first) {
+    number = network.junction_at(junction) else panic("it's a junction")
     if is_on_the_ride(junction, stretches, at) { continue }
     cut = paths_of_cut(network, first, junction, stretches[at..]) else continue
-    distance = network.distances_from(junction, cut).get(first) else panic("a way links them")
+    distance =
+      shortest_ways(network, [junction], cut).get(first)?.length else panic("a way links them")
     if nearest is some(other) and (other.distance, other.number[..]) <= (distance, number) {
       continue
     }
@@ -34,9 +38,7 @@ pub fn cut_at(network: Network, stretches: [Stretch], at: Size) -> NearJunction?
 }
 
 // A place where the map only cuts a road into two lines isn't one.
-fn is_crossing(network: Network, point: Point) -> Bool {
-  network.paths_near_junction(point).size > 2
-}
+fn is_crossing(network: Network, point: Point) -> Bool { network.paths_at(point).size > 2 }
 
 // Whether the ride goes through the junction itself, near enough to the stretch with index `at` to
 // be the same stop. One that it goes through at another time still has its corner cut here.
@@ -81,9 +83,10 @@ data Corner { first: Point, junction: Point, second: Point }
 // `left`, and leave a way to the second. The shortest way to one may block the other, so this tries
 // them all, but drops each as soon as it blocks either.
 fn Corner.is_linked(self, network: Network, point: Point, left: Centimeters, used: [Path]) -> Bool {
-  distance = network.distances_from(point, used).get(@first) else return false
-  if distance > left or not network.distances_from(@junction, used).has(@second) { return false }
-  point == @first or network.paths_near_junction(point).any(path => {
+  if not shortest_ways(network, [@junction], used).has(@second) { return false }
+  way = shortest_ways(network, [point], used).get(@first) else return false
+  if way.length > left { return false }
+  point == @first or network.paths_at(point).any(path => {
     not used.has(path)
       and @is_linked(network, path.other_end(point), left - path.length, used + [path])
   })

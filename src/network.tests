@@ -70,6 +70,17 @@ test "lines meet wherever they share a point" (scribbles: Scribbles) {
   }
 }
 
+test "every path is found at both of its ends, though no junction is near" (scribbles: Scribbles) {
+  network = network_of(scribbles.map(scribble => scribble.line()))
+  ends = network.shapes.flat_map(
+    shape => [shape.path.first, shape.path.last].map(end => (end, shape.path.id))
+  )
+  for (point, _) in ends {
+    expect network.paths_at(point).map(path => path.id).sorted()
+      == ends.filter(((end, _)) => end == point).map(((_, id)) => id)
+  }
+}
+
 // The lines that go straight from one point to the other, or may be ridden that way.
 fn open_between(lines: [Line], from: Point, to: Point) -> List<Line> {
   lines.filter(line => {

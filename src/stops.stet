@@ -4,7 +4,8 @@ part proofs/stops
 import ./corners
 import ./geo { Centimeters, Point, meter }
 import ./lanes { Lane, Place }
-import ./network { NearJunction, Network, junction_reach, junction_width }
+import ./near_junctions { NearJunction, junction_reach, junction_width, leads_to, nearest_junction }
+import ./network { Network }
 import ./runs { Stretch, is_connected, length_of }
 
 pub type Landmark = junction(Text) | turn_back | start | finish | gap
@@ -39,9 +40,10 @@ spec fn Landmark.names(self, network: Network, lane: Lane, offset: Int) -> Bool 
     or @is_within(30 * meter - left, lane.end(), network)
 }
 
+// A cut corner's junction needn't be the nearest. A test holds a start, an end or a turn to that.
 spec fn Landmark.is_within(self, reach: Int, point: Point, network: Network) -> Bool {
   any near: NearJunction {
-    self == :junction(near.number) and near.distance <= reach and network.leads_to(point, near)
+    self == :junction(near.number) and near.distance <= reach and leads_to(network, point, near)
   }
 }
 
@@ -139,7 +141,7 @@ fn junction_near(network: Network, lane: Lane, offset: Centimeters) -> Landmark?
   ends = [(offset, lane.start()), (lane.path.length - offset, lane.end())]
   var nearest: Landmark? = none, limit = junction_reach
   for (to_end, point) in ends {
-    if network.junction_near(point) is some(near) and to_end + near.distance <= limit {
+    if nearest_junction(network, point) is some(near) and to_end + near.distance <= limit {
       nearest = :junction(near.number)
       limit = to_end + near.distance - 1
     }
