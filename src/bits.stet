@@ -1,18 +1,18 @@
-// Leaves off the bits of one-way path that noise adds to the ends of a ride's pieces.
+// Leaves off the bits of one-way path that noise adds to the ends of a ride's runs.
 import ./geo { Centimeters, meter }
 import ./network { Network }
 import ./rides { Ride, Section, stretches_in }
 import ./runs { Stretch, is_connected, length_of, total_length }
-import ./stops
+import ./leg_ends
 import ./slivers { is_sliver, named_paths }
 
 // `begins` is how far along the whole ride it began.
 pub data Bit { begins: Centimeters, length: Centimeters } where length >= 0
 
-// Each piece has two bits, though most are empty.
+// Each run has two bits, though most are empty.
 pub data Clipped { ride: Ride, bits: List<Bit> }
 
-// It has the same gaps and pieces, but for a bit at either end of a piece.
+// It has the same gaps and runs, but for a bit at either end of a run.
 pub spec fn only_lacks_bits(kept: [Section], whole: [Section]) -> Bool {
   kept.size == whole.size and every at, section in whole {
     match section {
@@ -73,22 +73,23 @@ pub fn Clipped.left_off_after(self, distance: Centimeters) -> Centimeters {
   @bits.sum(bit => (bit.begins + bit.length - distance).clamp(0, bit.length))
 }
 
-// The stretches between a piece's bits. The legs are those of the card that isn't reversed.
-fn kept_range(network: Network, piece: [Stretch]) -> (Size, Size) {
-  proved require is_connected(piece) and every stretch in piece { network.has(stretch.lane.path) }
-  claim result.0 <= piece.size and result.1 <= piece.size
-  claim is_bit(piece[..result.0]) and is_bit(piece[result.1..])
+// The stretches between a run's bits. The legs are those of the card that isn't reversed.
+fn kept_range(network: Network, stretches: [Stretch]) -> (Size, Size) {
+  proved require is_connected(stretches)
+    and every stretch in stretches { network.has(stretch.lane.path) }
+  claim result.0 <= stretches.size and result.1 <= stretches.size
+  claim is_bit(stretches[..result.0]) and is_bit(stretches[result.1..])
 
-  marks = stops.along(network, piece, :start, :finish)
-  (first_leg, last_leg) = (piece[..marks[1].at], piece[marks[marks.size - 2].at..])
-  from = piece.find_where(stretch => stretch.lane != piece[0].lane) else piece.size
-  to = piece
-      .find_last_where(stretch => stretch.lane != piece[piece.size - 1].lane)
+  ends = leg_ends.along(network, stretches, :start, :finish)
+  (first_leg, last_leg) = (stretches[..ends[1].at], stretches[ends[ends.size - 2].at..])
+  from = stretches.find_where(stretch => stretch.lane != stretches[0].lane) else stretches.size
+  to = stretches
+      .find_last_where(stretch => stretch.lane != stretches[stretches.size - 1].lane)
       .map(at => at + 1)
     else 0
   (
-    if is_left_off(network, piece[..from], first_leg) { from } else { 0 },
-    if is_left_off(network, piece[to..], last_leg) { to } else { piece.size },
+    if is_left_off(network, stretches[..from], first_leg) { from } else { 0 },
+    if is_left_off(network, stretches[to..], last_leg) { to } else { stretches.size },
   )
 }
 

@@ -4,7 +4,7 @@ import ./lanes { Place }
 import ./network { Network }
 import ./rides { Gap, Ride, gaps_in, stretches_in }
 import ./runs { Run, Stretch, is_connected, length_of, total_length }
-import ./stops { Landmark }
+import ./leg_ends { Landmark }
 
 // A distance as it's printed. Its unit is 10 m.
 pub type Kilometers = Decimal(2)
@@ -70,7 +70,7 @@ pub spec fn Card.is_on(self, network: Network) -> Bool {
 pub spec fn Card.has_its_junctions(self, network: Network) -> Bool {
   every row in @rows {
     if row is :leg(leg) {
-      stops.is_named_right(network, leg.from, leg.to, leg.stretches)
+      leg_ends.is_named_right(network, leg.from, leg.to, leg.stretches)
     }
   }
 }
@@ -107,15 +107,15 @@ fn Card.add_run(edit self, network: Network, run: Run, first: Landmark, last: La
   claim @stretches() == (old self).stretches() + run.stretches
   claim @gaps() == (old self).gaps()
 
-  marks = stops.along(network, run.stretches, first, last)
-  for at in 1..marks.size {
-    // The card has the run up to the previous stop, and ends there.
-    invariant @stretches() == (old self).stretches() + run.stretches[..marks[at - 1].at]
+  ends = leg_ends.along(network, run.stretches, first, last)
+  for at in 1..ends.size {
+    // The card has the run as far as the previous leg goes, and ends there.
+    invariant @stretches() == (old self).stretches() + run.stretches[..ends[at - 1].at]
     invariant if @end() is some(end) {
-      marks[at - 1].at > 0 and end == run.stretches[marks[at - 1].at - 1].end()
+      ends[at - 1].at > 0 and end == run.stretches[ends[at - 1].at - 1].end()
     }
 
-    (from, to) = (marks[at - 1], marks[at])
+    (from, to) = (ends[at - 1], ends[at])
     stretches = run.stretches[from.at..to.at]
     @add_leg(from.landmark, to.landmark, stretches)
   }

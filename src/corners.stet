@@ -41,7 +41,7 @@ pub fn cut_at(network: Network, stretches: [Stretch], at: Size) -> NearJunction?
 fn is_crossing(network: Network, point: Point) -> Bool { network.paths_at(point).size > 2 }
 
 // Whether the ride goes through the junction itself, near enough to the stretch with index `at` to
-// be the same stop. One that it goes through at another time still has its corner cut here.
+// end the same leg. One that it goes through at another time still has its corner cut here.
 fn is_on_the_ride(junction: Point, stretches: [Stretch], at: Size) -> Bool {
   var behind = 0, ahead = 0
   for stretch in reverse stretches[..at] {

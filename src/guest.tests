@@ -13,9 +13,9 @@ fn legal_blocks(town: Town) -> List<Block> {
   blocks.filter(block => block.is_legal)
 }
 
-// Whether a leg that's on this block may begin or end at the stop.
-fn can_stop_at(stop: Str, block: Block, town: Town) -> Bool {
-  stop.to_int() is none or [block.from, block.to].any(end => town.number_at(end) == stop)
+// Whether a leg that's on this block may begin or end at the landmark.
+fn can_be_at(landmark: Str, block: Block, town: Town) -> Bool {
+  landmark.to_int() is none or [block.from, block.to].any(end => town.number_at(end) == landmark)
 }
 
 // The blocks that a guest may be on after taking these streets, from one of the blocks in `first`.
@@ -45,15 +45,15 @@ fn after_riding(via: [Str], first: [Block], town: Town) -> List<Block> {
 // `card` has the junction list and the table's rows, with one space between words.
 pub fn expect_to_follow(card: [Text], town: Town) {
   lines = card.map(line => line.replace("turn back", "turn"))
-  var listed = List<Text>(), stop: Text? = none, ways_on = legal_blocks(town)
+  var listed = List<Text>(), landmark: Text? = none, ways_on = legal_blocks(town)
   var leg_start = 0, odometer = 0
   for line in lines[1..] {
     words = line.words().list()
     match words {
       ["GAP", ..] => {
-        expect stop != "finish" and stop != "turn" and listed.last() != "GAP"
+        expect landmark != "finish" and landmark != "turn" and listed.last() != "GAP"
         listed.push("GAP")
-        stop = none
+        landmark = none
         ways_on = legal_blocks(town)
       }
       ["?", "km", from, "to", to, ..] => {
@@ -61,16 +61,16 @@ pub fn expect_to_follow(card: [Text], town: Town) {
       }
       ["Total", total, ..] => { expect distance_in(total) == odometer }
       [from, to, distance, ..] => {
-        expect from == (stop else from)
-        if stop is none { listed.push(from) }
+        expect from == (landmark else from)
+        if landmark is none { listed.push(from) }
         listed.push(to)
-        stop = Text(to)
+        landmark = Text(to)
         leg_start = odometer
         odometer += distance_in(distance)
 
         via = words[3..].map(street => street.trim_suffix(","))
-        first = ways_on.filter(block => can_stop_at(from, block, town))
-        last = after_riding(via, first, town).filter(block => can_stop_at(to, block, town))
+        first = ways_on.filter(block => can_be_at(from, block, town))
+        last = after_riding(via, first, town).filter(block => can_be_at(to, block, town))
         expect not last.is_empty()
         ways_on = legal_blocks(town).filter(next => last.any(block => next.from == block.to))
       }

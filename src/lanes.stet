@@ -1,7 +1,7 @@
 // Paths, the directions in which they may be ridden, and positions along them.
 import ./geo { Centimeters, Point }
 
-// A piece of the map that meets other paths and junctions only at its ends. A one-way path may only
+// A part of the map that meets other paths and junctions only at its ends. A one-way path may only
 // be ridden from `first` to `last`.
 pub data Path { id: Size, first: Point, last: Point, length: Centimeters, is_one_way: Bool }
   where length > 0

@@ -51,7 +51,7 @@ spec fn length_through(points: [Point]) -> Int {
 }
 
 // The points go from `from` straight on to `to`, in that direction.
-pub spec fn has_segment(points: [Point], from: Point, to: Point) -> Bool {
+pub spec fn has_edge(points: [Point], from: Point, to: Point) -> Bool {
   any at in 1..points.size { points[at - 1] == from and points[at] == to }
 }
 
@@ -59,7 +59,7 @@ pub spec fn has_segment(points: [Point], from: Point, to: Point) -> Bool {
 spec fn Shape.is_part_of(self, line: Line) -> Bool {
   @name == line.name
     and @path.is_one_way == line.is_one_way
-    and every at in 1..@points.size { has_segment(line.points, @points[at - 1], @points[at]) }
+    and every at in 1..@points.size { has_edge(line.points, @points[at - 1], @points[at]) }
 }
 
 // It follows the lines, and obeys each one that's one-way, whatever other copies there are.
@@ -105,7 +105,7 @@ pub fn Network.new(drawn: [Line], take junctions: Map<Point, Text>) -> Network {
 
 fn Network.add_path(edit self, line: Line, points: [Point]) {
   proved require points.size >= 2
-  proved require every at in 1..points.size { has_segment(line.points, points[at - 1], points[at]) }
+  proved require every at in 1..points.size { has_edge(line.points, points[at - 1], points[at]) }
   proved require every at in 1..points.size - 1 { not @junctions.has(points[at]) }
   claim @shapes.last() is some(added)
     and added.is_part_of(line)

@@ -17,7 +17,7 @@ test "a bridge doesn't meet the path below it" {
   expect network.meters() == [100, 100] and network.lanes_from(at(0, 0)).is_empty()
 }
 
-test "every piece of a one-way line can only be entered at its start" {
+test "every path of a one-way line can only be entered at its start" {
   network = network_of([one_way("", [(0, 0), (100, 0), (200, 0)])], [("1", 100, 0)])
   expect network.lanes_from(at(100, 0)).map(lane => lane.end()) == [at(200, 0)]
   expect network.lanes_from(at(200, 0)).is_empty()
@@ -49,7 +49,7 @@ fn Scribble.line(self) -> Line {
   }
 }
 
-fn segments(points: [Point]) -> List<(Point, Point)> {
+fn edges(points: [Point]) -> List<(Point, Point)> {
   var pairs = List<(Point, Point)>()
   for next in 1..points.size {
     if points[next - 1] != points[next] { pairs.push((points[next - 1], points[next])) }
@@ -84,12 +84,12 @@ test "every path is found at both of its ends, though no junction is near" (scri
 // The lines that go straight from one point to the other, or may be ridden that way.
 fn open_between(lines: [Line], from: Point, to: Point) -> List<Line> {
   lines.filter(line => {
-    drawn = segments(line.points)
+    drawn = edges(line.points)
     drawn.has((from, to)) or (drawn.has((to, from)) and not line.is_one_way)
   })
 }
 
-test "each piece is there once, with its first name, and is one-way if any copy is" (
+test "each edge is there once, with its first name, and is one-way if any copy is" (
   scribbles: Scribbles,
 ) {
   lines = scribbles.map(scribble => scribble.line())
@@ -97,9 +97,7 @@ test "each piece is there once, with its first name, and is one-way if any copy 
     Line { name: shape.name, points: shape.points, is_one_way: shape.path.is_one_way }
   })
 
-  for (from, to) in lines.flat_map(
-    line => segments(line.points) + segments(line.points.reversed())
-  ) {
+  for (from, to) in lines.flat_map(line => edges(line.points) + edges(line.points.reversed())) {
     copies = open_between(lines, from, to)
     is_one_way = copies.any(line => line.is_one_way)
     is_closed = not is_one_way and open_between(lines, to, from).any(line => line.is_one_way)
@@ -114,11 +112,11 @@ fn Network.points_along(self, lane: Lane) -> List<Point> {
   if lane.is_reversed { points.reversed() } else { points }
 }
 
-test "a lane has a way back just if the map lets its pieces be ridden that way" (
+test "a lane has a way back just if the map lets its edges be ridden that way" (
   scribbles: Scribbles,
 ) {
   lines = scribbles.map(scribble => scribble.line())
-  one_ways = lines.filter(line => line.is_one_way).flat_map(line => segments(line.points))
+  one_ways = lines.filter(line => line.is_one_way).flat_map(line => edges(line.points))
   network = network_of(lines)
   for lane in network.shapes.flat_map(shape => shape.path.lanes()) {
     points = network.points_along(lane).reversed()
@@ -128,7 +126,7 @@ test "a lane has a way back just if the map lets its pieces be ridden that way" 
       none
     }
 
-    for (from, to) in segments(points) {
+    for (from, to) in edges(points) {
       is_open = one_ways.has((from, to)) or not one_ways.has((to, from))
       expect way == if is_open { some(points) } else { none }
     }

@@ -1,27 +1,27 @@
-// Merges the pieces of a map that are drawn more than once, as where two exports overlap.
+// Merges the edges of a map that are drawn more than once, as where two exports overlap.
 import ./geo { Point }
-import ./network { Line, has_segment }
+import ./network { Line, has_edge }
 
 // Two different points that a line has in a row.
-data Piece { from: Point, to: Point }
+data Edge { from: Point, to: Point }
 
-// What a piece's copies say of it. It `is_backward` if it's one-way against the line that keeps it.
+// What an edge's copies say of it. It `is_backward` if it's one-way against the line that keeps it.
 data Tags { name: Text?, is_one_way: Bool, is_backward: Bool }
 
-// Pieces of a line that are kept in a row, with the same tags.
+// Edges of a line that are kept in a row, with the same tags.
 data Part { tags: Tags, points: List<Point> }
 
 spec fn has_one_way(lines: [Line], from: Point, to: Point) -> Bool {
-  any line in lines { line.is_one_way and has_segment(line.points, from, to) }
+  any line in lines { line.is_one_way and has_edge(line.points, from, to) }
 }
 
 spec fn has_copy(lines: [Line], name: Text?, from: Point, to: Point) -> Bool {
   any line in lines {
-    line.name == name and (has_segment(line.points, from, to) or has_segment(line.points, to, from))
+    line.name == name and (has_edge(line.points, from, to) or has_edge(line.points, to, from))
   }
 }
 
-// A line with that name has the piece. It's one-way just if a copy is, and in that copy's
+// A line with that name has the edge. It's one-way just if a copy is, and in that copy's
 // direction.
 pub spec fn is_mapped(
   lines: [Line],
@@ -48,30 +48,28 @@ spec fn Part.is_true_to(self, lines: [Line]) -> Bool {
   }
 }
 
-// Leaves each piece in the first line that has it. A line is only cut where it loses a piece or its
+// Leaves each edge in the first line that has it. A line is only cut where it loses an edge or its
 // tags change, since a cut gives the points near it another candidate, which may change the scores.
 pub fn merged(lines: [Line]) -> List<Line> {
   claim every line in result { is_true_to(lines, line) }
 
-  one_ways = one_way_pieces(lines)
+  one_ways = one_way_edges(lines)
   var unplaced = name_givers(lines, one_ways), kept = List<Line>()
   for line in lines {
     invariant are_copies(lines, unplaced) and every done in kept { is_true_to(lines, done) }
 
     var parts = List<Part>()
-    for piece in pieces_of(line) {
+    for edge in edges_of(line) {
       invariant are_copies(lines, unplaced) and every part in parts { part.is_true_to(lines) }
 
-      key = piece.key(one_ways)
+      key = edge.key(one_ways)
       giver = unplaced.swap_remove(key) else continue
       is_one_way = one_ways.has(key)
-      tags = Tags { name: lines[giver].name, is_one_way, is_backward: is_one_way and key != piece }
-      if edit parts.last() is some(part)
-          and part.tags == tags
-          and part.points.last() == piece.from {
-        part.points.push(piece.to)
+      tags = Tags { name: lines[giver].name, is_one_way, is_backward: is_one_way and key != edge }
+      if edit parts.last() is some(part) and part.tags == tags and part.points.last() == edge.from {
+        part.points.push(edge.to)
       } else {
-        parts.push(Part { tags, points: [piece.from, piece.to] })
+        parts.push(Part { tags, points: [edge.from, edge.to] })
       }
     }
 
@@ -82,48 +80,48 @@ pub fn merged(lines: [Line]) -> List<Line> {
   kept
 }
 
-fn pieces_of(line: Line) -> List<Piece> {
-  claim every piece: Piece {
-    result.has(piece) == (piece.from != piece.to and has_segment(line.points, piece.from, piece.to))
+fn edges_of(line: Line) -> List<Edge> {
+  claim every edge: Edge {
+    result.has(edge) == (edge.from != edge.to and has_edge(line.points, edge.from, edge.to))
   }
 
-  var pieces = List<Piece>()
+  var edges = List<Edge>()
   for at in 1..line.points.size {
     (from, to) = (line.points[at - 1], line.points[at])
-    if from != to { pieces.push(Piece { from, to }) }
+    if from != to { edges.push(Edge { from, to }) }
   }
 
-  pieces
+  edges
 }
 
-fn one_way_pieces(lines: [Line]) -> Set<Piece> {
-  claim every piece: Piece {
-    result.has(piece) == (piece.from != piece.to and has_one_way(lines, piece.from, piece.to))
+fn one_way_edges(lines: [Line]) -> Set<Edge> {
+  claim every edge: Edge {
+    result.has(edge) == (edge.from != edge.to and has_one_way(lines, edge.from, edge.to))
   }
 
-  var pieces = Set<Piece>()
+  var edges = Set<Edge>()
   for line in lines {
-    if line.is_one_way { pieces.extend(pieces_of(line)) }
+    if line.is_one_way { edges.extend(edges_of(line)) }
   }
 
-  pieces
+  edges
 }
 
-spec fn are_copies(lines: [Line], givers: Map<Piece, Size>) -> Bool {
+spec fn are_copies(lines: [Line], givers: Map<Edge, Size>) -> Bool {
   every key, giver in givers {
     lines.get(giver) is some(line) and has_copy(lines, line.name, key.from, key.to)
   }
 }
 
-// For each key, the index of the first line that names its piece, or else of one that has it.
-fn name_givers(lines: [Line], one_ways: Set<Piece>) -> Map<Piece, Size> {
+// For each key, the index of the first line that names its edge, or else of one that has it.
+fn name_givers(lines: [Line], one_ways: Set<Edge>) -> Map<Edge, Size> {
   claim are_copies(lines, result)
 
-  var givers = Map<Piece, Size>()
+  var givers = Map<Edge, Size>()
   for index, line in lines {
-    for piece in pieces_of(line) {
+    for edge in edges_of(line) {
       // A two-way line is a copy of the one-way paths in both directions.
-      for way in [piece, if line.is_one_way { piece } else { piece.reversed() }] {
+      for way in [edge, if line.is_one_way { edge } else { edge.reversed() }] {
         edit giver = givers.get_or_insert(way.key(one_ways), index)
         if lines[giver].name is none { giver = index }
       }
@@ -134,13 +132,13 @@ fn name_givers(lines: [Line], one_ways: Set<Piece>) -> Map<Piece, Size> {
 }
 
 // Copies that make one path have the same key. For a one-way path, it's in the legal direction.
-fn Piece.key(self, one_ways: Set<Piece>) -> Piece {
+fn Edge.key(self, one_ways: Set<Edge>) -> Edge {
   if one_ways.has(self) { return self }
   is_ordered = (@from.latitude, @from.longitude) < (@to.latitude, @to.longitude)
   if is_ordered and not one_ways.has(@reversed()) { self } else { @reversed() }
 }
 
-fn Piece.reversed(self) -> Piece { Piece { from: @to, to: @from } }
+fn Edge.reversed(self) -> Edge { Edge { from: @to, to: @from } }
 
 fn Part.line(self) -> Line {
   points = if @tags.is_backward { @points.reversed() } else { @points }

@@ -11,7 +11,7 @@ pub data OneWayPart { begins: Centimeters, stretches: List<Stretch> } where stre
 
 pub data NoWayBack { parts: List<OneWayPart> }
 
-// It has the same pieces and gaps in the other order, and each of them is turned round.
+// It has the same runs and gaps in the other order, and each of them is turned round.
 spec fn is_reverse_of(back: [Section], sections: [Section], network: Network) -> Bool {
   back.size == sections.size and every at, section in back {
     match sections[sections.size - 1 - at] {
@@ -40,7 +40,7 @@ spec fn has_one_way(ride: Ride) -> Bool {
   any stretch in stretches_in(ride.sections) { stretch.lane.path.is_one_way }
 }
 
-// It's the ride turned round, and lacks nothing but a bit of one-way path at the end of a piece.
+// It's the ride turned round, and lacks nothing but a bit of one-way path at the end of a run.
 spec fn is_way_back(back: Ride, ride: Ride, network: Network) -> Bool {
   any kept: [Section] {
     only_lacks_bits(kept, ride.sections)

@@ -87,7 +87,7 @@ pub fn Ride.new(network: Network, samples: [Sample], choices: [Choice<State>]) -
     any section in result.sections { section.covers(network, samples, choices, at) }
   }
 
-  // Only short pieces are given up: in no other step of a gap does the match ride anywhere.
+  // Only short runs are given up: in no other step of a gap does the match ride anywhere.
   claim every section in result.sections {
     if section is :gap(gap) { gap.is_justified(network, samples, choices) }
   }
@@ -139,7 +139,7 @@ pub fn Ride.new(network: Network, samples: [Sample], choices: [Choice<State>]) -
     is_beside_gap = first > 0 or last + 1 < samples.size
     is_short = run.length() < short_run
     if is_beside_gap and is_short and points <= few_samples {
-      prove is_short_piece(network, samples, choices, first, next)
+      prove is_short_run(network, samples, choices, first, next)
       continue
     }
 
@@ -212,7 +212,7 @@ spec fn is_credible(run: Run, choices: [Choice<State>]) -> Bool {
 
 // The samples from `first` up to `next` are joined to no others, and have a gap beside them. At
 // most three are on a path, and a legal ride of under 100 m passes them all.
-spec fn is_short_piece(
+spec fn is_short_run(
   network: Network,
   samples: [Sample],
   choices: [Choice<State>],
@@ -238,7 +238,7 @@ spec fn may_be_in_a_gap(
   at: Int,
 ) -> Bool {
   not is_move(network, samples, choices, at) or any first in 0..at {
-    any next in at + 1..=choices.size { is_short_piece(network, samples, choices, first, next) }
+    any next in at + 1..=choices.size { is_short_run(network, samples, choices, first, next) }
   }
 }
 

@@ -60,9 +60,9 @@ pub fn close_gaps(network: Network, ride: Ride, limit: Centimeters) -> Joined {
       spec filled = filled[..at - 1] + [:run(way), section]
       ridden += way.length()
       _ = sections.pop()
-      :run(piece) = edit sections[sections.size - 1] else panic("a run came before the gap")
-      piece.extend(way)
-      piece.extend(after)
+      :run(joined) = edit sections[sections.size - 1] else panic("a run came before the gap")
+      joined.extend(way)
+      joined.extend(after)
     } else {
       sections.push(section)
     }

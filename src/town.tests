@@ -3,7 +3,7 @@
 import ./geo { Point }
 import ./sketch { GridIndex, at, junction_feature, line_feature }
 
-// Two crossings with the same number are one stop if they're 240 m apart, and two if it's 280.
+// Two crossings with the same number end one leg if they're 240 m apart, and two if it's 280.
 pub table Spacing | meters: Int {
   longest         | 520
   shortest        | 200
@@ -245,23 +245,23 @@ fn Notebook.add_gap(edit self, blocks: [Block]) {
   @lines.push("GAP no match for about {length} km, from {from} to {to}")
 }
 
-// A run's stops, each with the number of blocks before it.
-fn Town.stops(self, blocks: [Block], start: Str, end: Str) -> List<(Text, Int)> {
-  var stops: List<(Text, Int)> = [(Text(start), 0)]
+// The ends of a run's legs, each with the number of blocks before it.
+fn Town.leg_ends(self, blocks: [Block], start: Str, end: Str) -> List<(Text, Int)> {
+  var ends: List<(Text, Int)> = [(Text(start), 0)]
   for index, block in blocks {
     next = blocks.get(index + 1)
     turn: Text? = if next?.to == block.from { "turn back" } else { none }
     name = if next is none { Text(end) } else { @number_at(block.to) else turn else continue }
-    (previous, since) = stops[stops.size - 1]
+    (previous, since) = ends[ends.size - 1]
     is_again = name == previous
       and name.to_int() is not none
       and blocks[since..index + 1].sum(between => between.ridden()) <= 250
     if is_again and next is not none { continue }
-    if is_again and since > 0 { _ = stops.pop() }
-    stops.push((name, index + 1))
+    if is_again and since > 0 { _ = ends.pop() }
+    ends.push((name, index + 1))
   }
 
-  stops
+  ends
 }
 
 fn via(blocks: [Block]) -> Text {
@@ -269,10 +269,10 @@ fn via(blocks: [Block]) -> Text {
 }
 
 fn Notebook.add_run(edit self, town: Town, blocks: [Block], start: Str, end: Str) {
-  stops = town.stops(blocks, start, end)
-  @junctions += stops.map(((name, _)) => name)
-  for next in 1..stops.size {
-    ((from, first), (to, last)) = (stops[next - 1], stops[next])
+  ends = town.leg_ends(blocks, start, end)
+  @junctions += ends.map(((name, _)) => name)
+  for next in 1..ends.size {
+    ((from, first), (to, last)) = (ends[next - 1], ends[next])
     leg = blocks[first..last]
     @lines.push("{from} {to} {km(leg.sum(block => block.ridden()))} {via(leg)}")
     for block in leg {

@@ -6,7 +6,7 @@ import ./rides { Gap, Ride, Section, ends_of, gaps_in, stretches_in }
 import ./runs { Stretch, length_of, steps_of, total_length }
 import ./shortcuts { ClosedGap, Joined }
 
-// A loop stays if less than this would be left of its piece.
+// A loop stays if less than this would be left of its run.
 const least_left = 100 * meter
 
 pub type Part = loop(List<Stretch>) | gap(Gap)

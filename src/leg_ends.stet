@@ -1,5 +1,5 @@
 // Where on a run one leg of the card ends and the next begins.
-part proofs/stops
+part proofs/leg_ends
 
 import ./corners
 import ./geo { Centimeters, Point, meter }
@@ -11,7 +11,7 @@ import ./runs { Stretch, is_connected, length_of }
 pub type Landmark = junction(Text) | turn_back | start | finish | gap
 
 // A landmark that comes just before the stretch with index `at`, and `distance` into the run.
-pub data Stop { landmark: Landmark, at: Size, distance: Centimeters }
+pub data LegEnd { landmark: Landmark, at: Size, distance: Centimeters }
 
 // Whether a leg over these stretches may be said to go from one landmark to the other. The limits
 // here are those of NOTES.md, written out so that a change to the constants is noticed.
@@ -58,12 +58,12 @@ pub fn along(
   stretches: [Stretch],
   first: Landmark,
   last: Landmark,
-) -> List<Stop> {
+) -> List<LegEnd> {
   require stretches.size > 0
   proved require is_connected(stretches) and first is not :junction(_) and last is not :junction(_)
   claim result.size >= 2 and result[0].at == 0 and result[result.size - 1].at == stretches.size
 
-  // Every junction that's ridden through is a stop, and no stop is made up.
+  // Every junction that's ridden through ends a leg, and no leg's end is made up.
   claim every next in 1..result.size {
     (from, to) = (result[next - 1], result[next])
     from.at < to.at <= stretches.size
@@ -71,43 +71,43 @@ pub fn along(
   }
 
   start = junction_near(network, stretches[0].lane, stretches[0].from) else first
-  var stops: List<Stop> = [Stop { landmark: start, at: 0, distance: 0 }], distance = 0
+  var ends: List<LegEnd> = [LegEnd { landmark: start, at: 0, distance: 0 }], distance = 0
   for at in 1..stretches.size {
     invariant distance == length_of(stretches[..at - 1])
-    invariant every stop in stops { stop.at < at and stop.is_on(network, stretches) }
-    invariant every index, stop in stops {
-      until = stops.get(index + 1)?.at else at
-      stop.at < until
-        and every passed in stop.at + 1..until { stop.stands_for(passed, network, stretches) }
+    invariant every end in ends { end.at < at and end.is_on(network, stretches) }
+    invariant every index, end in ends {
+      until = ends.get(index + 1)?.at else at
+      end.at < until
+        and every passed in end.at + 1..until { end.stands_for(passed, network, stretches) }
     }
 
     distance += stretches[at - 1].length()
     landmark = landmark_before(network, stretches, at) else continue
-    stop = Stop { landmark, at, distance }
-    if not stop.repeats(stops[stops.size - 1]) { stops.push(stop) }
+    end = LegEnd { landmark, at, distance }
+    if not end.repeats(ends[ends.size - 1]) { ends.push(end) }
   }
 
   final = stretches[stretches.size - 1]
-  end = Stop {
+  finish = LegEnd {
     landmark: junction_near(network, final.lane, final.to) else last,
     at: stretches.size,
     distance: distance + final.length(),
   }
 
-  if stops.size > 1 and end.repeats(stops[stops.size - 1]) { _ = stops.pop() }
-  stops.push(end)
-  prove every next in 1..stops.size { stops[next - 1].leads_to(stops[next], network, stretches) }
-  prove every next in 1..stops.size {
-    (from, to) = (stops[next - 1], stops[next])
+  if ends.size > 1 and finish.repeats(ends[ends.size - 1]) { _ = ends.pop() }
+  ends.push(finish)
+  prove every next in 1..ends.size { ends[next - 1].leads_to(ends[next], network, stretches) }
+  prove every next in 1..ends.size {
+    (from, to) = (ends[next - 1], ends[next])
     is_named_right(network, from.landmark, to.landmark, stretches[from.at..to.at])
   } by {
-    names_a_leg(network, stretches, stops[next - 1], stops[next])
+    names_a_leg(network, stretches, ends[next - 1], ends[next])
   }
 
-  stops
+  ends
 }
 
-fn Stop.repeats(self, previous: Stop) -> Bool {
+fn LegEnd.repeats(self, previous: LegEnd) -> Bool {
   @landmark is :junction(_)
     and @landmark == previous.landmark
     and @distance - previous.distance <= junction_width

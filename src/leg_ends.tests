@@ -3,20 +3,20 @@ import ./lanes { Path }
 import ./network { Line }
 import ./sketch { at, in_meters, network_of, ride_of, trace_through, two_banks, two_way }
 
-// The stops of a ride along a dike, which has two corners of junction 2 and a second junction 1.
-// The map draws it in pieces that end at the junctions and at `cuts`.
-fn stops_through(turns: List<Int>, cuts: [Int] = []) -> Text {
+// The legs' ends of a ride along a dike, which has two corners of junction 2 and a second
+// junction 1. The map draws it in pieces that end at the junctions and at `cuts`.
+fn ends_through(turns: List<Int>, cuts: [Int] = []) -> Text {
   junctions: List<(Str, Int, Int)> = [("1", 300, 0), ("2", 900, 0), ("2", 960, 0), ("1", 1500, 0)]
   corners = (cuts + [0, 300, 900, 960, 1500, 1800]).sorted().map(east => (east, 0))
   pieces = List.filled_by(corners.size - 1, first => two_way("Dijk", corners[first..first + 2]))
   dike = network_of(pieces, junctions)
   [:run(run)] = ride_of(dike, trace_through(turns.map(east => (east, 0)))).sections
     else panic("the ride has no gap")
-  stops = along(dike, run.stretches, :start, :finish)
-  stops.map(stop => "{stop.landmark.text()} at {in_meters(stop.distance)}").join(", ")
+  ends = along(dike, run.stretches, :start, :finish)
+  ends.map(end => "{end.landmark.text()} at {in_meters(end.distance)}").join(", ")
 }
 
-test stops_through {
+test ends_through {
   [0, 1800]       => "start at 0, 1 at 300, 2 at 900, 1 at 1500, finish at 1800"
   [400, 800]      => "start at 0, finish at 400"
 
@@ -37,17 +37,17 @@ type Shift = Int where -40 <= it <= 40
 // Steps of 4 m keep clear of the limit of 30, where a centimeter's rounding would decide.
 type Steps = Int where -10 <= it <= 10
 
-test "the stops don't depend on where the map cuts a road into lines" (
+test "the legs' ends don't depend on where the map cuts a road into lines" (
   cuts: [Shift; 3],
   start: Steps,
   turn: Steps,
   end: Steps,
 ) {
   turns: List<Int> = [300 + 4 * start, 1500 + 4 * turn, 300 + 4 * end]
-  expect stops_through(turns, cuts.flat_map(cut => [300 + cut, 1500 + cut])) == stops_through(turns)
+  expect ends_through(turns, cuts.flat_map(cut => [300 + cut, 1500 + cut])) == ends_through(turns)
 }
 
-test "a junction across a canal is no stop" {
+test "a junction across a canal ends no leg" {
   network = network_of(two_banks(20, [0, 300]), [("1", 0, 20)])
   [:run(run)] =
     ride_of(network, trace_through([(0, 0), (300, 0)])).sections else panic("the ride has no gap")
@@ -153,7 +153,7 @@ fn Square.number_after(self, first: Size) -> Text? {
   (try cut.min()).1
 }
 
-test "the stops are the junctions on the ride, and the cut corners that trying every way finds" (
+test "the legs' ends are the junctions on the ride, and the cut corners that trying every way finds" (
   seed: u32,
 ) {
   // Most squares have no cut corner.
@@ -167,8 +167,8 @@ test "the stops are the junctions on the ride, and the cut corners that trying e
 
     stretches =
       square.walk.map(lane => Stretch { lane, from: 0, to: lane.path.length, doubt: none })
-    stops = along(square.network, stretches, :start, :finish)
-    expect stops.map(stop => (stop.landmark.text(), Int(stop.at)))
+    ends = along(square.network, stretches, :start, :finish)
+    expect ends.map(end => (end.landmark.text(), Int(end.at)))
       == expected + [("finish", stretches.size)]
   }
 }
@@ -188,8 +188,8 @@ fn Square.nearest_to(self, lane: Lane, offset: Centimeters) -> List<Text> {
   found.filter(((distance, _)) => distance == least).map(((_, number)) => number)
 }
 
-fn expect_one_of(numbers: [Text], otherwise: Str, stop: Stop?) {
-  name = stop?.landmark.text() else panic("a ride has a start")
+fn expect_one_of(numbers: [Text], otherwise: Str, end: LegEnd?) {
+  name = end?.landmark.text() else panic("a ride has a start")
   expect if numbers.is_empty() { name == otherwise } else { numbers.has(name) }
 }
 
@@ -223,7 +223,7 @@ test "a ride starts, ends or turns back at the nearest junction that trying ever
       // A turn ends no leg if the leg before it ended at the same number.
       back = retraced(there) else continue
       round_trip = along(square.network, there + back, :start, :finish)
-      expect_one_of(nearest, "turn back", round_trip.last_where(stop => stop.at <= there.size))
+      expect_one_of(nearest, "turn back", round_trip.last_where(end => end.at <= there.size))
     }
   }
 }
