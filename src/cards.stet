@@ -1,10 +1,10 @@
 // The junction card: a ride's legs and gaps, with distances that add up.
 import ./geo { Centimeters }
 import ./lanes { Place }
+import ./leg_ends { Landmark }
 import ./network { Network }
 import ./rides { Gap, Ride, gaps_in, stretches_in }
 import ./runs { Run, Stretch, is_connected, length_of, total_length }
-import ./leg_ends { Landmark }
 
 // A distance as it's printed. Its unit is 10 m.
 pub type Kilometers = Decimal(2)

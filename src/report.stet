@@ -9,7 +9,7 @@ import ./rides { Gap }
 import ./runs { Stretch, total_length }
 import ./scores { Score }
 import ./trimming { LeftOut }
-import ./slivers { named_paths }
+import ./via_paths { named_paths }
 
 pub fn of_card(network: Network, card: Card) -> Text {
   // Any code can make up a Path, but only the map's own are ever printed.

@@ -1,7 +1,7 @@
 // Turns a ride round, so that it goes from its finish to its start.
-import ./bits { Bit, Clipped, only_lacks_bits }
 import ./geo { Centimeters }
 import ./network { Network }
+import ./one_way_ends { Clipped, only_lacks_ends }
 import ./rides { Gap, Ride, Section, stretches_in }
 import ./runs { Run, Stretch, length_of, total_length }
 import ./trimming { LeftOut, Trimmed }
@@ -40,10 +40,11 @@ spec fn has_one_way(ride: Ride) -> Bool {
   any stretch in stretches_in(ride.sections) { stretch.lane.path.is_one_way }
 }
 
-// It's the ride turned round, and lacks nothing but a bit of one-way path at the end of a run.
+// It's the ride turned round, and lacks nothing but a few meters of one-way path at the end of a
+// run.
 spec fn is_way_back(back: Ride, ride: Ride, network: Network) -> Bool {
   any kept: [Section] {
-    only_lacks_bits(kept, ride.sections)
+    only_lacks_ends(kept, ride.sections)
       and is_reverse_of(back.sections, kept, network)
       and length_of(stretches_in(back.sections)) == length_of(stretches_in(kept))
   }
@@ -82,7 +83,7 @@ pub fn of_trimmed(network: Network, trimmed: Trimmed) -> Trimmed {
 
   clipped = Clipped(network, trimmed.ride)
   ride = turned_round(network, clipped.ride)
-    else fail NoWayBack { parts: one_way_parts(network, trimmed.ride, clipped.bits) }
+    else fail NoWayBack { parts: one_way_parts(network, trimmed.ride, clipped) }
   total = trimmed.ride.length()
   left_out = trimmed.left_out.map(row => {
     LeftOut { ..row, at: total - row.at - clipped.left_off_after(row.at) }
@@ -156,8 +157,8 @@ proof fn still_connect(network: Network, before: Stretch, after: Stretch) {
   }
 }
 
-// A part that's only one of the bits is no reason to refuse.
-fn one_way_parts(network: Network, ride: Ride, bits: [Bit]) -> List<OneWayPart> {
+// A part that's left off anyway is no reason to refuse.
+fn one_way_parts(network: Network, ride: Ride, clipped: Clipped) -> List<OneWayPart> {
   proved require ride.is_on(network)
 
   var parts = List<OneWayPart>(), ridden = 0
@@ -166,7 +167,7 @@ fn one_way_parts(network: Network, ride: Ride, bits: [Bit]) -> List<OneWayPart> 
     for stretches in run.stretches.chunks_by(stretch => network.way_back(stretch.lane) is none) {
       length = total_length(stretches)
       if network.way_back(stretches[0].lane) is none
-          and not bits.has(Bit { begins: ridden, length }) {
+          and not clipped.leaves_off_all(ridden, ridden + length) {
         parts.push(OneWayPart { begins: ridden, stretches })
       }
 

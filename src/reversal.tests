@@ -91,7 +91,7 @@ fn along_dike(west: Int, first: Int, last: Int) -> List<Point> {
   [at(west - 6, first)] + trace_through([(west + 30, 0), (west + 270, 0)]) + [at(west + 306, last)]
 }
 
-test "each piece loses its bits, and the gap between them stays" {
+test "each piece loses its one-way ends, and the gap between them stays" {
   map = network_of(dikes())
   ride = ride_of(map, along_dike(0, 8, 10) + along_dike(900, 12, 14))
   (left, rejoined) = (at(306, 10).text(), at(894, 12).text())
@@ -99,11 +99,11 @@ test "each piece loses its bits, and the gap between them stays" {
   expect summary(of_ride(map, ride)) == ["300 sure", "{rejoined} to {left}", "300 sure"]
 }
 
-test "a refusal doesn't list a bit, but counts it as my card does" {
+test "a refusal doesn't list a one-way end, but counts it as my card does" {
   expect refused_parts(dikes(), along_dike(0, 8, 10) + along_dike(900, 40, 14)) == [(318, 40)]
 }
 
-test "a bit stays if it has a way back" {
+test "a one-way end stays if it has a way back" {
   map = network_of(dikes() + [one_way("Terug", [(0, 0), (0, 300)])])
   expect summary(of_ride(map, ride_of(map, along_dike(0, 8, 10)))) == ["308 sure"]
 }
@@ -123,7 +123,7 @@ test "a short one-way path that Via names is still refused" {
   expect of_ride(short, ride_of(short, along_dike(0, 12, 0))) fails NoWayBack { .. }
 }
 
-test "the list doesn't count the bits" {
+test "the list doesn't count the one-way ends" {
   map = network_of(dikes())
   trace = [at(-6, 8)]
     + trace_through([(30, 0), (240, 0), (90, 0), (270, 0)])

@@ -171,10 +171,10 @@ test "however noisy the trace, a reversed card obeys every sign, and has the sam
     expect reversed.cut_text("\nMatch").1 == usual.cut_text("\nMatch").1
     expect gaps_on(reversed) == gaps_on(usual).reversed().map(((km, from, to)) => (km, to, from))
 
-    // Each piece may lack two bits of under 15 m, but only of a one-way street.
+    // Each piece may lack two ends of under 15 m, but only of a one-way street.
     (total, total_back) = (total_in(usual), total_in(reversed))
-    bits = if town == town.without_one_ways() { 0 } else { 3 * (gaps_on(usual).size + 1) }
-    expect total - bits <= total_back <= total
+    left_off = if town == town.without_one_ways() { 0 } else { 3 * (gaps_on(usual).size + 1) }
+    expect total - left_off <= total_back <= total
     expect list_in(reversed).size == list_in(usual).size
     for index, row in list_in(usual) {
       (mine, theirs) = (row.words().list(), list_in(reversed)[index].words().list())
