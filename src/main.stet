@@ -63,21 +63,22 @@ fn read_samples(file: cli.File, network: Network) -> List<Sample> {
 // The card as it's printed, with the list of what was left out if it's trimmed.
 fn card_for(options: Options, map: Network, matched: Ride) -> Text {
   proved require matched.is_on(map)
-  claim if not options.is_reversed { succeeds and reversal.of_ride never called }
+  claim if not options.is_reversed { succeeds and reversal.of_trimmed never called }
 
-  if options.trim is some(meters) {
-    trimmed = Trimmed(map, matched, meters * meter)
-    Trimmed { ride, left_out } = if options.is_reversed {
-      reversal.of_trimmed(map, trimmed)
-    } else {
-      trimmed
-    }
-
-    "{report.of_card(map, Card(map, ride))}\n{report.of_left_out(map, left_out)}"
+  trimmed = if options.trim is some(meters) {
+    Trimmed(map, matched, meters * meter)
   } else {
-    ride = if options.is_reversed { reversal.of_ride(map, matched) } else { matched }
-    report.of_card(map, Card(map, ride))
+    Trimmed { ride: matched, left_out: [] }
   }
+
+  Trimmed { ride, left_out } = if options.is_reversed {
+    reversal.of_trimmed(map, trimmed)
+  } else {
+    trimmed
+  }
+
+  card = report.of_card(map, Card(map, ride))
+  if options.trim is none { card } else { "{card}\n{report.of_left_out(map, left_out)}" }
 }
 
 fn run(options: Options) {

@@ -50,21 +50,12 @@ spec fn is_way_back(back: Ride, ride: Ride, network: Network) -> Bool {
   }
 }
 
-// Fails if that would go against a one-way restriction.
-pub fn of_ride(network: Network, ride: Ride) -> Ride {
-  proved require ride.is_on(network)
-  claim if succeeds { is_way_back(result, ride, network) }
-  claim succeeds or has_one_way(ride)
-
-  // Guests keep to the map's own paths, and so to its restrictions.
-  claim if succeeds { result.is_on(network) }
-
-  of_trimmed(network, Trimmed { ride, left_out: [] }).ride
-}
-
-// The list stays as the guide rode it, but its places are counted from the new start.
+// Fails if that would go against a one-way restriction. The list stays as the guide rode it, but
+// its places are counted from the new start.
 pub fn of_trimmed(network: Network, trimmed: Trimmed) -> Trimmed {
   proved require trimmed.ride.is_on(network)
+
+  // Guests keep to the map's own paths, and so to its restrictions.
   claim if succeeds {
     result.ride.is_on(network) and is_way_back(result.ride, trimmed.ride, network)
   }

@@ -14,6 +14,10 @@ fn summary(ride: Ride) -> List<Text> {
   })
 }
 
+fn reversed(network: Network, ride: Ride) -> Ride {
+  of_trimmed(network, Trimmed { ride, left_out: [] }).ride
+}
+
 test "the pieces come in the other order, with the same marks and the same gap between them" {
   trace = trace_through([(0, 0), (60, 0)])
     + trace_through([(300, 0), (420, 0), (420, -300), (600, -300), (600, 0), (900, 0)], 60)
@@ -21,20 +25,20 @@ test "the pieces come in the other order, with the same marks and the same gap b
   (left, rejoined) = (at(420, 0).text(), at(600, 0).text())
   expect summary(ride)
     == ["60 sure", "240 no_signal", "120 sure", "{left} to {rejoined}", "300 sure"]
-  expect summary(of_ride(canal(), ride))
+  expect summary(reversed(canal(), ride))
     == ["300 sure", "{rejoined} to {left}", "120 sure", "240 no_signal", "60 sure"]
-  expect of_ride(canal(), of_ride(canal(), ride)).sections == ride.sections
+  expect reversed(canal(), reversed(canal(), ride)).sections == ride.sections
 }
 
 test "a ride that's never on the map is still one gap" {
   ride = ride_of(canal(), trace_through([(0, 900), (300, 900)]))
-  expect summary(of_ride(canal(), ride)) == ["{at(300, 900).text()} to {at(0, 900).text()}"]
+  expect summary(reversed(canal(), ride)) == ["{at(300, 900).text()} to {at(0, 900).text()}"]
 }
 
 // Where each part that has no way back begins, and how long it is.
 fn refused_parts(lines: [Line], trace: [Point]) -> List<(Int, Int)> {
   map = network_of(lines)
-  _ = of_ride(map, ride_of(map, trace)) catch NoWayBack { parts } {
+  _ = reversed(map, ride_of(map, trace)) catch NoWayBack { parts } {
     return parts.map(part => { (in_meters(part.begins), meters_of(part.stretches)) })
   }
 
@@ -96,7 +100,7 @@ test "each piece loses its one-way ends, and the gap between them stays" {
   ride = ride_of(map, along_dike(0, 8, 10) + along_dike(900, 12, 14))
   (left, rejoined) = (at(306, 10).text(), at(894, 12).text())
   expect summary(ride) == ["318 sure", "{left} to {rejoined}", "326 sure"]
-  expect summary(of_ride(map, ride)) == ["300 sure", "{rejoined} to {left}", "300 sure"]
+  expect summary(reversed(map, ride)) == ["300 sure", "{rejoined} to {left}", "300 sure"]
 }
 
 test "a refusal doesn't list a one-way end, but counts it as my card does" {
@@ -105,7 +109,7 @@ test "a refusal doesn't list a one-way end, but counts it as my card does" {
 
 test "a one-way end stays if it has a way back" {
   map = network_of(dikes() + [one_way("Terug", [(0, 0), (0, 300)])])
-  expect summary(of_ride(map, ride_of(map, along_dike(0, 8, 10)))) == ["308 sure"]
+  expect summary(reversed(map, ride_of(map, along_dike(0, 8, 10)))) == ["308 sure"]
 }
 
 test "a short one-way path that Via names is still refused" {
@@ -120,7 +124,7 @@ test "a short one-way path that Via names is still refused" {
     [("1", 0, 16), ("2", 0, 0)],
   )
 
-  expect of_ride(short, ride_of(short, along_dike(0, 12, 0))) fails NoWayBack { .. }
+  expect reversed(short, ride_of(short, along_dike(0, 12, 0))) fails NoWayBack { .. }
 }
 
 test "the list doesn't count the one-way ends" {
