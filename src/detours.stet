@@ -121,6 +121,9 @@ fn Way.is_undone_by(self, lane: Lane) -> Bool { @last is some(last) and lane.tur
 
 fn is_shorter(a: Way, b: Way) -> Bool { a.length < b.length }
 
+// This doesn't use segments.stet, which rounds a new point every 25 m and measures on a flat earth.
+// That may differ by a centimeter, and so change a mark at the limit. The cuts would only be extra
+// work here too, since this needs no direction of travel.
 fn is_near(network: Network, stretch: Stretch, point: Point) -> Bool {
   Stretch { lane, from, to, .. } = stretch
   (low, high) = if lane.is_reversed {
