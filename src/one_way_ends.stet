@@ -55,18 +55,33 @@ pub fn Clipped.new(network: Network, ride: Ride) -> Clipped {
 
     (from, to) = kept_range(network, run.stretches)
     sections.push(:run(run.part(from, to)))
-    first = total_length(run.stretches[..from])
-    last = total_length(run.stretches[to..])
-    prove run.stretches == run.stretches[..from] + run.stretches[from..to] + run.stretches[to..]
-    prove first + length_of(run.stretches[from..to]) + last == length_of(run.stretches)
-    if first > 0 { left_off.push(OneWayEnd { begins: ridden, length: first }) }
+    left_off += ends_outside(run.stretches, from, to, ridden)
     ridden += run.length()
-    if last > 0 {
-      left_off.push(OneWayEnd { begins: ridden - last, length: last })
-    }
   }
 
   Clipped { ride: Ride.of(sections), left_off }
+}
+
+// What a run has before index `from` and from `to` on. It `begins` so far along the whole ride.
+fn ends_outside(
+  stretches: [Stretch],
+  from: Size,
+  to: Size,
+  begins: Centimeters,
+) -> List<OneWayEnd> {
+  proved require from <= to <= stretches.size
+  claim length_of(stretches[from..to]) + result.sum(end => end.length) == length_of(stretches)
+
+  (first, last) = (total_length(stretches[..from]), total_length(stretches[to..]))
+  prove stretches == stretches[..from] + stretches[from..to] + stretches[to..]
+  prove first + length_of(stretches[from..to]) + last == length_of(stretches)
+  var ends = List<OneWayEnd>()
+  if first > 0 { ends.push(OneWayEnd { begins, length: first }) }
+  if last > 0 {
+    ends.push(OneWayEnd { begins: begins + total_length(stretches[..to]), length: last })
+  }
+
+  ends
 }
 
 // How much is left off after this distance along the whole ride.
