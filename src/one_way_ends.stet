@@ -73,8 +73,6 @@ fn ends_outside(
   claim length_of(stretches[from..to]) + result.sum(end => end.length) == length_of(stretches)
 
   (first, last) = (total_length(stretches[..from]), total_length(stretches[to..]))
-  prove stretches == stretches[..from] + stretches[from..to] + stretches[to..]
-  prove first + length_of(stretches[from..to]) + last == length_of(stretches)
   var ends = List<OneWayEnd>()
   if first > 0 { ends.push(OneWayEnd { begins, length: first }) }
   if last > 0 {

@@ -53,9 +53,7 @@ pub fn Ride.length(self) -> Centimeters {
   claim result == length_of(stretches_in(@sections))
 
   var length = 0
-  for at, section in @sections {
-    invariant length == length_of(stretches_in(@sections[..at]))
-
+  for section in @sections {
     if section is :run(run) { length += run.length() }
   }
 
@@ -143,6 +141,7 @@ pub fn Ride.new(network: Network, samples: [Sample], choices: [Choice<State>]) -
       continue
     }
 
+    prove every done in first..next { passes(run, place_at(choices, done)) }
     var marked = run
     doubts.mark(network, samples, choices, placements, edit marked)
     prove every done in first..next { passes(marked, place_at(choices, done)) }
@@ -300,7 +299,6 @@ fn run_from(network: Network, samples: [Sample], choices: [Choice<State>], start
     invariant start.found_at <= last < at <= choices.size
     invariant fix_at(choices, at - 1) is some(held) and fix == Fix { ..held, strays: 0 }
     invariant points == points_on_paths(choices[start.found_at..at])
-    invariant every done in last + 1..at { not is_rested_on(choices[done]) }
     invariant run.end == fix.position.place()
     invariant run.is_on(network) and network.has(fix.position.lane.path)
     invariant every done in last..at { place_at(choices, done) == run.end }
