@@ -10,8 +10,8 @@ const swing_reach = 60 * meter
 // A ramp up a dike or a bridge may have this many hairpins in one place.
 const max_hairpins = 4
 
-// A point is in the midst of a stop if it has this many of the stop's jitters on each side of it.
-// Fewer than that may only be the noise of the ride to a turn and back.
+// A jitter is a recorded point that doubles back. A point is in the midst of a stop if it has this
+// many on each side. Fewer may only be the noise of the ride to a turn and back.
 const midst_jitters = 5
 
 // How far a tip has to be beyond a stop, in percent of the stop's scatter. Normal noise throws
@@ -118,7 +118,7 @@ fn is_swing(points: [Point], at: Size) -> Bool {
 }
 
 // The part of a trace that has such swings, between the kept points `before` them and those
-// `after`. From here on, every index is one of the whole trace.
+// `after`. Those, and the indexes that its methods return, are indexes into the whole trace.
 data Tangle { trace: [Point], before: [Size], after: [Size] }
 
 // The kept points that are `margin` before the swings, and as many after them.
@@ -163,37 +163,29 @@ fn Stop.surrounds(self, at: Size) -> Bool {
 
 // The tip of a turn that stands out from the stop's noise, if there is one.
 fn Tangle.tip_beyond(self, stop: Stop) -> Size? {
-  approach = @approach_to(stop)
   (from, to) = @bounds(margin: 1)
+  beyond = @distances_beyond(stop, @trace[from..to + 1])
   var tips = List<Size>()
-  for at in from + 1..to {
-    beyond = approach.overshoot(@trace[at])
-    if beyond <= spacing { continue }
+  for step in 1..beyond.size - 1 {
+    if beyond[step] <= spacing { continue }
 
     // In the midst of a stop, one far point is only noise, so those beside it have to be far too.
-    neighbors = (approach.overshoot(@trace[at - 1]) + approach.overshoot(@trace[at + 1])) / 2
+    neighbors = (beyond[step - 1] + beyond[step + 1]) / 2
     stands_out = neighbors > stop.scatter * tip_neighbors_percent / 100
-      or (beyond > stop.scatter * lone_tip_percent / 100 and not stop.surrounds(at))
-    if stands_out { tips.push(at) }
+      or (beyond[step] > stop.scatter * lone_tip_percent / 100 and not stop.surrounds(from + step))
+    if stands_out { tips.push(step) }
   }
 
-  try tips.max_by(at => approach.overshoot(@trace[at]))
+  from + try tips.max_by(step => beyond[step])
 }
 
-// Where the ride comes from and goes to, clear of a stop, and how far that is by way of its center.
-data Approach { from: Point, to: Point, length: Centimeters }
-
-fn Tangle.approach_to(self, stop: Stop) -> Approach {
+// How far each point lies beyond the stop. If the ride only passes through, none is far.
+fn Tangle.distances_beyond(self, stop: Stop, points: [Point]) -> List<Centimeters> {
   came = @before.last_where(at => stop.center.distance_to(@trace[at]) > swing_reach) else 0
   went =
     @after.first_where(at => stop.center.distance_to(@trace[at]) > swing_reach) else @trace.size - 1
-  (from, to) = (@trace[came], @trace[went])
-  Approach { from, to, length: length_by(stop.center, from, to) }
-}
-
-// How far the point lies beyond the stop. If the ride only passes through, none is far.
-fn Approach.overshoot(self, point: Point) -> Centimeters {
-  (length_by(point, @from, @to) - @length) / 2
+  direct = length_by(stop.center, @trace[came], @trace[went])
+  points.map(point => (length_by(point, @trace[came], @trace[went]) - direct) / 2)
 }
 
 // The point that's furthest out of the way. A quiet stop has no swing of its own, but one of its
