@@ -1,5 +1,5 @@
 // Canals to generate, with a ride along the south bank. Where the north bank fits almost as well is
-// worked out in whole meters from NOTES.md, and shares no logic with the program.
+// worked out in whole meters from README.md and NOTES.md, and shares no logic with the program.
 import random
 import ./geo { Point }
 import ./network { Line, Network }

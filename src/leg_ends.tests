@@ -130,7 +130,7 @@ fn Square.ways(self, from: Point, to: Point, reach: Int, used: [Path]) -> List<L
   })
 }
 
-// The number at the end of the lane with index `first`, by the words of NOTES.md.
+// The number at the end of the lane with index `first`, by the words of README.md and NOTES.md.
 fn Square.number_after(self, first: Size) -> Text? {
   here = @walk[first].end()
   if @network.junction_at(here) is some(own) { return own }

@@ -46,7 +46,7 @@ pub spec fn is_match(samples: [Sample], choices: [Choice<State>]) -> Bool {
   }
 }
 
-// The limits are those of NOTES.md, written out so that a change to the constants is noticed.
+// The limits are those of README.md, written out so that a change to the constants is noticed.
 pub spec fn State.explains(self, samples: [Sample], at: Int, before: State) -> Bool {
   sample = samples.get(at) else return false
   :on_path(fix) = self else return self is :off_map

@@ -1,5 +1,5 @@
 // Towns and tours to generate, with the card that a guide would write by hand. It's worked out in
-// whole meters from NOTES.md, and shares no logic with the program.
+// whole meters from README.md and NOTES.md, and shares no logic with the program.
 import ./geo { Point }
 import ./sketch { GridIndex, at, junction_feature, line_feature }
 
